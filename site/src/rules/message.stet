@@ -1,0 +1,188 @@
+// One message: each wording that it has had, and each time that it was read to a station.
+//
+// No queue is stored. A copy is queued for a station whenever what the station ought to have
+// differs from what it was last read. So there is no old copy that a correction could overlook.
+import json { Json }
+import ./urgency { Urgency }
+
+// A station's place in the desk's list of stations.
+pub type StationId = Size
+
+// What the writer of a message fills in.
+pub data Form { from: Text, text: Text, urgency: Urgency, to: List<StationId> }
+  where not text.is_empty() and not to.is_empty()
+
+// The part of a message that a station writes down.
+pub data Wording { from: Text, text: Text }
+
+pub type Phase = draft | discarded | released | canceled
+
+// What can be read to a station: a wording, by its place in the list, or word to disregard them
+// all.
+pub type Content = wording(Size) | cancellation
+
+pub type Answer = awaited | acknowledged | needs_repeat
+
+// A reading is recorded as it begins, since a station may hear even one that is cut short.
+pub data Reading {
+  station: StationId,
+  content: Content,
+  urgency: Urgency,
+  at: Moment,
+  answer: Answer,
+}
+
+// Why something wasn't done.
+pub type Refusal =
+  | not_a_draft
+  | not_released
+  | not_queued     // The copy has been sent already, or has been withdrawn.
+  | not_last_read  // Something else has been read to the station since.
+
+pub type Message {
+  pub readonly phase: Phase,
+  pub readonly urgency: Urgency,
+  pub readonly to: List<StationId>,
+  pub readonly wordings: List<Wording>,
+  pub readonly readings: List<Reading>,
+  // When it was released, or when it was drafted if it hasn't been. Its age counts from here.
+  pub readonly filed_at: Moment,
+} where not wordings.is_empty() and not to.is_empty()
+  claim @phase is :released | :canceled or @readings.is_empty()
+  claim every reading in @readings {
+    if reading.content is :wording(index) { index < @wordings.size }
+  }
+  claim every method { continues(old self, self) }
+
+pub Message is Json
+
+// Nothing that has gone on the air is ever taken back. No reading is forgotten, a released wording
+// is never changed or made current again, and a canceled message stays canceled.
+pub spec fn continues(before: Message, after: Message) -> Bool {
+  keeps_readings = before.readings.size <= after.readings.size
+    and every i in 0..before.readings.size {
+      after.readings[i].station == before.readings[i].station
+        and after.readings[i].content == before.readings[i].content
+    }
+
+  keeps_wordings = before.wordings.size <= after.wordings.size
+    and every i in 0..before.wordings.size { after.wordings[i] == before.wordings[i] }
+
+  keeps_readings and match before.phase {
+    :draft | :discarded => true
+    :released => keeps_wordings and after.phase is :released | :canceled
+    :canceled => keeps_wordings and after.phase == :canceled
+  }
+}
+
+pub fn Form.wording(self) -> Wording { Wording { from: @from, text: @text } }
+
+pub fn Message.draft(form: Form, now: Moment) -> Message {
+  Message {
+    phase: :draft,
+    urgency: form.urgency,
+    to: form.to,
+    wordings: [form.wording()],
+    readings: [],
+    filed_at: now,
+  }
+}
+
+// The place of the current wording in `wordings`.
+pub fn Message.current(self) -> Size { @wordings.size - 1 }
+
+pub fn Message.wording(self) -> read Wording { @wordings[@current()] }
+
+pub fn Message.last_read_to(self, station: StationId) -> Reading? {
+  @readings.last_where(reading => reading.station == station)
+}
+
+// What a station ought to have been told last, or none if the message doesn't concern it.
+pub fn Message.due_to(self, station: StationId) -> Content? {
+  if @phase == :released and @to.has(station) { return :wording(@current()) }
+  if @readings.any(reading => reading.station == station) { return :cancellation }
+  none
+}
+
+// What is waiting to be read to a station.
+pub fn Message.queued_for(self, station: StationId) -> Content? {
+  due = try @due_to(station)
+  last = @last_read_to(station) else return due
+  if last.content != due or last.answer == :needs_repeat { due } else { none }
+}
+
+pub fn Message.release(edit self, now: Moment) {
+  claim succeeds == (old @phase == :draft)
+
+  if @phase != :draft { fail Refusal.not_a_draft }
+  @phase = :released
+  @filed_at = now
+}
+
+// A discarded draft keeps its number, and can be brought back.
+pub fn Message.set_discarded(edit self, is_discarded: Bool) {
+  if @phase is :released | :canceled { fail Refusal.not_a_draft }
+  @phase = if is_discarded { :discarded } else { :draft }
+}
+
+// Edits a draft or corrects a released message. A change of urgency or of stations alone makes no
+// new wording, so no station has to copy the same words twice.
+pub fn Message.revise(edit self, form: Form) {
+  claim succeeds == (old @phase is :draft | :released)
+  claim if fails { identical(self, old self) }
+  claim if succeeds {
+    @wordings[@wordings.size - 1] == form.wording() and @to == form.to and @urgency == form.urgency
+  }
+
+  claim @readings == old @readings and @phase == old @phase and @filed_at == old @filed_at
+
+  match @phase {
+    :draft => @wordings = [form.wording()]
+    :released => if form.wording() != @wording() { @wordings.push(form.wording()) }
+    else => fail Refusal.not_released
+  }
+
+  @urgency = form.urgency
+  @to = form.to
+}
+
+pub fn Message.cancel(edit self) {
+  claim succeeds == (old @phase == :released)
+  claim if succeeds { @phase == :canceled }
+
+  if @phase != :released { fail Refusal.not_released }
+  @phase = :canceled
+}
+
+// Records that a reading has begun. The caller names what it is about to read, so that a screen
+// that is out of date can't send a wording that has been replaced.
+pub fn Message.send(edit self, station: StationId, content: Content, now: Moment) {
+  claim succeeds == (old @queued_for(station) == content)
+  claim if fails { identical(self, old self) }
+  claim if succeeds {
+    @readings
+      == old @readings
+        + [Reading { station, content, urgency: @urgency, at: now, answer: :awaited }]
+  }
+
+  claim if succeeds and content is :wording(index) {
+    index == @wordings.size - 1 and @phase == :released and @to.has(station)
+  }
+
+  if @queued_for(station) != content { fail Refusal.not_queued }
+  @readings.push(Reading { station, content, urgency: @urgency, at: now, answer: :awaited })
+}
+
+// Records a station's answer to what it was last read. An answer to one wording is never counted
+// for another.
+pub fn Message.answer(edit self, station: StationId, content: Content, answer: Answer) {
+  claim @readings.size == old @readings.size
+  claim every i, was in old @readings {
+    @readings[i] == was
+      or (was.station == station and was.content == content and @readings[i].answer == answer)
+  }
+
+  last = @readings.find_last_where(it => it.station == station) else fail Refusal.not_last_read
+  if @readings[last].content != content { fail Refusal.not_last_read }
+  @readings[last].answer = answer
+}

@@ -1,0 +1,12 @@
+// How urgent a message is. These are the four precedences of amateur relief traffic.
+import json { Json }
+
+// The lower the rank, the sooner a message is read.
+pub table Urgency | rank: Int | label: Str  | meaning: Str {
+  emergency       | 0         | "Emergency" | "Life is at risk"
+  priority        | 1         | "Priority"  | "It has a deadline"
+  welfare         | 2         | "Welfare"   | "News of a person"
+  routine         | 3         | "Routine"   | "It can wait"
+}
+
+pub Urgency is Json
