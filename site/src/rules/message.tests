@@ -1,14 +1,4 @@
-pub const noon = Moment.from_seconds(1_800_014_400)
-
-pub fn form(text: Str, to: List<StationId>, urgency: Urgency = :routine) -> Form {
-  Form { from: "Clinic", text, urgency, to }
-}
-
-pub fn released(text: Str, to: List<StationId>, urgency: Urgency = :routine) -> Message {
-  var message = Message.draft(form(text, to, urgency: urgency), noon)
-  message.release(noon)
-  message
-}
+import ./helpers { form, noon, released }
 
 test "a draft is edited in place, and can't be sent" {
   var message = Message.draft(form("Ten tents", [0]), noon)

@@ -1,0 +1,159 @@
+// Where a message stands at each station. The brief's three rules are claimed here, in terms of
+// the record of what was read on the air.
+import ./message { Content, Message, Reading, StationId }
+import ./urgency { Urgency }
+
+pub table Stage | label: Str {
+  drafted       | "Drafted"
+  queued        | "Queued"
+  sent          | "Sent"
+  acknowledged  | "Acknowledged"
+}
+
+// A correction and a cancellation are the two kinds of follow-up.
+pub type Purpose = original | correction | cancellation
+
+// One station's copy of one message.
+pub data Card {
+  number: Int,
+  station: StationId,
+  content: Content,
+  purpose: Purpose,
+  stage: Stage,
+  urgency: Urgency,
+  filed_at: Moment,
+}
+
+spec fn is_current(message: Message, station: StationId, content: Content) -> Bool {
+  message.phase == :released
+    and message.to.has(station)
+    and content == :wording(message.wordings.size - 1)
+}
+
+// Whether the station may have heard words that are now wrong, or that are no longer meant for it.
+pub spec fn may_be_misled(message: Message, station: StationId) -> Bool {
+  any reading in message.readings {
+    reading.station == station and not is_current(message, station, reading.content)
+  }
+}
+
+// Whether the last thing that was read to the station is `content`.
+spec fn was_last_read(message: Message, station: StationId, content: Content) -> Bool {
+  any i, reading in message.readings {
+    reading.station == station and reading.content == content and is_last_to_its_station(message, i)
+  }
+}
+
+// The same, where the station has acknowledged it too.
+spec fn has_acknowledged(message: Message, station: StationId, content: Content) -> Bool {
+  any i, reading in message.readings {
+    reading.station == station
+      and reading.content == content
+      and reading.answer == :acknowledged
+      and is_last_to_its_station(message, i)
+  }
+}
+
+spec fn is_last_to_its_station(message: Message, index: Int) -> Bool {
+  every later in index + 1..message.readings.size {
+    message.readings[later].station != message.readings[index].station
+  }
+}
+
+// Returns the station's card for the message that has this number, if it has one.
+pub fn card_for(message: Message, number: Int, station: StationId) -> Card? {
+  claim if result is some(card) { card.number == number and card.station == station }
+
+  // A replaced message is never queued again, and nor is a canceled one.
+  claim if result is some(card) and card.stage != :drafted and card.content != :cancellation {
+    is_current(message, station, card.content)
+  }
+
+  // Exactly the stations that may have been misled get a follow-up, whatever they answered.
+  claim may_be_misled(message, station) == (result is some(card) and card.purpose != :original)
+
+  // Each intended station has a card for the current wording, and is never told to disregard it.
+  claim if message.phase == :released and message.to.has(station) {
+    result is some(card) and card.stage != :drafted and is_current(message, station, card.content)
+  }
+
+  // A card stays queued until it has been read, and is acknowledged only by an answer to itself.
+  claim if result is some(card) and card.stage == :drafted { message.phase == :draft }
+  claim if result is some(card) and card.stage == :sent {
+    was_last_read(message, station, card.content)
+  }
+
+  claim if result is some(card) {
+    (card.stage == :acknowledged) == has_acknowledged(message, station, card.content)
+  }
+
+  // A follow-up is at least as urgent as what it is chasing.
+  claim if result is some(card) {
+    every reading in message.readings {
+      if reading.station == station and reading.content != card.content {
+        card.urgency.rank <= reading.urgency.rank
+      }
+    }
+  }
+
+  is_drafted = message.phase == :draft and message.to.has(station)
+  content = if is_drafted {
+    Content.wording(message.current())
+  } else {
+    try message.due_to(station)
+  }
+
+  chased = message.readings.filter(it => it.station == station and it.content != content)
+
+  Card {
+    number,
+    station,
+    content,
+    purpose: purpose_of(content, chased),
+    stage: if is_drafted { :drafted } else { stage_of(message, station) },
+    urgency: urgency_of(message, chased),
+    filed_at: message.filed_at,
+  }
+}
+
+fn purpose_of(content: Content, chased: [Reading]) -> Purpose {
+  if content == :cancellation { return :cancellation }
+  if chased.is_empty() { :original } else { :correction }
+}
+
+fn stage_of(message: Message, station: StationId) -> Stage {
+  if message.queued_for(station) is not none { return :queued }
+  if message.last_read_to(station)?.answer == :acknowledged { :acknowledged } else { :sent }
+}
+
+// "False alarm" may be filed as routine, but it has to travel as fast as the alarm did.
+fn urgency_of(message: Message, chased: [Reading]) -> Urgency {
+  worst = chased.min_by(reading => reading.urgency.rank) else return message.urgency
+  if worst.urgency.rank < message.urgency.rank { worst.urgency } else { message.urgency }
+}
+
+pub fn is_delivered(message: Message) -> Bool {
+  // It is delivered just when all its intended stations have acknowledged the current wording.
+  claim result
+    == (message.phase == :released and every station in message.to {
+      has_acknowledged(message, station, :wording(message.wordings.size - 1))
+    })
+
+  message.phase == :released
+    and message.to.all(station => stage_of(message, station) == :acknowledged)
+}
+
+// A correction leaves every intended station with the new wording queued, and undoes delivery.
+pub proof fn a_correction_chases(before: Message, after: Message, station: StationId) {
+  require after.phase == :released and after.readings == before.readings
+  require after.wordings.size > before.wordings.size
+
+  spec was_sent = before.readings.any(reading => reading.station == station)
+
+  claim not is_delivered(after)
+  claim if after.to.has(station) {
+    card_for(after, 1, station) is some(card)
+      and card.stage == :queued
+      and card.purpose == if was_sent { Purpose.correction } else { Purpose.original }
+  }
+}
