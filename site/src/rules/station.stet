@@ -1,0 +1,53 @@
+// A receiving station, and when it listens.
+import json { Json }
+import time
+
+// Each of these divides a day, so a station's contacts fall at the same times every day.
+pub table Interval | minutes: Int | label: Str {
+  quarter_hourly   | 15           | "Every 15 minutes"
+  half_hourly      | 30           | "Every 30 minutes"
+  hourly           | 60           | "Every hour"
+  two_hourly       | 120          | "Every 2 hours"
+  three_hourly     | 180          | "Every 3 hours"
+  six_hourly       | 360          | "Every 6 hours"
+  twice_daily      | 720          | "Every 12 hours"
+  daily            | 1440         | "Once a day"
+}
+
+pub type Minutes = Int where 1 <= it <= 1440, "Give a whole number of minutes, from 1 to 1440."
+
+// Words a minute, at which the station can write down what it hears.
+pub type Pace = Int where 5 <= it <= 300, "Give a pace from 5 to 300 words a minute."
+
+// `at` is the time of any one contact, in UTC.
+pub data Schedule { at: time.TimeOfDay, interval: Interval, minutes: Minutes }
+  where minutes <= interval.minutes
+
+pub data Station {
+  call_sign: Text,
+  place: Text,
+  schedule: Schedule,
+  pace: Pace,
+  // A station that has stood down is offered no new messages, but still gets its follow-ups.
+  has_stood_down: Bool = false,
+}
+
+pub Station is Json
+
+pub fn Schedule.seconds(self) -> Int { @minutes * 60 }
+pub fn Schedule.length(self) -> Duration { 1m * @minutes }
+
+// Returns the start of the first contact that begins after `moment`.
+pub fn Schedule.start_after(self, moment: Moment) -> Moment {
+  period = @interval.minutes * 60
+  offset = @at.hour * 3600 + @at.minute * 60
+  since_last = (moment.seconds() - offset).floor_mod(period)
+  Moment.from_seconds(moment.seconds()) + 1s * (period - since_last)
+}
+
+// Returns the start of the contact that is under way, or else of the next one. A contact is over
+// once the operator has signed off from it, even if it has time left.
+pub fn Schedule.next_start(self, now: Moment, signed_off_at: Moment?) -> Moment {
+  start = @start_after(now - @length())
+  if signed_off_at is some(at) and start <= at <= now { @start_after(at) } else { start }
+}
