@@ -1,5 +1,6 @@
 // What the tests of the rules share.
 import time
+import ./desk { Desk }
 import ./message { Form, Message, StationId }
 import ./station { Schedule, Station }
 import ./urgency { Urgency }
@@ -21,4 +22,23 @@ pub fn station(call_sign: Str, minute: time.MinuteOrSecond = 0) -> Station {
   at = time.TimeOfDay { hour: 0, minute, second: 0, ms: 0 }
   schedule = Schedule { at, interval: :half_hourly, minutes: 2 }
   Station { call_sign, place: "Upriver", schedule, pace: 60 }
+}
+
+// Station 0 listens at ten past, station 1 at five past, and station 2 at twenty past.
+pub fn three_stations() -> Desk {
+  var desk = Desk()
+  desk.add_station(station("Alder", minute: 10))
+  desk.add_station(station("Birch", minute: 5))
+  desk.add_station(station("Cedar", minute: 20))
+  desk
+}
+
+pub fn queue(edit desk: Desk, text: Str, to: List<StationId>, urgency: Urgency = :routine) {
+  number = desk.draft(form(text, to, urgency: urgency), noon)
+  desk.release(number, noon)
+}
+
+pub fn correct(edit desk: Desk, number: Int, text: Str) {
+  seen = copy desk.messages[number - 1]
+  desk.revise(number, seen, Form { ..seen.form(), text })
 }

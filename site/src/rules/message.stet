@@ -93,6 +93,10 @@ pub fn Message.current(self) -> Size { @wordings.size - 1 }
 
 pub fn Message.wording(self) -> read Wording { @wordings[@current()] }
 
+pub fn Message.form(self) -> Form {
+  Form { from: @wording().from, text: @wording().text, urgency: @urgency, to: @to }
+}
+
 pub fn Message.last_read_to(self, station: StationId) -> Reading? {
   @readings.last_where(reading => reading.station == station)
 }

@@ -1,0 +1,26 @@
+import ./helpers { correct, form, noon, queue, three_stations }
+
+test "a message can't name a station that isn't on the desk" {
+  var desk = three_stations()
+  expect desk.draft(form("Ten tents", [3]), noon) fails Stale.unknown
+  expect desk.cancel(1) fails Stale.unknown
+}
+
+test "a correction that was begun before another one is refused" {
+  var desk = three_stations()
+  queue(edit desk, "Ten tents", [0])
+  seen = copy desk.messages[0]
+  correct(edit desk, 1, "Two tents")
+  expect desk.revise(1, seen, form("Ten cots", [0])) fails Stale.changed_elsewhere
+  expect desk.messages[0].wording().text == "Two tents"
+}
+
+test "a desk is read back as it was saved, but not if a station has gone missing" {
+  var desk = three_stations()
+  queue(edit desk, "Ten tents", [2])
+  desk.send(1, 2, :wording(0), noon)
+  saved = json.encode(desk)
+  expect json.try_decode<Desk>(saved) == desk
+  expect json.try_decode<Desk>(saved.replace(`"station":2`, `"station":3`)) is none
+  expect json.try_decode<Desk>(saved.replace(`"wording":0`, `"wording":1`)) is none
+}

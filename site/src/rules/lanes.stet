@@ -1,0 +1,76 @@
+// The board: a lane of cards for each station, with its next contact filled.
+import ./airtime { Item, Turn }
+import ./cards { Card, Stage, card_for }
+import ./desk { Desk }
+import ./message { StationId }
+import ./script
+import ./station { Station }
+
+// `queue` has the queued cards again, in the order in which they are to be read.
+pub data Lane { key id: StationId, station: Station, cards: List<Card>, queue: List<Turn> }
+
+pub fn cards_at(desk: Desk, station: StationId) -> List<Card> {
+  // A lane has each card that a message has for its station, and no other.
+  claim every i, message in desk.messages {
+    if card_for(message, i + 1, station) is some(card) { result.has(card) }
+  }
+
+  claim every card in result {
+    1 <= card.number <= desk.messages.size
+      and card_for(desk.messages[card.number - 1], card.number, station) == card
+  }
+
+  var found = List<Card>()
+  for i, message in desk.messages {
+    if card_for(message, i + 1, station) is some(card) { found.push(card) }
+  }
+
+  found
+}
+
+pub fn seconds_for(desk: Desk, card: Card) -> Int {
+  words = script.script_for(card, desk.messages[card.number - 1]).words()
+  script.reading_seconds(words, desk.stations[card.station].pace)
+}
+
+pub fn lane_for(desk: Desk, id: StationId) -> Lane {
+  claim result.id == id and result.station == desk.stations[id]
+  claim result.cards == cards_at(desk, id)
+
+  // The queue has the lane's queued cards, and nothing else.
+  claim result.queue.size == result.cards.count(card => card.stage == :queued)
+  claim every turn in result.queue {
+    turn.item.card.stage == :queued and result.cards.has(turn.item.card)
+  }
+
+  claim every card in result.cards {
+    if card.stage == :queued { result.queue.any(turn => turn.item.card == card) }
+  }
+
+  station = desk.stations[id]
+  cards = cards_at(desk, id)
+  queued = cards.filter(card => card.stage == :queued)
+  items = queued.map(card => Item { card, seconds: seconds_for(desk, card) })
+  queue = airtime.fill(airtime.in_order(items), station.schedule.seconds(), 0)
+
+  Lane { id, station, cards, queue }
+}
+
+pub fn Lane.at_stage(self, stage: Stage) -> List<Card> {
+  @cards.filter(card => card.stage == stage)
+}
+
+// A station that has stood down keeps its lane for as long as it is owed anything.
+pub fn Lane.is_shown(self) -> Bool {
+  not @station.has_stood_down or @cards.any(card => card.stage != :acknowledged)
+}
+
+pub fn lanes_of(desk: Desk) -> List<Lane> {
+  // No card is out of sight until it has been acknowledged.
+  claim every id in 0..desk.stations.size {
+    lane = lane_for(desk, id)
+    if lane.cards.any(card => card.stage != :acknowledged) { result.has(lane) }
+  }
+
+  List.filled_by(desk.stations.size, id => lane_for(desk, id)).filter(lane => lane.is_shown())
+}
