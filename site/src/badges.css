@@ -1,0 +1,18 @@
+.urgency, .follow-up {
+  font-size: 0.7rem;
+  font-weight: 700;
+  letter-spacing: 0.05em;
+  text-transform: uppercase;
+  white-space: nowrap;
+}
+
+.urgency { color: var(--urgency) }
+
+.urgency[data-urgency="emergency"], .follow-up {
+  padding: 0.05rem 0.4rem;
+  border-radius: 4px;
+  color: light-dark(#fff, #16110f);
+  background: var(--urgency);
+}
+
+.follow-up { display: inline-flex; align-items: center; gap: 0.25rem; background: var(--chase) }

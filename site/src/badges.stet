@@ -1,0 +1,16 @@
+// The small labels that say what a card is, wherever it's shown.
+import icons { Icon }
+import ./rules/cards { Purpose }
+import ./rules/urgency { Urgency }
+
+pub view UrgencyBadge(urgency: Urgency) {
+  <span class="urgency" data-urgency={urgency.name}>{urgency.label}</span>
+}
+
+pub view PurposeBadge(purpose: Purpose) {
+  match purpose {
+    :original => {}
+    :correction => <span class="follow-up"><Icon name={icons.replace}/>"Correction"</span>
+    :cancellation => <span class="follow-up"><Icon name={icons.ban}/>"Cancellation"</span>
+  }
+}

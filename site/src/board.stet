@@ -1,0 +1,85 @@
+// The board has a lane for each station, and a column for each stage.
+import ./card { CardView }
+import ./rules/cards { Stage }
+import ./rules/lanes { Lane }
+import ./state
+
+const acknowledged_shown = 2
+
+pub view Board() {
+  <div class="board">
+    <div class="stages" aria-hidden="true">
+      <span>"Station"</span>
+      for stage in Stage.all {
+        <span>{stage.label} <b>"{state.lanes.sum(lane => lane.at_stage(stage).size)}"</b></span>
+      }
+    </div>
+    for lane in state.lanes { <LaneView lane={lane}/> }
+  </div>
+}
+
+view LaneView(lane: Lane) {
+  <section class="lane" id="lane-{lane.id}" aria-label={lane.station.call_sign}>
+    <header>
+      <h3 class="call-sign">{lane.station.call_sign}</h3>
+      <p class="muted">{lane.station.place}</p>
+    </header>
+    <Pile lane={lane} stage={:drafted}/>
+    <Queue lane={lane}/>
+    <Pile lane={lane} stage={:sent}/>
+    <Acknowledged lane={lane}/>
+  </section>
+}
+
+view Pile(lane: Lane, stage: Stage) {
+  cards = lane.at_stage(stage)
+
+  <div class="pile {stage.name}" class.bare={cards.is_empty()}>
+    <h4>{stage.label}</h4>
+    <ul>
+      for card in cards key card.number { <CardView card={card}/> }
+    </ul>
+  </div>
+}
+
+view Queue(lane: Lane) {
+  planned = lane.queue.filter(turn => turn.is_planned).map(turn => turn.item)
+  waiting = lane.queue.filter(turn => not turn.is_planned).map(turn => turn.item)
+
+  <div class="pile queued">
+    <h4>"Queued"</h4>
+    if lane.queue.is_empty() { <p class="aside">"Nothing to read"</p> }
+    <ol class="planned">
+      for item in planned key item.card.number {
+        <CardView card={item.card} seconds={item.seconds}/>
+      }
+    </ol>
+    if not waiting.is_empty() {
+      <p class="cut">"No room in the next contact"</p>
+      <ol class="waiting">
+        for item in waiting key item.card.number {
+          <CardView card={item.card} seconds={item.seconds}/>
+        }
+      </ol>
+    }
+  </div>
+}
+
+// These pile up without end, so only the newest are shown at first.
+view Acknowledged(lane: Lane) {
+  var shows_all = false
+  live cards = lane.at_stage(:acknowledged).reversed()
+  live shown = if @shows_all { @cards.size } else { min(@cards.size, acknowledged_shown) }
+
+  <div class="pile acknowledged" class.bare={@cards.is_empty()}>
+    <h4>"Acknowledged"</h4>
+    <ul>
+      for card in @cards[..@shown] key card.number { <CardView card={card}/> }
+    </ul>
+    if @cards.size > acknowledged_shown {
+      <button class="link small" on.click={@shows_all = not @shows_all}>
+        if @shows_all { "Show fewer" } else { "Show {@cards.size - @shown} more" }
+      </button>
+    }
+  </div>
+}

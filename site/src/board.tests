@@ -1,0 +1,56 @@
+import test_tabs { css, open_tab }
+import ./pages { lane, pile }
+
+with test_tabs
+
+test "each lane has its own cards, with the queue by urgency and cut to fit" {
+  tab = open_tab("/")
+  expect lane(tab, 0) == " | #6 #5 | #4 |  | #3 #1"
+  expect lane(tab, 1) == " | #2 #5 |  | #3 | #1"
+  expect lane(tab, 2) == "#7 | #3 |  |  | "
+  expect lane(tab, 3) == "#7 | #2 |  |  | #1"
+  expect tab.texts(css(".stages b")) == ["2", "7", "1", "4"]
+
+  // Kestrel copies 50 words a minute, and these scripts have 25, 21 and 36 words.
+  expect tab.texts(css("#lane-0 .length")) == ["0:40", "0:36", "0:54"]
+
+  // Marten was read the first wording of #2, and Heron wasn't.
+  expect tab.texts(css("#card-2-3 .follow-up")) == ["Correction"]
+  expect tab.count(css("#card-2-1 .follow-up")) == 0
+}
+
+test "a card moves through every stage, and is still there after a reload" {
+  tab = open_tab("/")
+  tab.click(css("#card-7-2 button", text: "Queue"))
+  expect lane(tab, 2) == " | #3 #7 |  |  | " and lane(tab, 3) == " | #2 #7 |  |  | #1"
+  tab.click("Mark sent: #7 to Otter")
+  expect lane(tab, 2) == " | #3 |  | #7 | "
+  expect tab.is_focused(css("#card-7-2"))
+  tab.click("Acknowledged: #7 by Otter")
+  tab.reload()
+  expect lane(tab, 2) == " | #3 |  |  | #7" and lane(tab, 3) == " | #2 #7 |  |  | #1"
+}
+
+test "an acknowledgment can be undone, and a copy can be queued for a repeat" {
+  tab = open_tab("/")
+  tab.click("Acknowledged: #3 by Heron")
+  tab.click("Undo")
+  expect pile(tab, 1, "sent") == "#3"
+  tab.click("Repeat #3 to Heron")
+  expect lane(tab, 1) == " | #2 #3 #5 |  |  | #1"
+}
+
+test "a double click sends one card, and not the one that slides into its place" {
+  tab = open_tab("/")
+  tab.double_click("Mark sent: #6 to Kestrel")
+  expect pile(tab, 0, "sent") == "#6"
+}
+
+test "older acknowledged cards are folded away" {
+  tab = open_tab("/")
+  tab.click("Mark sent: #6 to Kestrel")
+  tab.click("Acknowledged: #6 by Kestrel")
+  expect pile(tab, 0, "acknowledged") == "#6 #3"
+  tab.click("Show 1 more")
+  expect pile(tab, 0, "acknowledged") == "#6 #3 #1"
+}

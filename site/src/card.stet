@@ -1,0 +1,103 @@
+// One card on the board, with the buttons that move it on.
+import widgets/relative_time { RelativeTime }
+import widgets/toasts
+import ./badges { PurposeBadge, UrgencyBadge }
+import ./format
+import ./rules/cards { Card }
+import ./rules/script { script_for }
+import ./state
+
+// `seconds` is the reading time of a card that's queued.
+pub view CardView(card: Card, seconds: Int? = none) {
+  message = state.desk.message(card.number) else return
+  last = message.last_read_to(card.station)
+
+  <li
+    id="card-{card.number}-{card.station}"
+    class="slip"
+    tabindex="-1"
+    data-urgency={card.urgency.name}
+    data-stage={card.stage.name}
+    class.chasing={card.purpose != :original}
+  >
+    <header>
+      <span class="serial">"#{card.number}"</span>
+      if card.stage != :acknowledged { <UrgencyBadge urgency={card.urgency}/> }
+      <PurposeBadge purpose={card.purpose}/>
+      if seconds is some(length) {
+        <span class="length">{format.minutes_and_seconds(length)}</span>
+      }
+    </header>
+    <p class="text">{script_for(card, message).body}</p>
+    <footer>
+      <small>
+        if last is some(reading) and reading.content == card.content {
+          if card.stage == :queued { "Repeat" } else { "Read {format.clock(reading.at)}" }
+        } else {
+          <RelativeTime at={card.filed_at} is_past={true}/>
+        }
+      </small>
+      <Moves card={card}/>
+    </footer>
+  </li>
+}
+
+view Moves(card: Card) {
+  call_sign = state.desk.stations.get(card.station)?.call_sign else ""
+
+  match card.stage {
+    :drafted => <Move
+      card={card}
+      label="Queue #{card.number} for all its stations"
+      on.move={state.release(card.number)}
+    >
+      "Queue"
+    </Move>
+    :queued => <Move
+      card={card}
+      label="Mark sent: #{card.number} to {call_sign}"
+      on.move={state.send(card)}
+    >
+      "Mark sent"
+    </Move>
+    :sent | :acknowledged => {
+      <Move
+        card={card}
+        label="Repeat #{card.number} to {call_sign}"
+        on.move={state.answer(card, :needs_repeat)}
+      >
+        "Repeat"
+      </Move>
+      if card.stage == :sent {
+        <Move
+          card={card}
+          label="Acknowledged: #{card.number} by {call_sign}"
+          on.move={acknowledge(card, call_sign)}
+        >
+          "Acknowledged"
+        </Move>
+      }
+    }
+  }
+}
+
+view Move(card: Card, label: Str, on.move, children: view()) {
+  fn press(click_count: Int) {
+    // The first click moves the card, so the second of a double click would land on the next one.
+    if click_count > 1 { return }
+    id = "card-{card.number}-{card.station}"
+    on.move()
+    Window.focus(id)
+  }
+
+  <button class="small" aria-label={label} on.click={press(event.click_count)}>children()</button>
+}
+
+// A slip here would count a message as delivered, so it can be taken back.
+pub action acknowledge(card: Card, call_sign: Text) {
+  overlap if running
+
+  if not state.answer(card, :acknowledged) { return }
+  notice = "{call_sign} acknowledged #{card.number}."
+  if await toasts.show_with_button(notice, "Undo", kind: :success) { state.answer(card, :awaited) }
+}

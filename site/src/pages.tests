@@ -1,0 +1,14 @@
+// What the page tests share. They work on the practice desk, which is in rules/example.stet.
+import test_tabs { BrowserTab, css }
+
+// The numbers on the cards in one pile of one lane, in order.
+pub fn pile(tab: BrowserTab, lane: Int, name: Str) -> Text {
+  tab.texts(css("#lane-{lane} .{name} .serial")).join(" ")
+}
+
+// A lane's piles, from left to right.
+pub fn lane(tab: BrowserTab, id: Int) -> Text {
+  ["drafted", "planned", "waiting", "sent", "acknowledged"]
+    .map(name => pile(tab, id, name))
+    .join(" | ")
+}

@@ -1,0 +1,45 @@
+// The desk, as it's saved in this browser. Other files change it only through the functions here.
+import json { Json }
+import storage
+import widgets/toasts
+import ./rules/cards { Card }
+import ./rules/desk { Desk }
+import ./rules/example
+import ./rules/lanes { lanes_of }
+import ./rules/message { Answer }
+
+data Saved { desk: Desk, is_practice: Bool = false }
+Saved is Json
+
+var first_visit = Saved { desk: example.practice_desk(Clock.now()), is_practice: true }
+
+// The area `:unsent` outlasts a killed browser, which matters where the power may fail.
+live store = storage.slot("desk", @first_visit, area: :unsent)
+
+pub live desk = @store.value.desk
+pub live lanes = lanes_of(@desk)
+
+// Returns whether the change was made. The page offers only what the desk allows, so a refusal
+// means that the desk was changed in another tab, or that a button was pressed twice.
+fn change<E>(make_change: pure fn(edit Desk) fails E) -> ignorable Bool {
+  @store.change(saved => make_change(edit saved.desk)) catch _ {
+    toasts.show("That wasn't done, because the desk has changed meanwhile.", kind: :warning)
+    return false
+  }
+
+  true
+}
+
+pub fn release(number: Int) {
+  now = Clock.now()
+  change(it => it.release(number, now))
+}
+
+pub fn send(card: Card) {
+  now = Clock.now()
+  change(it => it.send(card.number, card.station, card.content, now))
+}
+
+pub fn answer(card: Card, answer: Answer) -> ignorable Bool {
+  change(it => it.answer(card.number, card.station, card.content, answer))
+}
