@@ -14,6 +14,7 @@
 }
 
 body { background: var(--paper) }
+h1, h2, h3, h4, p { margin: 0 }
 
 [data-urgency] { --chase: light-dark(#6b35c4, #c3a4ff) }
 [data-urgency="emergency"] { --urgency: light-dark(#c22219, #ff8577) }

@@ -1,16 +1,24 @@
 // The Relief Radio Message Desk. The rules are in rules/, and what's saved is in state.stet.
 import icons { Icon }
+import widgets/dialog
 import widgets/toasts
 import ./board { Board }
+import ./editor { Editor }
+import ./panels
 
 view Page() {
   <div class="desk">
     <header class="masthead dark">
       <h1><Icon name={icons.radio_tower}/>"Relief Radio " <span>"Message Desk"</span></h1>
+      <button class="primary" on.click={panels.write_message()}>
+        <Icon name={icons.plus}/>"New message"
+      </button>
     </header>
     <main>
       <Board/>
     </main>
+    if panels.editor is some(job) { <Editor job={job}/> }
+    <dialog.ConfirmDialog/>
     <toasts.ToastList/>
   </div>
 }

@@ -15,4 +15,4 @@
   background: var(--urgency);
 }
 
-.follow-up { display: inline-flex; align-items: center; gap: 0.25rem; background: var(--chase) }
+.follow-up { background: var(--chase) }

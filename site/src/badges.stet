@@ -1,5 +1,4 @@
 // The small labels that say what a card is, wherever it's shown.
-import icons { Icon }
 import ./rules/cards { Purpose }
 import ./rules/urgency { Urgency }
 
@@ -10,7 +9,7 @@ pub view UrgencyBadge(urgency: Urgency) {
 pub view PurposeBadge(purpose: Purpose) {
   match purpose {
     :original => {}
-    :correction => <span class="follow-up"><Icon name={icons.replace}/>"Correction"</span>
-    :cancellation => <span class="follow-up"><Icon name={icons.ban}/>"Cancellation"</span>
+    :correction => <span class="follow-up">"Correction"</span>
+    :cancellation => <span class="follow-up">"Cancellation"</span>
   }
 }

@@ -6,7 +6,7 @@ import ./rules/cards { Card }
 import ./rules/desk { Desk }
 import ./rules/example
 import ./rules/lanes { lanes_of }
-import ./rules/message { Answer }
+import ./rules/message { Answer, Form, Message }
 
 data Saved { desk: Desk, is_practice: Bool = false }
 Saved is Json
@@ -28,6 +28,22 @@ fn change<E>(make_change: pure fn(edit Desk) fails E) -> ignorable Bool {
   }
 
   true
+}
+
+pub fn write(form: Form, releases: Bool) -> Bool {
+  now = Clock.now()
+  change(it => {
+    number = it.draft(form, now)
+    if releases { it.release(number, now) }
+  })
+}
+
+pub fn revise(number: Int, seen: Message, form: Form, releases: Bool) -> Bool {
+  now = Clock.now()
+  change(it => {
+    it.revise(number, seen, form)
+    if releases { it.release(number, now) }
+  })
 }
 
 pub fn release(number: Int) {

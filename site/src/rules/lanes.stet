@@ -28,9 +28,9 @@ pub fn cards_at(desk: Desk, station: StationId) -> List<Card> {
   found
 }
 
-pub fn seconds_for(desk: Desk, card: Card) -> Int {
-  words = script.script_for(card, desk.messages[card.number - 1]).words()
-  script.reading_seconds(words, desk.stations[card.station].pace)
+fn timed(desk: Desk, card: Card) -> Item {
+  message = desk.messages[card.number - 1]
+  Item { card, seconds: script.seconds_for(card, message, desk.stations[card.station].pace) }
 }
 
 pub fn lane_for(desk: Desk, id: StationId) -> Lane {
@@ -50,7 +50,7 @@ pub fn lane_for(desk: Desk, id: StationId) -> Lane {
   station = desk.stations[id]
   cards = cards_at(desk, id)
   queued = cards.filter(card => card.stage == :queued)
-  items = queued.map(card => Item { card, seconds: seconds_for(desk, card) })
+  items = queued.map(card => timed(desk, card))
   queue = airtime.fill(airtime.in_order(items), station.schedule.seconds(), 0)
 
   Lane { id, station, cards, queue }

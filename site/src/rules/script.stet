@@ -25,10 +25,11 @@ pub fn script_for(card: Card, message: Message) -> Script {
 
   wording = message.wordings[index]
   kind = if card.purpose == :correction { "Correction to message" } else { "Message" }
+  sender = if wording.from.is_empty() { "" } else { " from {wording.from}," }
   length = word_count(wording.text).with_noun("word", "words")
 
   Script {
-    heading: "{kind} {card.number}, {card.urgency.name}, from {wording.from}, {length}.",
+    heading: "{kind} {card.number}, {card.urgency.name},{sender} {length}.",
     body: wording.text,
     ending: if card.purpose == :correction {
       "Discard the earlier wording. Over."
@@ -50,4 +51,8 @@ pub fn reading_seconds(words: Int, pace: Pace) -> Int {
   claim (result - seconds_to_answer - 1) * pace < words * 60
 
   (words * 60).ceil_div(pace) + seconds_to_answer
+}
+
+pub fn seconds_for(card: Card, message: Message, pace: Pace) -> Int {
+  reading_seconds(script_for(card, message).words(), pace)
 }

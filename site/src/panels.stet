@@ -1,0 +1,17 @@
+// Which dialogs are open. None of this is saved.
+import ./rules/message { Message }
+import ./state
+
+// `seen` is the message as it was when the editor opened.
+pub type Job = write | revise(number: Int, seen: Message)
+
+pub var editor: Job? = none
+
+pub fn write_message() { @editor = :write }
+
+pub fn revise_message(number: Int) {
+  seen = state.desk.message(number) else return
+  @editor = :revise(number, seen)
+}
+
+pub fn close_editor() { @editor = none }
