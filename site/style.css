@@ -10,13 +10,13 @@
   --paper: light-dark(#f3efe6, #171a19);
   --console: #11201f;
   --lamp: #ffc35c;
+  --chase: light-dark(#6b35c4, #c3a4ff);
   --gutter: clamp(0.75rem, 2vw, 1.75rem);
 }
 
 body { background: var(--paper) }
 h1, h2, h3, h4, p { margin: 0 }
 
-[data-urgency] { --chase: light-dark(#6b35c4, #c3a4ff) }
 [data-urgency="emergency"] { --urgency: light-dark(#c22219, #ff8577) }
 [data-urgency="priority"] { --urgency: light-dark(#a35800, #ffb84d) }
 [data-urgency="welfare"] { --urgency: light-dark(#14689f, #78c2f5) }

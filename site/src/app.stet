@@ -4,6 +4,7 @@ import widgets/dialog
 import widgets/toasts
 import ./board { Board }
 import ./editor { Editor }
+import ./message_sheet { MessageSheet }
 import ./panels
 
 view Page() {
@@ -17,6 +18,7 @@ view Page() {
     <main>
       <Board/>
     </main>
+    if panels.message is some(number) { <MessageSheet number={number}/> }
     if panels.editor is some(job) { <Editor job={job}/> }
     <dialog.ConfirmDialog/>
     <toasts.ToastList/>

@@ -1,5 +1,6 @@
 // The small labels that say what a card is, wherever it's shown.
 import ./rules/cards { Purpose }
+import ./rules/progress { Progress }
 import ./rules/urgency { Urgency }
 
 pub view UrgencyBadge(urgency: Urgency) {
@@ -12,4 +13,14 @@ pub view PurposeBadge(purpose: Purpose) {
     :correction => <span class="follow-up">"Correction"</span>
     :cancellation => <span class="follow-up">"Cancellation"</span>
   }
+}
+
+pub view ProgressBadge(progress: Progress) {
+  <span
+    class="badge progress"
+    class.success={progress.status == :delivered}
+    class.warning={progress.chasing > 0}
+  >
+    {progress.summary()}
+  </span>
 }

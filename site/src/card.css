@@ -23,6 +23,12 @@ header, footer { display: flex; flex-wrap: wrap; align-items: center; gap: 0.2re
 footer { margin-top: auto; justify-content: end }
 footer small { margin-inline-end: auto; font-size: 0.78rem; color: var(--muted-foreground) }
 
+/* The number's button covers the whole card, under the card's other buttons. */
+.serial { width: auto; font: 700 1rem var(--mono) }
+.serial::after { content: ""; position: absolute; inset: 0; cursor: pointer }
+.slip:hover { box-shadow: 0 2px 8px #00000026 }
+footer button { position: relative }
+
 .length { margin-inline-start: auto; font: 0.8rem var(--mono); color: var(--muted-foreground) }
 
 .text {

@@ -3,6 +3,7 @@ import widgets/relative_time { RelativeTime }
 import widgets/toasts
 import ./badges { PurposeBadge, UrgencyBadge }
 import ./format
+import ./panels
 import ./rules/cards { Card }
 import ./rules/script { script_for }
 import ./state
@@ -21,7 +22,13 @@ pub view CardView(card: Card, seconds: Int? = none) {
     class.chasing={card.purpose != :original}
   >
     <header>
-      <span class="serial">"#{card.number}"</span>
+      <button
+        class="plain serial"
+        aria-label="Open #{card.number}"
+        on.click={panels.show_message(card.number)}
+      >
+        "#{card.number}"
+      </button>
       if card.stage != :acknowledged { <UrgencyBadge urgency={card.urgency}/> }
       <PurposeBadge purpose={card.purpose}/>
       if seconds is some(length) {

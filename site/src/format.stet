@@ -6,6 +6,8 @@ pub fn clock(at: Moment) -> Text {
   "{of_day.hour.zero_pad(2)}:{of_day.minute.zero_pad(2)}"
 }
 
+pub fn day_and_clock(at: Moment) -> Text { "{time.date(at)} {clock(at)}" }
+
 pub fn minutes_and_seconds(seconds: Int) -> Text { "{seconds / 60}:{(seconds % 60).zero_pad(2)}" }
 
 expect clock(Moment.from_seconds(9 * 3600 + 5 * 60 + 59)) == "09:05"

@@ -12,3 +12,8 @@ pub fn lane(tab: BrowserTab, id: Int) -> Text {
     .map(name => pile(tab, id, name))
     .join(" | ")
 }
+
+// Opens a message's sheet from its card in one lane.
+pub fn open_card(tab: BrowserTab, number: Int, lane_id: Int) {
+  tab.click(css("#card-{number}-{lane_id} .serial"))
+}

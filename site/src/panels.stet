@@ -7,6 +7,12 @@ pub type Job = write | revise(number: Int, seen: Message)
 
 pub var editor: Job? = none
 
+// The number of the message whose sheet is open.
+pub var message: Int? = none
+
+pub fn show_message(number: Int) { @message = number }
+pub fn close_message() { @message = none }
+
 pub fn write_message() { @editor = :write }
 
 pub fn revise_message(number: Int) {

@@ -46,6 +46,10 @@ pub fn revise(number: Int, seen: Message, form: Form, releases: Bool) -> Bool {
   })
 }
 
+pub fn set_discarded(number: Int, is_discarded: Bool) -> ignorable Bool {
+  change(it => it.set_discarded(number, is_discarded))
+}
+
 pub fn release(number: Int) {
   now = Clock.now()
   change(it => it.release(number, now))

@@ -1,0 +1,114 @@
+// All about one message: its words, and what each station has been read.
+import icons { Icon }
+import widgets/dialog
+import widgets/toasts
+import ./badges { ProgressBadge, UrgencyBadge }
+import ./format
+import ./panels
+import ./rules/cards { card_for }
+import ./rules/message { Content, Message, Reading, StationId }
+import ./rules/progress { progress_of }
+import ./rules/script { word_count }
+import ./state
+
+pub view MessageSheet(number: Int) {
+  message = state.desk.message(number) else return
+  wording = message.wording()
+
+  <dialog.Sheet
+    side={:right}
+    class="message"
+    aria-label="Message #{number}"
+    on.close={panels.close_message()}
+  >
+    <header>
+      <h2>"Message " <span class="serial">"#{number}"</span></h2>
+      <UrgencyBadge urgency={message.urgency}/>
+      <button class="ghost icon end" aria-label="Close message" on.click={panels.close_message()}>
+        <Icon name={icons.x}/>
+      </button>
+    </header>
+    <p><ProgressBadge progress={progress_of(message, number, state.desk.stations.size)}/></p>
+    <figure
+      data-urgency={message.urgency.name}
+      class.void={message.phase is :canceled | :discarded}
+    >
+      <blockquote>{wording.text}</blockquote>
+      <figcaption>
+        if not wording.from.is_empty() { "From {wording.from} · " }
+        "{word_count(wording.text).with_noun("word", "words")} · {format.day_and_clock(message.filed_at)} UTC"
+      </figcaption>
+    </figure>
+    <div class="row"><Buttons number={number} message={message}/></div>
+    <h3>"Stations"</h3>
+    <ul class="trails">
+      for id, station in state.desk.stations key id {
+        <Trail number={number} message={message} id={id} call_sign={station.call_sign}/>
+      }
+    </ul>
+  </dialog.Sheet>
+}
+
+view Buttons(number: Int, message: Message) {
+  match message.phase {
+    :draft => {
+      <button class="primary" on.click={panels.revise_message(number)}>"Edit draft"</button>
+      <button on.click={discard(number)}>"Discard draft"</button>
+    }
+    :discarded => <button on.click={state.set_discarded(number, false)}>"Bring back"</button>
+    :released | :canceled => {}
+  }
+}
+
+action discard(number: Int) {
+  overlap if running
+
+  if not state.set_discarded(number, true) { return }
+  panels.close_message()
+  if await toasts.show_with_button("Draft #{number} is discarded.", "Undo") {
+    state.set_discarded(number, false)
+  }
+}
+
+// Each reading to one station, oldest first, and then what is still to be read.
+view Trail(number: Int, message: Message, id: StationId, call_sign: Str) {
+  card = card_for(message, number, id) else return
+  readings = message.readings.filter(reading => reading.station == id)
+
+  <li id="trail-{id}">
+    <b class="call-sign">{call_sign}</b>
+    <ol>
+      for i, reading in readings key i {
+        <li data-answer={reading.answer.name} class.outdated={reading.content != card.content}>
+          <b>{name_of(reading.content)}</b>
+          <small>{outcome_of(reading)}</small>
+        </li>
+      }
+      if card.stage is :drafted | :queued {
+        <li class="pending" class.chasing={card.purpose != :original}>
+          <b>{name_of(card.content)}</b>
+          <small>
+            if card.purpose == :correction { "Correction queued" } else { {card.stage.label} }
+          </small>
+        </li>
+      }
+    </ol>
+  </li>
+}
+
+fn name_of(content: Content) -> Text {
+  match content {
+    :wording(index) => "Wording {index + 1}"
+    :cancellation => "Cancellation"
+  }
+}
+
+fn outcome_of(reading: Reading) -> Text {
+  answer = match reading.answer {
+    :awaited => "no answer"
+    :acknowledged => "acknowledged"
+    :needs_repeat => "repeat needed"
+  }
+
+  "Read {format.clock(reading.at)}, {answer}"
+}

@@ -1,0 +1,47 @@
+// How far a message has got, over all its stations.
+import ./cards { card_for, is_delivered }
+import ./message { Message }
+
+pub table Status | label: Str {
+  draft          | "Draft"
+  discarded      | "Discarded"
+  under_way      | "Under way"
+  delivered      | "Delivered"
+  canceled       | "Canceled"
+}
+
+// `chasing` counts the follow-ups that haven't been acknowledged.
+pub data Progress { status: Status, intended: Int, acknowledged: Int, chasing: Int }
+
+pub fn progress_of(message: Message, number: Int, station_count: Size) -> Progress {
+  claim (result.status == :delivered) == is_delivered(message)
+
+  cards = List.filled_by(station_count, id => id).filter_map(id => card_for(message, number, id))
+  intended = cards.filter(card => card.content != :cancellation)
+
+  Progress {
+    status: match message.phase {
+      :draft => :draft
+      :discarded => :discarded
+      :released => if is_delivered(message) { :delivered } else { :under_way }
+      :canceled => :canceled
+    },
+    intended: intended.size,
+    acknowledged: intended.count(card => card.stage == :acknowledged),
+    chasing: cards.count(card => card.purpose != :original and card.stage != :acknowledged),
+  }
+}
+
+pub fn Progress.summary(self) -> Text {
+  counted = if @status == :under_way {
+    "{@acknowledged} of {@intended} acknowledged"
+  } else {
+    "{@status.label}"
+  }
+
+  if @chasing == 0 {
+    counted
+  } else {
+    "{counted}, {@chasing.with_noun("follow-up", "follow-ups")} open"
+  }
+}
