@@ -50,7 +50,7 @@ pub view CardView(card: Card, seconds: Int? = none) {
 }
 
 view Moves(card: Card) {
-  call_sign = state.desk.stations.get(card.station)?.call_sign else ""
+  call_sign = state.call_sign(card.station)
 
   match card.stage {
     :drafted => <Move
@@ -89,15 +89,14 @@ view Moves(card: Card) {
 }
 
 view Move(card: Card, label: Str, on.move, children: view()) {
-  fn press(click_count: Int) {
-    // The first click moves the card, so the second of a double click would land on the next one.
-    if click_count > 1 { return }
+  // The focus follows the card to its new pile.
+  fn press() {
     id = "card-{card.number}-{card.station}"
     on.move()
     Window.focus(id)
   }
 
-  <button class="small" aria-label={label} on.click={press(event.click_count)}>children()</button>
+  <button class="small" aria-label={label} on.click={press()}>children()</button>
 }
 
 // A slip here would count a message as delivered, so it can be taken back.

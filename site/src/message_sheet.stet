@@ -3,6 +3,8 @@ import icons { Icon }
 import widgets/dialog
 import widgets/toasts
 import ./badges { ProgressBadge, UrgencyBadge }
+import ./cancel_dialog { CancelDialog }
+import ./changes { WordingChange }
 import ./format
 import ./panels
 import ./rules/cards { card_for }
@@ -46,17 +48,30 @@ pub view MessageSheet(number: Int) {
         <Trail number={number} message={message} id={id} call_sign={station.call_sign}/>
       }
     </ul>
+    for index in reverse 1..message.wordings.size {
+      <h3>"From wording {index} to wording {index + 1}"</h3>
+      <WordingChange before={message.wordings[index - 1]} after={message.wordings[index]}/>
+    }
   </dialog.Sheet>
 }
 
 view Buttons(number: Int, message: Message) {
+  var is_canceling = false
+
+  if @is_canceling {
+    <CancelDialog number={number} message={message} on.close={@is_canceling = false}/>
+  }
   match message.phase {
     :draft => {
       <button class="primary" on.click={panels.revise_message(number)}>"Edit draft"</button>
       <button on.click={discard(number)}>"Discard draft"</button>
     }
     :discarded => <button on.click={state.set_discarded(number, false)}>"Bring back"</button>
-    :released | :canceled => {}
+    :released => {
+      <button class="primary" on.click={panels.revise_message(number)}>"Correct"</button>
+      <button on.click={@is_canceling = true}>"Cancel message"</button>
+    }
+    :canceled => {}
   }
 }
 

@@ -37,7 +37,6 @@ test "a draft can be edited, and queued from the form" {
   tab.type("Words to read", "No ferry today.")
   tab.click("To Marten")
   tab.click("Queue message")
-  tab.click("Close message")
   expect lane(tab, 2) == " | #3 #7 |  |  | " and lane(tab, 3) == " | #2 |  |  | #1"
   expect tab.texts(css("#card-7-2 .text")) == ["No ferry today."]
 }

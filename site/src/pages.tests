@@ -17,3 +17,9 @@ pub fn lane(tab: BrowserTab, id: Int) -> Text {
 pub fn open_card(tab: BrowserTab, number: Int, lane_id: Int) {
   tab.click(css("#card-{number}-{lane_id} .serial"))
 }
+
+pub fn begin_correction(tab: BrowserTab, number: Int, lane_id: Int, text: Str) {
+  open_card(tab, number, lane_id)
+  tab.click("Correct")
+  tab.type("Words to read", text)
+}

@@ -6,7 +6,7 @@ import ./rules/cards { Card }
 import ./rules/desk { Desk }
 import ./rules/example
 import ./rules/lanes { lanes_of }
-import ./rules/message { Answer, Form, Message }
+import ./rules/message { Answer, Form, Message, StationId }
 
 data Saved { desk: Desk, is_practice: Bool = false }
 Saved is Json
@@ -18,6 +18,8 @@ live store = storage.slot("desk", @first_visit, area: :unsent)
 
 pub live desk = @store.value.desk
 pub live lanes = lanes_of(@desk)
+
+pub fn call_sign(id: StationId) -> Text { @desk.stations.get(id)?.call_sign else "" }
 
 // Returns whether the change was made. The page offers only what the desk allows, so a refusal
 // means that the desk was changed in another tab, or that a button was pressed twice.
@@ -63,3 +65,5 @@ pub fn send(card: Card) {
 pub fn answer(card: Card, answer: Answer) -> ignorable Bool {
   change(it => it.answer(card.number, card.station, card.content, answer))
 }
+
+pub fn cancel(number: Int) -> Bool { change(it => it.cancel(number)) }

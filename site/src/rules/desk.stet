@@ -67,10 +67,7 @@ pub fn Desk.release(edit self, number: Int, now: Moment) {
 pub fn Desk.revise(edit self, number: Int, seen: Message, form: Form) {
   at = @place_of(number)
   @check_stations(form.to)
-  if @messages[at].phase != seen.phase or @messages[at].form() != seen.form() {
-    fail Stale.changed_elsewhere
-  }
-
+  if not @messages[at].reads_like(seen) { fail Stale.changed_elsewhere }
   @messages[at].revise(form)
 }
 

@@ -97,6 +97,11 @@ pub fn Message.form(self) -> Form {
   Form { from: @wording().from, text: @wording().text, urgency: @urgency, to: @to }
 }
 
+// Whether the two would look the same to someone who is editing them.
+pub fn Message.reads_like(self, other: Message) -> Bool {
+  @phase == other.phase and @form() == other.form()
+}
+
 pub fn Message.last_read_to(self, station: StationId) -> Reading? {
   @readings.last_where(reading => reading.station == station)
 }

@@ -1,0 +1,104 @@
+import test_tabs { css, open_tab, wait }
+import ./pages { begin_correction, lane, open_card, pile }
+
+with test_tabs
+
+// On the practice desk, Kestrel has acknowledged #3, Heron hasn't answered, and Otter is waiting.
+test "a correction chases those who may have heard it, and replaces the unsent copy" {
+  tab = open_tab("/")
+  begin_correction(tab, 3, 0, "No water truck today.")
+  expect tab.texts(css(".effects li > *")) == [
+    "Kestrel",
+    "Acknowledged it",
+    "Correction queued",
+    "Heron",
+    "May have heard it",
+    "Correction queued",
+    "Otter",
+    "Hasn't heard it",
+    "Unsent copy withdrawn, new wording queued",
+  ]
+
+  tab.click("Issue correction")
+  expect lane(tab, 0) == " | #6 #3 #5 | #4 |  | #1"
+  expect lane(tab, 1) == " | #2 #3 #5 |  |  | #1"
+  expect lane(tab, 2) == "#7 | #3 |  |  | "
+  expect [0, 1, 2].map(id => tab.count(css("#card-3-{id} .follow-up"))) == [1, 1, 0]
+  expect [0, 1, 2].all(id => tab.texts(css("#card-3-{id} .text")) == ["No water truck today."])
+  expect not tab.has_text(css(".board"), "Mill Bridge")
+}
+
+test "a cancellation chases the same stations, and leaves nothing for the third" {
+  tab = open_tab("/")
+  open_card(tab, 3, 0)
+  tab.click("Cancel message")
+  tab.click("Keep it")
+  expect pile(tab, 2, "planned") == "#3"
+
+  tab.click("Cancel message")
+  expect tab.texts(css(".effect"))
+    == ["Cancellation queued", "Cancellation queued", "Unsent copy withdrawn"]
+  tab.click("Cancel it")
+  expect tab.texts(css(".progress")) == ["Canceled, 2 follow-ups open"]
+  expect not tab.is_visible("Correct")
+  expect pile(tab, 2, "planned") == ""
+  expect tab.texts(css("#card-3-1 .text")) == ["Disregard message 3. Do not act on it."]
+}
+
+test "a delivered message stops being delivered when it's corrected" {
+  tab = open_tab("/")
+  open_card(tab, 1, 0)
+  expect tab.texts(css(".progress")) == ["Delivered"]
+  tab.click("Correct")
+  tab.type("Words to read", "Send your head count and fuel on hand at each morning contact.")
+  tab.click("Issue correction")
+  open_card(tab, 1, 0)
+  expect tab.texts(css(".progress")) == ["0 of 3 acknowledged, 3 follow-ups open"]
+  expect tab.texts(css(".wording-change del")) == ["evening"]
+  expect tab.texts(css(".wording-change ins")) == ["morning"]
+}
+
+test "a change of spacing alone isn't a correction" {
+  tab = open_tab("/")
+  begin_correction(tab, 5, 0, " Tell Amara Osei that her son  Kofi is safe at Ridge Road. ")
+  expect tab.is_disabled("Issue correction")
+  tab.click("Emergency")
+  expect tab.is_visible("No station has to be told anything new.")
+  tab.click("Issue correction")
+  expect pile(tab, 1, "planned") == "#5 #2"
+}
+
+test "an Undo that comes after a correction doesn't bring the old wording back" {
+  tab = open_tab("/")
+  tab.click("Acknowledged: #3 by Heron")
+  begin_correction(tab, 3, 0, "No water.")
+  tab.click("Issue correction")
+  tab.click("Undo")
+  expect lane(tab, 1) == " | #2 #3 #5 |  |  | #1"
+  expect tab.texts(css("#card-3-1 .text")) == ["No water."]
+}
+
+test "a copy that another tab sends while a correction is being typed is chased too" {
+  (writer, operator) = (open_tab("/"), open_tab("/"))
+  begin_correction(writer, 3, 0, "No water.")
+  operator.click("Mark sent: #3 to Otter")
+  wait(1s)
+  expect writer.texts(css(".effect"))
+    == ["Correction queued", "Correction queued", "Correction queued"]
+  writer.click("Issue correction")
+  wait(1s)
+  expect operator.texts(css("#card-3-2 .follow-up")) == ["Correction"]
+}
+
+test "of two tabs that correct one message, the later has to see the earlier's words" {
+  (first, second) = (open_tab("/"), open_tab("/"))
+  begin_correction(first, 3, 0, "No water.")
+  begin_correction(second, 3, 0, "Water at noon.")
+  first.click("Issue correction")
+  wait(1s)
+  expect second.is_disabled("Issue correction")
+  expect second.has_text(css(".alert.warning"), "It now reads: “No water.”")
+  second.click("Go on with mine")
+  second.click("Issue correction")
+  expect second.texts(css("#card-3-2 .text")) == ["Water at noon."]
+}

@@ -1,0 +1,26 @@
+.words { position: relative }
+.words small { position: absolute; top: 0; inset-inline-end: 0; color: var(--muted-foreground) }
+textarea { min-height: 5.5rem; font-size: 1.1rem }
+
+.choices { display: grid; grid-template-columns: repeat(auto-fill, minmax(8.5rem, 1fr)); gap: 0.5rem }
+
+.choice {
+  display: grid;
+  grid-template-columns: auto minmax(0, 1fr);
+  align-content: start;
+  align-items: center;
+  gap: 0.1rem 0.45rem;
+  padding: 0.5rem 0.6rem;
+  border: 1px solid var(--border);
+  border-radius: var(--radius);
+  cursor: pointer;
+}
+
+.choice input { margin: 0 }
+.choice b { color: var(--urgency, inherit) }
+.choice small { grid-column: 1 / -1; overflow-wrap: anywhere }
+
+.choice:has(:checked) {
+  border-color: var(--urgency, var(--ring));
+  background: color-mix(in oklab, var(--urgency, var(--ring)) 8%, transparent);
+}
