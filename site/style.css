@@ -31,3 +31,19 @@ h1, h2, h3, h4, p { margin: 0 }
 }
 
 .serial { font-family: var(--mono); font-weight: 700 }
+
+.eyebrow {
+  font-size: 0.72rem;
+  font-weight: 700;
+  letter-spacing: 0.1em;
+  text-transform: uppercase;
+  color: var(--muted-foreground);
+}
+
+.console { padding: 1rem 1.25rem; border: 1px solid #ffffff14; border-radius: 12px; background: var(--console) }
+.console header { display: flex; align-items: start; justify-content: space-between; gap: 1rem }
+.console h2 { font-size: 1.9rem }
+.console h2 small { display: inline-block; font-size: 0.95rem; font-weight: 400; letter-spacing: 0; color: var(--muted-foreground) }
+
+.countdown { display: grid; justify-items: end; white-space: nowrap }
+.countdown b { font: 700 2.1rem/1.15 var(--mono); color: var(--lamp); text-shadow: 0 0 1rem #ffc35c55 }

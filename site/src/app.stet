@@ -4,18 +4,23 @@ import widgets/dialog
 import widgets/toasts
 import ./board { Board }
 import ./editor { Editor }
+import ./format
 import ./message_sheet { MessageSheet }
+import ./next_contact { NextContact }
 import ./panels
+import ./timetable
 
 view Page() {
   <div class="desk">
     <header class="masthead dark">
       <h1><Icon name={icons.radio_tower}/>"Relief Radio " <span>"Message Desk"</span></h1>
+      <p class="clock wide-only">"{format.clock(timetable.now)} UTC"</p>
       <button class="primary" on.click={panels.write_message()}>
         <Icon name={icons.plus}/>"New message"
       </button>
     </header>
     <main>
+      if timetable.next_lane is some(lane) { <NextContact lane={lane}/> }
       <Board/>
     </main>
     if panels.message is some(number) { <MessageSheet number={number}/> }

@@ -1,6 +1,6 @@
 .board { display: grid; gap: 0.6rem }
 
-.stages, .lane { display: grid; grid-template-columns: 11.5rem 1fr 2.3fr 1.15fr 1fr }
+.stages, .lane { display: grid; grid-template-columns: 11.5rem 1fr 2.5fr 1.15fr 1fr }
 .stages > *, .lane > * { min-width: 0; padding: 0.65rem }
 
 .stages { position: sticky; top: 0; z-index: 2; margin-bottom: -0.5rem; background: var(--paper) }
@@ -17,13 +17,15 @@
 
 .lane { border: 1px solid var(--border); border-radius: 10px; background: var(--card) }
 .lane > header { display: flex; flex-direction: column; gap: 0.2rem; padding: 0.8rem; font-size: 0.87rem }
+.contact-time { margin-top: 0.4rem }
+.contact-time b { font-family: var(--mono) }
 h3 { font-size: 1.1rem }
 
 .pile { border-inline-start: 1px solid var(--border) }
 .queued { background: color-mix(in oklab, var(--paper) 45%, var(--card)) }
 
 ul, ol { display: grid; gap: 0.5rem; margin: 0; padding: 0; list-style: none }
-ol { grid-template-columns: repeat(auto-fill, minmax(min(14rem, 100%), 1fr)) }
+ol { grid-template-columns: repeat(auto-fill, minmax(min(13.5rem, 100%), 1fr)) }
 .pile > button { margin-top: 0.5rem }
 
 .aside { font-size: 0.85rem; color: var(--muted-foreground) }

@@ -1,8 +1,11 @@
 // The board has a lane for each station, and a column for each stage.
 import ./card { CardView }
+import ./format
+import ./gauge { Gauge }
 import ./rules/cards { Stage }
 import ./rules/lanes { Lane }
 import ./state
+import ./timetable
 
 const acknowledged_shown = 2
 
@@ -23,6 +26,8 @@ view LaneView(lane: Lane) {
     <header>
       <h3 class="call-sign">{lane.station.call_sign}</h3>
       <p class="muted">{lane.station.place}</p>
+      <p class="contact-time">"Next contact "<b>{format.clock(timetable.next_start(lane))}</b></p>
+      <Gauge lane={lane}/>
     </header>
     <Pile lane={lane} stage={:drafted}/>
     <Queue lane={lane}/>
@@ -43,8 +48,8 @@ view Pile(lane: Lane, stage: Stage) {
 }
 
 view Queue(lane: Lane) {
-  planned = lane.queue.filter(turn => turn.is_planned).map(turn => turn.item)
-  waiting = lane.queue.filter(turn => not turn.is_planned).map(turn => turn.item)
+  planned = lane.planned()
+  waiting = lane.waiting()
 
   <div class="pile queued">
     <h4>"Queued"</h4>

@@ -60,6 +60,14 @@ pub fn Lane.at_stage(self, stage: Stage) -> List<Card> {
   @cards.filter(card => card.stage == stage)
 }
 
+pub fn Lane.planned(self) -> List<Item> {
+  @queue.filter(turn => turn.is_planned).map(turn => turn.item)
+}
+
+pub fn Lane.waiting(self) -> List<Item> {
+  @queue.filter(turn => not turn.is_planned).map(turn => turn.item)
+}
+
 // A station that has stood down keeps its lane for as long as it is owed anything.
 pub fn Lane.is_shown(self) -> Bool {
   not @station.has_stood_down or @cards.any(card => card.stage != :acknowledged)

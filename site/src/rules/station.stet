@@ -51,3 +51,14 @@ pub fn Schedule.next_start(self, now: Moment, signed_off_at: Moment?) -> Moment 
   start = @start_after(now - @length())
   if signed_off_at is some(at) and start <= at <= now { @start_after(at) } else { start }
 }
+
+// Returns the start of each contact that falls, at least in part, between two moments.
+pub fn Schedule.starts_between(self, from: Moment, until: Moment) -> List<Moment> {
+  var starts = List<Moment>(), start = @start_after(from - @length())
+  while start < until {
+    starts.push(start)
+    start = @start_after(start)
+  }
+
+  starts
+}

@@ -19,6 +19,11 @@ test "a sign-off that a wrong clock put in the future hides no contact" {
   expect schedule.next_start(noon, noon + 48h) == noon + 10m
 }
 
+test "a stretch of time has the contact that was under way as it began" {
+  schedule = station("Kestrel", minute: 10).schedule
+  expect schedule.starts_between(noon + 11m, noon + 70m) == [noon + 10m, noon + 40m]
+}
+
 test "a contact can run over midnight" {
   at = time.TimeOfDay { hour: 23, minute: 58, second: 0, ms: 0 }
   schedule = Schedule { at, interval: :daily, minutes: 5 }

@@ -1,0 +1,37 @@
+// The console between contacts: who listens next, and what they will be read.
+import ./dial { Dial }
+import ./format
+import ./gauge { Gauge }
+import ./rules/lanes { Lane }
+import ./timetable
+
+pub view NextContact(lane: Lane) {
+  live start = timetable.next_start(lane)
+  live wait = timetable.seconds_until(@start)
+
+  <section class="console dark next" aria-label="Next contact">
+    <div class="summary">
+      <header>
+        <div>
+          <p class="eyebrow">"Next contact, {format.clock(@start)} UTC"</p>
+          <h2>
+            <span class="call-sign">{lane.station.call_sign}</span>" "
+            <small>{lane.station.place}</small>
+          </h2>
+        </div>
+        <p class="countdown">
+          <span class="eyebrow">
+            if @wait > 0 { "Starts in" } else { "Listening for" }
+          </span>
+          <b>
+            {format.countdown(
+              if @wait > 0 { @wait } else { @wait + lane.station.schedule.seconds() }
+            )}
+          </b>
+        </p>
+      </header>
+      <Gauge lane={lane} is_large={true}/>
+    </div>
+    <Dial/>
+  </section>
+}

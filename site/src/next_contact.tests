@@ -1,0 +1,56 @@
+import test_tabs { css, open_tab, wait }
+
+with test_tabs
+
+test "the console counts down to each contact, through it, and on to the next" {
+  tab = open_tab("/")
+  expect tab.texts(css(".contact-time b")) == ["09:04", "09:11", "09:18", "09:37"]
+  expect tab.texts(css(".next h2 .call-sign")) == ["Kestrel"]
+  expect tab.texts(css(".countdown *")) == ["Starts in", "4:00"]
+  wait(270s)
+  expect tab.texts(css(".countdown *")) == ["Listening for", "1:30"]
+  wait(90s)
+  expect tab.texts(css(".next h2 .call-sign")) == ["Heron"]
+  expect tab.texts(css(".countdown *")) == ["Starts in", "5:00"]
+  expect tab.texts(css("#lane-0 .contact-time b")) == ["09:34"]
+  expect tab.texts(css(".clock")) == ["09:06 UTC"]
+}
+
+test "each gauge adds up the cards that are planned, and draws them to scale" {
+  tab = open_tab("/")
+  expect tab.texts(css(".next .gauge p")) == ["1:16 of 2:00 filled, 1 left for later"]
+  expect tab.texts(css(".lane .gauge p"))
+    == ["1:16 of 2:00 filled", "1:25 of 3:00 filled", "0:41 of 2:00 filled", "0:38 of 3:00 filled"]
+  expect tab.texts(css(".next .bar span")) == ["#6", "#5"]
+
+  bar = tab.bounding_box(css(".next .bar"))
+  blocks = tab.bounding_boxes(css(".next .bar span"))
+  expect blocks.map(block => (120.0 * block.width / bar.width).round()) == [40.0, 36.0]
+}
+
+test "the dial puts each contact at its minute" {
+  tab = open_tab("/")
+  track = tab.bounding_box(css("#track-1"))
+  minute = track.width / 65.0
+  marks = tab.bounding_boxes(css("#track-1 span"))
+
+  // The dial begins at 08:55, and Heron listens for three minutes at 09:11 and at 09:41.
+  expect marks.map(mark => ((mark.x - track.x) / minute).round()) == [16.0, 46.0]
+  expect marks.map(mark => (mark.width / minute).round()) == [3.0, 3.0]
+  expect tab.count(css("#track-1 .loaded")) == 1
+}
+
+test "the gauge warns of a contact that runs over, and of an emergency that has no room" {
+  tab = open_tab("/")
+  for _ in 0..2 {
+    tab.click("New message")
+    tab.paste("Words to read", "word ".repeat(90))
+    tab.click("Emergency")
+    tab.click("To Otter")
+    tab.click("Queue message")
+  }
+
+  // The script has 96 words, and Otter copies 45 a minute.
+  expect tab.texts(css("#lane-2 .gauge p"))
+    == ["2:18 of 2:00 filled", "Runs over by 0:18", "No room for 1 emergency"]
+}

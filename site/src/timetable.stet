@@ -1,0 +1,18 @@
+// The time now, and when each station listens next.
+import ./rules/lanes { Lane }
+import ./state
+
+pub var now = Clock.now()
+
+task keep_time {
+  loop {
+    await sleep(Clock.now().round_down(1s) + 1s - Clock.now())
+    @now = Clock.now()
+  }
+}
+
+pub fn next_start(lane: Lane) -> Moment { lane.station.schedule.next_start(@now, none) }
+
+pub fn seconds_until(moment: Moment) -> Int { moment.seconds() - @now.seconds() }
+
+pub live next_lane: Lane? = state.lanes.min_by(lane => next_start(lane))
