@@ -11,7 +11,7 @@ task keep_time {
   }
 }
 
-pub fn next_start(lane: Lane) -> Moment { lane.station.schedule.next_start(@now, none) }
+pub fn next_start(lane: Lane) -> Moment { state.desk.next_start(lane.id, @now) }
 
 pub fn seconds_until(moment: Moment) -> Int { moment.seconds() - @now.seconds() }
 

@@ -1,15 +1,36 @@
 // The desk: its stations and its messages. This is the one value that the page saves.
 import json { Json }
-import ./message { Answer, Content, Form, Message, StationId, continues }
+import ./cards { card_for }
+import ./message { Answer, Content, Form, Message, Refusal, StationId, continues }
+import ./script
 import ./station { Station }
 
 // Why the desk didn't do something. Either can happen when another tab has changed it.
 pub type Stale = unknown | changed_elsewhere
 
+// The operator is on the air with one station. The contact is `seconds` long, of which the cards
+// that have been read were expected to take `spent`.
+pub data Contact {
+  station: StationId,
+  opened_at: Moment,
+  seconds: Size,
+  spent: Size = 0,
+  reading: OnAir? = none,
+}
+
+// The card that is being read, until the station's answer is recorded.
+pub data OnAir { number: Int, content: Content, since: Moment }
+
 // Nothing is ever removed from these lists, so a message's number is its place, counting from 1.
-pub type Desk { pub readonly stations: List<Station>, pub readonly messages: List<Message> }
+pub type Desk {
+  pub readonly stations: List<Station>,
+  pub readonly messages: List<Message>,
+  pub readonly contact: Contact? = none,
+  signed_off_at: Map<StationId, Moment> = Map(),
+}
   // Every station that a message concerns is on the desk, so each follow-up has a lane to go in.
   claim every message in @messages { is_within(message, @stations.size) }
+  claim if @contact is some(contact) { contact.station < @stations.size }
   // Whatever is done at the desk, it takes back nothing that has gone on the air.
   claim every method {
     old @stations.size <= @stations.size
@@ -79,10 +100,44 @@ pub fn Desk.cancel(edit self, number: Int) {
 pub fn Desk.send(edit self, number: Int, station: StationId, content: Content, now: Moment) {
   at = @place_of(number)
   @check_stations([station])
+  card = card_for(@messages[at], number, station) else fail Refusal.not_queued
+  seconds = script.seconds_for(card, @messages[at], @stations[station].pace)
   @messages[at].send(station, content, now)
+
+  if edit @contact is some(contact) and contact.station == station {
+    contact.spent += seconds
+    contact.reading = OnAir { number, content, since: now }
+  }
 }
 
 pub fn Desk.answer(edit self, number: Int, station: StationId, content: Content, answer: Answer) {
   at = @place_of(number)
   @messages[at].answer(station, content, answer)
+  if @contact?.station == station and @contact?.reading?.number == number { @move_on() }
+}
+
+pub fn Desk.next_start(self, id: StationId, now: Moment) -> Moment {
+  @stations[id].schedule.next_start(now, @signed_off_at.get(id))
+}
+
+// A contact that's opened late has only what is left of its time. An extra call has all of it.
+pub fn Desk.open_contact(edit self, station: StationId, now: Moment) {
+  @check_stations([station])
+  if @contact is not none { fail Stale.changed_elsewhere }
+  late = max(0, now.seconds() - @next_start(station, now).seconds())
+  @contact = Contact {
+    station,
+    opened_at: now,
+    seconds: @stations[station].schedule.seconds() - late,
+  }
+}
+
+// Ends the reading. Its card stays sent, so the station still counts as having heard it.
+pub fn Desk.move_on(edit self) {
+  if edit @contact is some(contact) { contact.reading = none }
+}
+
+pub fn Desk.sign_off(edit self, now: Moment) {
+  contact = @contact.take() else return
+  @signed_off_at[contact.station] = now
 }

@@ -24,3 +24,26 @@ test "a desk is read back as it was saved, but not if a station has gone missing
   expect json.try_decode<Desk>(saved.replace(`"station":2`, `"station":3`)) is none
   expect json.try_decode<Desk>(saved.replace(`"wording":0`, `"wording":1`)) is none
 }
+
+test "a contact that's opened late is shorter, and signing off moves on to the next" {
+  var desk = three_stations()
+  desk.open_contact(0, noon + 10m + 45s)
+  expect desk.contact?.seconds == 75
+  expect desk.open_contact(1, noon + 11m) fails Stale.changed_elsewhere
+  desk.sign_off(noon + 11m)
+  expect desk.next_start(0, noon + 11m) == noon + 40m
+  desk.open_contact(0, noon + 11m)
+  expect desk.contact?.seconds == 120
+}
+
+test "only what is read to the station on the air uses up its contact" {
+  var desk = three_stations()
+  queue(edit desk, "Ten tents", [0, 1])
+  desk.open_contact(0, noon)
+  desk.send(1, 0, :wording(0), noon)
+  desk.send(1, 1, :wording(0), noon)
+  desk.answer(1, 1, :wording(0), :acknowledged)
+  expect desk.contact?.spent == 20 and desk.contact?.reading?.number == 1
+  desk.answer(1, 0, :wording(0), :acknowledged)
+  expect desk.contact?.reading is none
+}

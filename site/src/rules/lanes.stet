@@ -6,8 +6,16 @@ import ./message { StationId }
 import ./script
 import ./station { Station }
 
-// `queue` has the queued cards again, in the order in which they are to be read.
-pub data Lane { key id: StationId, station: Station, cards: List<Card>, queue: List<Turn> }
+// `queue` has the queued cards again, in the order in which they are to be read. It fills a
+// contact of `seconds`, of which some are `spent` if the station is on the air.
+pub data Lane {
+  key id: StationId,
+  station: Station,
+  cards: List<Card>,
+  queue: List<Turn>,
+  seconds: Int,
+  spent: Int,
+}
 
 pub fn cards_at(desk: Desk, station: StationId) -> List<Card> {
   // A lane has each card that a message has for its station, and no other.
@@ -51,9 +59,14 @@ pub fn lane_for(desk: Desk, id: StationId) -> Lane {
   cards = cards_at(desk, id)
   queued = cards.filter(card => card.stage == :queued)
   items = queued.map(card => timed(desk, card))
-  queue = airtime.fill(airtime.in_order(items), station.schedule.seconds(), 0)
+  (seconds, spent) = match desk.contact {
+    some(contact) if contact.station == id => (Int(contact.seconds), Int(contact.spent))
+    else => (station.schedule.seconds(), 0)
+  }
 
-  Lane { id, station, cards, queue }
+  queue = airtime.fill(airtime.in_order(items), seconds, spent)
+
+  Lane { id, station, cards, queue, seconds, spent }
 }
 
 pub fn Lane.at_stage(self, stage: Stage) -> List<Card> {

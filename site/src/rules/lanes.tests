@@ -27,3 +27,13 @@ test "a station that has stood down gets its lane back for a correction" {
   correct(edit desk, 1, "Two tents")
   expect lanes_of(desk).map(lane => lane.id) == [0, 1, 2]
 }
+
+test "an emergency that comes during a contact takes the time that is left" {
+  var desk = three_stations()
+  for _ in 0..2 { queue(edit desk, "word ".repeat(32), [0]) }
+  desk.open_contact(0, noon)
+  desk.send(1, 0, :wording(0), noon)
+  expect queue_at(desk, 0) == [(2, 50, true)]
+  queue(edit desk, "word ".repeat(3), [0], urgency: :emergency)
+  expect queue_at(desk, 0) == [(3, 21, true), (2, 50, false)]
+}
