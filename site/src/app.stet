@@ -7,7 +7,9 @@ import ./editor { Editor }
 import ./format
 import ./message_sheet { MessageSheet }
 import ./next_contact { NextContact }
+import ./on_air { OnAirConsole }
 import ./panels
+import ./state
 import ./timetable
 
 view Page() {
@@ -20,7 +22,11 @@ view Page() {
       </button>
     </header>
     <main>
-      if timetable.next_lane is some(lane) { <NextContact lane={lane}/> }
+      if state.desk.contact is some(contact) {
+        <OnAirConsole contact={contact}/>
+      } else if timetable.next_lane is some(lane) {
+        <NextContact lane={lane}/>
+      }
       <Board/>
     </main>
     if panels.message is some(number) { <MessageSheet number={number}/> }

@@ -19,6 +19,7 @@
 .lane > header { display: flex; flex-direction: column; gap: 0.2rem; padding: 0.8rem; font-size: 0.87rem }
 .contact-time { margin-top: 0.4rem }
 .contact-time b { font-family: var(--mono) }
+.tools { display: flex; gap: 0.25rem; margin-top: 0.4rem }
 h3 { font-size: 1.1rem }
 
 .pile { border-inline-start: 1px solid var(--border) }

@@ -1,7 +1,9 @@
 // The board has a lane for each station, and a column for each stage.
+import icons { Icon }
 import ./card { CardView }
 import ./format
 import ./gauge { Gauge }
+import ./panels
 import ./rules/cards { Stage }
 import ./rules/lanes { Lane }
 import ./state
@@ -26,8 +28,24 @@ view LaneView(lane: Lane) {
     <header>
       <h3 class="call-sign">{lane.station.call_sign}</h3>
       <p class="muted">{lane.station.place}</p>
-      <p class="contact-time">"Next contact "<b>{format.clock(timetable.next_start(lane))}</b></p>
+      <p class="contact-time">
+        if state.desk.contact?.station == lane.id {
+          <b class="danger">"On the air"</b>
+        } else {
+          "Next contact "<b>{format.clock(timetable.next_start(lane))}</b>
+        }
+      </p>
       <Gauge lane={lane}/>
+      <div class="tools">
+        <button
+          class="small"
+          aria-label="Call {lane.station.call_sign} now"
+          disabled={state.desk.contact is not none}
+          on.click={panels.go_on_air(lane.id)}
+        >
+          <Icon name={icons.mic}/>"Call now"
+        </button>
+      </div>
     </header>
     <Pile lane={lane} stage={:drafted}/>
     <Queue lane={lane}/>
@@ -60,7 +78,7 @@ view Queue(lane: Lane) {
       }
     </ol>
     if not waiting.is_empty() {
-      <p class="cut">"No room in the next contact"</p>
+      <p class="cut">"Waiting for a later contact"</p>
       <ol class="waiting">
         for item in waiting key item.card.number {
           <CardView card={item.card} seconds={item.seconds}/>

@@ -40,6 +40,14 @@ test "an acknowledgment can be undone, and a copy can be queued for a repeat" {
   expect lane(tab, 1) == " | #2 #3 #5 |  |  | #1"
 }
 
+test "undoing an acknowledgment doesn't drop a repeat that was asked for later" {
+  tab = open_tab("/")
+  tab.click("Acknowledged: #3 by Heron")
+  tab.click("Repeat #3 to Heron")
+  tab.click("Undo")
+  expect pile(tab, 1, "planned") == "#2 #3 #5"
+}
+
 test "a double click sends one card, and not the one that slides into its place" {
   tab = open_tab("/")
   tab.double_click("Mark sent: #6 to Kestrel")

@@ -1,6 +1,5 @@
 // One card on the board, with the buttons that move it on.
 import widgets/relative_time { RelativeTime }
-import widgets/toasts
 import ./badges { PurposeBadge, UrgencyBadge }
 import ./format
 import ./panels
@@ -79,7 +78,7 @@ view Moves(card: Card) {
         <Move
           card={card}
           label="Acknowledged: #{card.number} by {call_sign}"
-          on.move={acknowledge(card, call_sign)}
+          on.move={state.acknowledge(card)}
         >
           "Acknowledged"
         </Move>
@@ -97,13 +96,4 @@ view Move(card: Card, label: Str, on.move, children: view()) {
   }
 
   <button class="small" aria-label={label} on.click={press()}>children()</button>
-}
-
-// A slip here would count a message as delivered, so it can be taken back.
-pub action acknowledge(card: Card, call_sign: Text) {
-  overlap if running
-
-  if not state.answer(card, :acknowledged) { return }
-  notice = "{call_sign} acknowledged #{card.number}."
-  if await toasts.show_with_button(notice, "Undo", kind: :success) { state.answer(card, :awaited) }
 }

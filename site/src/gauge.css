@@ -19,6 +19,7 @@
   transition: width 0.3s;
 }
 
+.bar .spent { background: var(--input) }
 .bar .chasing { background: var(--chase) }
 .large { font-size: 0.9rem }
 .large .bar { height: 1.7rem }

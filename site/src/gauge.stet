@@ -3,19 +3,22 @@ import ./format
 import ./rules/lanes { Lane }
 
 pub view Gauge(lane: Lane, is_large: Bool = false) {
-  length = lane.station.schedule.seconds()
+  length = lane.seconds
   planned = lane.planned()
-  filled = planned.sum(item => item.seconds)
+  filled = lane.spent + planned.sum(item => item.seconds)
   waiting = lane.waiting()
   emergencies = waiting.count(item => item.card.urgency == :emergency)
 
   <div class="gauge" class.large={is_large}>
     <div class="bar" aria-hidden="true">
+      if lane.spent > 0 {
+        <span class="spent" style.width="{percent(lane.spent, max(length, filled))}%"></span>
+      }
       for item in planned key item.card.number {
         <span
           data-urgency={item.card.urgency.name}
           class.chasing={item.card.purpose != :original}
-          style.width="{100.0 * F64(item.seconds) / F64(max(length, filled))}%"
+          style.width="{percent(item.seconds, max(length, filled))}%"
         >
           if is_large { "#{item.card.number}" }
         </span>
@@ -33,3 +36,5 @@ pub view Gauge(lane: Lane, is_large: Bool = false) {
     }
   </div>
 }
+
+fn percent(part: Int, whole: Int) -> F64 { 100.0 * F64(part) / F64(whole) }

@@ -1,7 +1,9 @@
 // The console between contacts: who listens next, and what they will be read.
+import icons { Icon }
 import ./dial { Dial }
 import ./format
 import ./gauge { Gauge }
+import ./panels
 import ./rules/lanes { Lane }
 import ./timetable
 
@@ -31,6 +33,9 @@ pub view NextContact(lane: Lane) {
         </p>
       </header>
       <Gauge lane={lane} is_large={true}/>
+      <button class="primary" on.click={panels.go_on_air(lane.id)}>
+        <Icon name={icons.mic}/>"Go on air"
+      </button>
     </div>
     <Dial/>
   </section>

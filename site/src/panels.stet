@@ -1,5 +1,5 @@
 // Which dialogs are open. None of this is saved.
-import ./rules/message { Message }
+import ./rules/message { Message, StationId }
 import ./state
 
 // `seen` is the message as it was when the editor opened.
@@ -21,3 +21,8 @@ pub fn revise_message(number: Int) {
 }
 
 pub fn close_editor() { @editor = none }
+
+pub fn go_on_air(station: StationId) {
+  state.open_contact(station)
+  Window.focus("on-air")
+}

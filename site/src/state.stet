@@ -66,4 +66,29 @@ pub fn answer(card: Card, answer: Answer) -> ignorable Bool {
   change(it => it.answer(card.number, card.station, card.content, answer))
 }
 
+// A wrong click here would count a message as delivered, so it can be taken back.
+pub action acknowledge(card: Card) {
+  overlap if running
+
+  if not answer(card, :acknowledged) { return }
+  notice = "{call_sign(card.station)} acknowledged #{card.number}."
+  if not await toasts.show_with_button(notice, "Undo", kind: :success) { return }
+
+  // A repeat that has been asked for since then has to stay queued.
+  latest = @desk.message(card.number)?.last_read_to(card.station)?.answer
+  if latest == :acknowledged { answer(card, :awaited) }
+}
+
 pub fn cancel(number: Int) -> Bool { change(it => it.cancel(number)) }
+
+pub fn open_contact(station: StationId) {
+  now = Clock.now()
+  change(it => it.open_contact(station, now))
+}
+
+pub fn move_on() { change(it => it.move_on()) }
+
+pub fn sign_off() {
+  now = Clock.now()
+  change(it => it.sign_off(now))
+}

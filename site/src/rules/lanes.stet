@@ -1,7 +1,7 @@
 // The board: a lane of cards for each station, with its next contact filled.
 import ./airtime { Item, Turn }
 import ./cards { Card, Stage, card_for }
-import ./desk { Desk }
+import ./desk { Desk, OnAir }
 import ./message { StationId }
 import ./script
 import ./station { Station }
@@ -79,6 +79,11 @@ pub fn Lane.planned(self) -> List<Item> {
 
 pub fn Lane.waiting(self) -> List<Item> {
   @queue.filter(turn => not turn.is_planned).map(turn => turn.item)
+}
+
+// It's none if the message has been corrected or canceled since the reading began.
+pub fn Lane.card_on_air(self, reading: OnAir) -> Card? {
+  @cards.first_where(card => card.number == reading.number and card.content == reading.content)
 }
 
 // A station that has stood down keeps its lane for as long as it is owed anything.

@@ -1,0 +1,34 @@
+.on-air { display: grid; grid-template-columns: minmax(0, 1fr) 25rem; gap: 0.9rem 1.5rem; outline: none; scroll-margin: 5rem }
+header { grid-column: 1 / -1 }
+
+.lamp { width: fit-content; padding: 0.1rem 0.55rem; border-radius: 4px; background: #d42a1e; color: #fff; box-shadow: 0 0 1rem #ff4a3a88 }
+.overtime b { color: #ff8577; text-shadow: none }
+
+.stage {
+  display: grid;
+  align-content: space-between;
+  gap: 1.2rem;
+  min-height: 14rem;
+  padding: 1.1rem 1.25rem;
+  border-radius: 8px;
+  background: #0a1413;
+}
+
+.stage button { min-height: 2.7rem; padding-inline: 1.1rem }
+.up-next { display: grid; gap: 0.5rem }
+.preview { font-size: 1.3rem; color: var(--muted-foreground); overflow-wrap: anywhere }
+
+.stop h3 { font-size: 2rem; color: #ff8577 }
+.stop p { font-size: 1.15rem }
+
+.order { display: flex; flex-direction: column; gap: 0.6rem }
+.order > button { margin-top: auto }
+
+ul { max-height: 13rem; margin: 0; padding: 0; overflow: auto; list-style: none }
+li { display: flex; flex-wrap: wrap; align-items: center; gap: 0.2rem 0.5rem; margin: 0; padding: 0.35rem 0; border-top: 1px solid #ffffff14 }
+li small { margin-inline-start: auto; color: var(--muted-foreground) }
+
+@media (width < 900px) {
+  .on-air { grid-template-columns: minmax(0, 1fr) }
+  .stage { padding: 0.8rem }
+}

@@ -1,0 +1,148 @@
+// The console during a contact. It takes the operator through the plan, a card at a time.
+import ./badges { PurposeBadge, UrgencyBadge }
+import ./format
+import ./gauge { Gauge }
+import ./prompter { Prompter }
+import ./rules/cards { Card }
+import ./rules/desk { Contact, OnAir }
+import ./rules/lanes { Lane, lane_for }
+import ./rules/script { script_for }
+import ./state
+import ./timetable
+
+pub view OnAirConsole(contact: Contact) {
+  live lane = lane_for(state.desk, contact.station)
+  live left = min(contact.seconds, contact.seconds + timetable.seconds_until(contact.opened_at))
+
+  <section id="on-air" class="console dark on-air" aria-label="On the air" tabindex="-1">
+    <header>
+      <div>
+        <p class="eyebrow lamp">"On the air"</p>
+        <h2>
+          <span class="call-sign">{@lane.station.call_sign}</span>" "
+          <small>{@lane.station.place}</small>
+        </h2>
+      </div>
+      <p class="countdown" class.overtime={@left < 0}>
+        <span class="eyebrow">
+          if @left < 0 { "Over time by" } else { "Time left" }
+        </span>
+        <b>{format.countdown(@left.abs())}</b>
+      </p>
+    </header>
+    <div class="stage">
+      if contact.reading is some(reading) {
+        <Reading lane={@lane} reading={reading}/>
+      } else {
+        <UpNext lane={@lane} left={@left}/>
+      }
+    </div>
+    <div class="order">
+      <Gauge lane={@lane} is_large={true}/>
+      <RunningOrder lane={@lane} is_reading={contact.reading is not none}/>
+      <button on.click={state.sign_off()}>"Sign off"</button>
+    </div>
+  </section>
+}
+
+view Reading(lane: Lane, reading: OnAir) {
+  if lane.card_on_air(reading) is some(card) and state.desk.message(card.number) is some(message) {
+    <Prompter
+      key={reading.since}
+      script={script_for(card, message)}
+      pace={lane.station.pace}
+      since={reading.since}
+    />
+    <div class="row">
+      <button class="primary" on.click={state.acknowledge(card)}>"They acknowledged"</button>
+      <button on.click={state.move_on()}>"No answer"</button>
+      <button on.click={state.answer(card, :needs_repeat)}>"Needs a repeat"</button>
+    </div>
+  } else {
+    <div class="stop" role="alert">
+      <h3>"Stop reading"</h3>
+      <p>
+        "#{reading.number} changed while you were reading it. {lane.station.call_sign} may have heard part of it, so a follow-up is queued."
+      </p>
+    </div>
+    <div class="row"><button class="primary" on.click={state.move_on()}>"Go on"</button></div>
+  }
+}
+
+view UpNext(lane: Lane, left: Int) {
+  if lane.planned().first() is some(item)
+      and state.desk.message(item.card.number) is some(message) {
+    <div class="up-next">
+      <p class="row">
+        <span class="eyebrow">"Up next"</span>
+        <span class="serial">"#{item.card.number}"</span>
+        <UrgencyBadge urgency={item.card.urgency}/>
+        <PurposeBadge purpose={item.card.purpose}/>
+      </p>
+      <p class="preview">{script_for(item.card, message).body}</p>
+    </div>
+    <div class="row">
+      <button class="primary" on.click={state.send(item.card)}>
+        "Start reading #{item.card.number}"
+      </button>
+      if item.seconds > left {
+        <small class="warning">
+          "It takes {format.minutes_and_seconds(item.seconds)}, which is more than is left."
+        </small>
+      } else {
+        <small class="muted">"It counts as sent from the moment you start."</small>
+      }
+    </div>
+  } else {
+    <p class="preview">
+      if lane.queue.is_empty() {
+        "Nothing is left to read."
+      } else {
+        "That's all that fits in this contact."
+      }
+    </p>
+  }
+}
+
+// The rest of the queue, which may be read out of turn, and the cards that still need an answer.
+view RunningOrder(lane: Lane, is_reading: Bool) {
+  <ul aria-label="Running order">
+    for turn in lane.queue key turn.item.card.number {
+      card = turn.item.card
+      <li class.later={not turn.is_planned}>
+        <Title card={card}/>
+        <small>
+          if not turn.is_planned { "no room, " } {format.minutes_and_seconds(turn.item.seconds)}
+        </small>
+        <button
+          class="small"
+          aria-label="Read #{card.number} now"
+          disabled={is_reading}
+          on.click={state.send(card)}
+        >
+          "Read"
+        </button>
+      </li>
+    }
+    for card in lane.at_stage(:sent) key card.number {
+      if state.desk.contact?.reading?.number == card.number { continue }
+      <li class="unanswered">
+        <Title card={card}/>
+        <small>"no answer yet"</small>
+        <button
+          class="small"
+          aria-label="Acknowledged #{card.number} now"
+          on.click={state.acknowledge(card)}
+        >
+          "Acknowledged"
+        </button>
+      </li>
+    }
+  </ul>
+}
+
+view Title(card: Card) {
+  <span class="serial">"#{card.number}"</span>
+  <UrgencyBadge urgency={card.urgency}/>
+  <PurposeBadge purpose={card.purpose}/>
+}

@@ -1,0 +1,90 @@
+import test_tabs { css, open_tab, wait }
+import ./pages { begin_correction, lane, pile }
+
+with test_tabs
+
+test "a contact goes through its plan, and leaves the rest for later" {
+  tab = open_tab("/")
+  wait(4m)
+  tab.click("Go on air")
+  expect tab.texts(css(".countdown *")) == ["Time left", "2:00"]
+  expect tab.texts(css(".order li small")) == ["0:40", "0:36", "no room, 0:54"]
+
+  tab.click("Start reading #6")
+  expect pile(tab, 0, "sent") == "#6"
+  expect tab.texts(css(".prompter p")) == [
+    "Message 6, emergency, from Air desk, 16 words.",
+    "Helicopter lands on the football field in 40 minutes for two stretcher patients. Clear the field.",
+    "Over.",
+  ]
+
+  tab.click("They acknowledged")
+  tab.click("Start reading #5")
+  tab.click("No answer")
+  expect tab.is_visible("That's all that fits in this contact.")
+  expect tab.texts(css(".unanswered .serial")) == ["#5"]
+  tab.click("Sign off")
+  expect lane(tab, 0) == " | #4 |  | #5 | #6 #3"
+  expect tab.texts(css(".next h2 .call-sign")) == ["Heron"]
+}
+
+test "the prompter keeps the station's pace, even over a reload" {
+  tab = open_tab("/")
+  tab.click("Go on air")
+  tab.click("Start reading #6")
+  expect tab.texts(css(".now")) == ["Message"]
+
+  // At 50 words a minute, ten words take 12 seconds.
+  wait(12500ms)
+  tab.reload()
+  expect tab.texts(css(".now")) == ["on"]
+  wait(17s)
+  expect tab.texts(css(".now")) == ["Over."]
+}
+
+test "a correction stops the reading, and chases it in the same contact" {
+  tab = open_tab("/")
+  tab.click("Go on air")
+  tab.click("Start reading #6")
+  begin_correction(tab, 6, 0, "The helicopter is not coming.")
+  tab.click("Issue correction")
+  expect tab.is_visible("Stop reading") and not tab.has_text(css("main"), "football")
+  tab.click("Go on")
+  tab.click("Start reading #6")
+  expect tab.texts(css(".prompter p")) == [
+    "Correction to message 6, emergency, from Air desk, 5 words.",
+    "The helicopter is not coming.",
+    "Discard the earlier wording. Over.",
+  ]
+}
+
+test "a repeat takes time from the cards behind it" {
+  tab = open_tab("/")
+  tab.click("Go on air")
+  for _ in 0..2 {
+    tab.click("Start reading #6")
+    tab.click("Needs a repeat")
+  }
+
+  expect pile(tab, 0, "planned") == "#6" and pile(tab, 0, "waiting") == "#5 #4"
+  expect tab.texts(css(".order .gauge p")) == ["2:00 of 2:00 filled, 2 left for later"]
+}
+
+test "signing off in the middle of a reading leaves the card sent" {
+  tab = open_tab("/")
+  tab.click("Call Heron now")
+  expect tab.is_disabled("Call Otter now")
+  tab.click("Read #5 now")
+  tab.click("Sign off")
+  expect lane(tab, 1) == " | #2 |  | #3 #5 | #1"
+}
+
+test "a late start has less time, and the console says when it has run out" {
+  tab = open_tab("/")
+  wait(5m)
+  tab.click("Go on air")
+  expect pile(tab, 0, "planned") == "#6"
+  wait(65s)
+  expect tab.texts(css(".countdown *")) == ["Over time by", "0:05"]
+  expect tab.is_visible("It takes 0:40, which is more than is left.")
+}
