@@ -2,6 +2,7 @@
 import icons { Icon }
 import widgets/dialog
 import widgets/toasts
+import widgets/tooltips
 import ./board { Board }
 import ./editor { Editor }
 import ./format
@@ -10,6 +11,7 @@ import ./next_contact { NextContact }
 import ./on_air { OnAirConsole }
 import ./panels
 import ./state
+import ./station_dialog { StationDialog }
 import ./timetable
 
 view Page() {
@@ -31,7 +33,13 @@ view Page() {
     </main>
     if panels.message is some(number) { <MessageSheet number={number}/> }
     if panels.editor is some(job) { <Editor job={job}/> }
+    match panels.station {
+      some(:add) => <StationDialog id={none}/>
+      some(:change(id)) => <StationDialog id={id}/>
+      none => {}
+    }
     <dialog.ConfirmDialog/>
+    <tooltips.Tooltips/>
     <toasts.ToastList/>
   </div>
 }

@@ -20,6 +20,15 @@ pub view Board() {
       }
     </div>
     for lane in state.lanes { <LaneView lane={lane}/> }
+    <footer class="row">
+      <button on.click={panels.add_station()}><Icon name={icons.plus}/>"Add station"</button>
+      for id, station in state.desk.stations key id {
+        if state.lanes.any(lane => lane.id == id) { continue }
+        <button class="ghost" on.click={panels.change_station(id)}>
+          "{station.call_sign} (stood down)"
+        </button>
+      }
+    </footer>
   </div>
 }
 
@@ -28,6 +37,7 @@ view LaneView(lane: Lane) {
     <header>
       <h3 class="call-sign">{lane.station.call_sign}</h3>
       <p class="muted">{lane.station.place}</p>
+      if lane.station.has_stood_down { <p class="warning">"Stood down"</p> }
       <p class="contact-time">
         if state.desk.contact?.station == lane.id {
           <b class="danger">"On the air"</b>
@@ -44,6 +54,14 @@ view LaneView(lane: Lane) {
           on.click={panels.go_on_air(lane.id)}
         >
           <Icon name={icons.mic}/>"Call now"
+        </button>
+        <button
+          class="small ghost icon"
+          aria-label="Edit {lane.station.call_sign}"
+          data-tip="Edit station"
+          on.click={panels.change_station(lane.id)}
+        >
+          <Icon name={icons.settings_2}/>
         </button>
       </div>
     </header>

@@ -13,6 +13,14 @@ pub var message: Int? = none
 pub fn show_message(number: Int) { @message = number }
 pub fn close_message() { @message = none }
 
+pub type StationJob = add | change(StationId)
+
+pub var station: StationJob? = none
+
+pub fn add_station() { @station = :add }
+pub fn change_station(id: StationId) { @station = :change(id) }
+pub fn close_station() { @station = none }
+
 pub fn write_message() { @editor = :write }
 
 pub fn revise_message(number: Int) {

@@ -7,6 +7,7 @@ import ./rules/desk { Desk }
 import ./rules/example
 import ./rules/lanes { lanes_of }
 import ./rules/message { Answer, Form, Message, StationId }
+import ./rules/station { Station }
 
 data Saved { desk: Desk, is_practice: Bool = false }
 Saved is Json
@@ -91,4 +92,13 @@ pub fn move_on() { change(it => it.move_on()) }
 pub fn sign_off() {
   now = Clock.now()
   change(it => it.sign_off(now))
+}
+
+// `id` is none for a new station.
+pub fn save_station(id: StationId?, station: Station) -> Bool {
+  change(it => if id is some(known) {
+    it.change_station(known, station)
+  } else {
+    it.add_station(station)
+  })
 }

@@ -1,0 +1,65 @@
+import test_tabs { css, open_tab }
+import ./pages { begin_correction, pile }
+
+with test_tabs
+
+test "a new station gets a lane and a place in the timetable" {
+  tab = open_tab("/")
+  tab.click("Add station")
+  tab.type("Call sign", "Plover")
+  tab.type("One contact is at (UTC)", "14:32")
+  tab.type("It repeats", "Every 30 minutes")
+  tab.type("Minutes in a contact", "5")
+  tab.click("Save station")
+  expect tab.texts(css("#lane-4 .contact-time b")) == ["09:02"]
+  expect tab.texts(css(".next h2 .call-sign")) == ["Plover"]
+  expect tab.texts(css(".next .gauge p")) == ["0:00 of 5:00 filled"]
+}
+
+test "each mistake in the form gets a sentence" {
+  tab = open_tab("/")
+  tab.click("Add station")
+  tab.click("Save station")
+  expect tab.is_visible("Give the station a call sign.")
+  tab.type("Call sign", " HERON")
+  tab.click("Save station")
+  expect tab.is_visible("Another station has that call sign.")
+  tab.type("Call sign", "Plover")
+  tab.type("Minutes in a contact", "61")
+  tab.click("Save station")
+  expect tab.is_visible("A contact has to end before the next begins.")
+  tab.type("Minutes in a contact", "3")
+  tab.type("Words copied a minute", "0")
+  tab.click("Save station")
+  expect tab.count(css(".lane")) == 4
+}
+
+test "a faster pace lets more into the contact" {
+  tab = open_tab("/")
+  tab.click("Edit Kestrel")
+  tab.type("Words copied a minute", "60")
+  tab.click("Save station")
+  expect pile(tab, 0, "planned") == "#6 #5 #4"
+  expect tab.texts(css("#lane-0 .length")) == ["0:35", "0:31", "0:46"]
+}
+
+test "a station that has stood down is still chased" {
+  tab = open_tab("/")
+  tab.click("Edit Marten")
+  tab.click("Stood down")
+  tab.click("Save station")
+  tab.click(css("#card-7-3 button", text: "Queue"))
+  for number in [2, 7] {
+    tab.click("Mark sent: #{number} to Marten")
+    tab.click("Acknowledged: #{number} by Marten")
+  }
+
+  expect tab.count(css("#lane-3")) == 0 and tab.is_visible("Marten (stood down)")
+  tab.click("New message")
+  expect tab.is_visible("To Otter") and not tab.is_visible("To Marten")
+  tab.click("Close")
+
+  begin_correction(tab, 1, 0, "Send no more counts.")
+  tab.click("Issue correction")
+  expect pile(tab, 3, "planned") == "#1"
+}
