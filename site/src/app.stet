@@ -1,18 +1,28 @@
 // The Relief Radio Message Desk. The rules are in rules/, and what's saved is in state.stet.
 import icons { Icon }
 import widgets/dialog
+import widgets/tabs
 import widgets/toasts
 import widgets/tooltips
 import ./board { Board }
 import ./editor { Editor }
 import ./format
+import ./message_list { MessageList }
 import ./message_sheet { MessageSheet }
 import ./next_contact { NextContact }
 import ./on_air { OnAirConsole }
 import ./panels
 import ./state
 import ./station_dialog { StationDialog }
+import ./tally { Tally }
 import ./timetable
+
+table Screen | label: Str {
+  board      | "Board"
+  messages   | "Messages"
+}
+
+var screen = Screen.board
 
 view Page() {
   <div class="desk">
@@ -29,7 +39,7 @@ view Page() {
       } else if timetable.next_lane is some(lane) {
         <NextContact lane={lane}/>
       }
-      <Board/>
+      <Workspace/>
     </main>
     if panels.message is some(number) { <MessageSheet number={number}/> }
     if panels.editor is some(job) { <Editor job={job}/> }
@@ -42,4 +52,25 @@ view Page() {
     <tooltips.Tooltips/>
     <toasts.ToastList/>
   </div>
+}
+
+view Workspace() {
+  <div class="switcher">
+    <tabs.Tabs
+      id="screens"
+      aria-label="Screens"
+      items={Screen.all}
+      selected={@screen}
+      on.select={@screen = value}
+    >
+      view label(choice) { {choice.label} }
+    </tabs.Tabs>
+    <Tally/>
+  </div>
+  <tabs.Panel id="screens" class="screen">
+    match @screen {
+      :board => <Board/>
+      :messages => <div class="sheet-of-paper"><MessageList/></div>
+    }
+  </tabs.Panel>
 }
