@@ -7,6 +7,7 @@ import widgets/tooltips
 import ./board { Board }
 import ./editor { Editor }
 import ./format
+import ./log_table { LogTable }
 import ./message_list { MessageList }
 import ./message_sheet { MessageSheet }
 import ./next_contact { NextContact }
@@ -20,6 +21,7 @@ import ./timetable
 table Screen | label: Str {
   board      | "Board"
   messages   | "Messages"
+  log        | "Log"
 }
 
 var screen = Screen.board
@@ -71,6 +73,7 @@ view Workspace() {
     match @screen {
       :board => <Board/>
       :messages => <div class="sheet-of-paper"><MessageList/></div>
+      :log => <div class="sheet-of-paper"><LogTable/></div>
     }
   </tabs.Panel>
 }

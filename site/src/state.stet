@@ -44,7 +44,7 @@ pub fn write(form: Form, releases: Bool) -> Bool {
 pub fn revise(number: Int, seen: Message, form: Form, releases: Bool) -> Bool {
   now = Clock.now()
   change(it => {
-    it.revise(number, seen, form)
+    it.revise(number, seen, form, now)
     if releases { it.release(number, now) }
   })
 }
@@ -64,7 +64,8 @@ pub fn send(card: Card) {
 }
 
 pub fn answer(card: Card, answer: Answer) -> ignorable Bool {
-  change(it => it.answer(card.number, card.station, card.content, answer))
+  now = Clock.now()
+  change(it => it.answer(card.number, card.station, card.content, answer, now))
 }
 
 // A wrong click here would count a message as delivered, so it can be taken back.
@@ -80,7 +81,10 @@ pub action acknowledge(card: Card) {
   if latest == :acknowledged { answer(card, :awaited) }
 }
 
-pub fn cancel(number: Int) -> Bool { change(it => it.cancel(number)) }
+pub fn cancel(number: Int) -> Bool {
+  now = Clock.now()
+  change(it => it.cancel(number, now))
+}
 
 pub fn open_contact(station: StationId) {
   now = Clock.now()

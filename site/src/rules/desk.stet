@@ -1,6 +1,7 @@
 // The desk: its stations and its messages. This is the one value that the page saves.
 import json { Json }
-import ./cards { card_for }
+import ./cards { card_for, is_delivered }
+import ./log { Entry }
 import ./message { Answer, Content, Form, Message, Refusal, StationId, continues }
 import ./script
 import ./station { Station }
@@ -26,6 +27,7 @@ pub type Desk {
   pub readonly stations: List<Station>,
   pub readonly messages: List<Message>,
   pub readonly contact: Contact? = none,
+  pub readonly log: List<Entry> = [],
   signed_off_at: Map<StationId, Moment> = Map(),
 }
   // Every station that a message concerns is on the desk, so each follow-up has a lane to go in.
@@ -82,19 +84,26 @@ pub fn Desk.set_discarded(edit self, number: Int, is_discarded: Bool) {
 pub fn Desk.release(edit self, number: Int, now: Moment) {
   at = @place_of(number)
   @messages[at].release(now)
+  @log.push(Entry { at: now, event: :queued, number, content: :wording(@messages[at].current()) })
 }
 
 // `seen` is the message as the writer found it, so that one correction can't silently undo another.
-pub fn Desk.revise(edit self, number: Int, seen: Message, form: Form) {
+pub fn Desk.revise(edit self, number: Int, seen: Message, form: Form, now: Moment) {
   at = @place_of(number)
   @check_stations(form.to)
   if not @messages[at].reads_like(seen) { fail Stale.changed_elsewhere }
+  before = copy @messages[at]
   @messages[at].revise(form)
+  if before.phase == :released {
+    @log.append(log.entries_for_change(before, @messages[at], number, @stations.size, now))
+  }
 }
 
-pub fn Desk.cancel(edit self, number: Int) {
+pub fn Desk.cancel(edit self, number: Int, now: Moment) {
   at = @place_of(number)
+  before = copy @messages[at]
   @messages[at].cancel()
+  @log.append(log.entries_for_change(before, @messages[at], number, @stations.size, now))
 }
 
 pub fn Desk.send(edit self, number: Int, station: StationId, content: Content, now: Moment) {
@@ -103,6 +112,7 @@ pub fn Desk.send(edit self, number: Int, station: StationId, content: Content, n
   card = card_for(@messages[at], number, station) else fail Refusal.not_queued
   seconds = script.seconds_for(card, @messages[at], @stations[station].pace)
   @messages[at].send(station, content, now)
+  @log.push(Entry { at: now, event: :sent, number, station, content })
 
   if edit @contact is some(contact) and contact.station == station {
     contact.spent += seconds
@@ -110,9 +120,22 @@ pub fn Desk.send(edit self, number: Int, station: StationId, content: Content, n
   }
 }
 
-pub fn Desk.answer(edit self, number: Int, station: StationId, content: Content, answer: Answer) {
+pub fn Desk.answer(
+  edit self,
+  number: Int,
+  station: StationId,
+  content: Content,
+  answer: Answer,
+  now: Moment,
+) {
   at = @place_of(number)
+  was_delivered = is_delivered(@messages[at])
   @messages[at].answer(station, content, answer)
+  @log.push(Entry { at: now, event: log.event_for(answer), number, station, content })
+  if is_delivered(@messages[at]) and not was_delivered {
+    @log.push(Entry { at: now, event: :delivered, number })
+  }
+
   if @contact?.station == station and @contact?.reading?.number == number { @move_on() }
 }
 
@@ -130,6 +153,8 @@ pub fn Desk.open_contact(edit self, station: StationId, now: Moment) {
     opened_at: now,
     seconds: @stations[station].schedule.seconds() - late,
   }
+
+  @log.push(Entry { at: now, event: :on_air, station })
 }
 
 // Ends the reading. Its card stays sent, so the station still counts as having heard it.
@@ -140,4 +165,5 @@ pub fn Desk.move_on(edit self) {
 pub fn Desk.sign_off(edit self, now: Moment) {
   contact = @contact.take() else return
   @signed_off_at[contact.station] = now
+  @log.push(Entry { at: now, event: :off_air, station: contact.station })
 }

@@ -3,7 +3,7 @@ import ./helpers { correct, form, noon, queue, three_stations }
 test "a message can't name a station that isn't on the desk" {
   var desk = three_stations()
   expect desk.draft(form("Ten tents", [3]), noon) fails Stale.unknown
-  expect desk.cancel(1) fails Stale.unknown
+  expect desk.cancel(1, noon) fails Stale.unknown
 }
 
 test "a correction that was begun before another one is refused" {
@@ -11,7 +11,7 @@ test "a correction that was begun before another one is refused" {
   queue(edit desk, "Ten tents", [0])
   seen = copy desk.messages[0]
   correct(edit desk, 1, "Two tents")
-  expect desk.revise(1, seen, form("Ten cots", [0])) fails Stale.changed_elsewhere
+  expect desk.revise(1, seen, form("Ten cots", [0]), noon) fails Stale.changed_elsewhere
   expect desk.messages[0].wording().text == "Two tents"
 }
 
@@ -42,8 +42,8 @@ test "only what is read to the station on the air uses up its contact" {
   desk.open_contact(0, noon)
   desk.send(1, 0, :wording(0), noon)
   desk.send(1, 1, :wording(0), noon)
-  desk.answer(1, 1, :wording(0), :acknowledged)
+  desk.answer(1, 1, :wording(0), :acknowledged, noon)
   expect desk.contact?.spent == 20 and desk.contact?.reading?.number == 1
-  desk.answer(1, 0, :wording(0), :acknowledged)
+  desk.answer(1, 0, :wording(0), :acknowledged, noon)
   expect desk.contact?.reading is none
 }

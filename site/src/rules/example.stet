@@ -75,7 +75,7 @@ fn add_traffic(edit desk: Desk, now: Moment) {
 
   seen = copy desk.messages[road - 1]
   text = "Quarry Lane is closed to trucks. Use Ridge Road for all runs to Millbrook."
-  desk.revise(road, seen, Form { ..seen.form(), text })
+  desk.revise(road, seen, Form { ..seen.form(), text }, now - 8m)
 
   _ = queue(
     edit desk,
@@ -124,5 +124,5 @@ fn queue(
 fn read_to(edit desk: Desk, number: Int, station: StationId, at: Moment, answer: Answer) {
   card = card_for(desk.messages[number - 1], number, station) else panic("it has no such card")
   desk.send(number, station, card.content, at)
-  desk.answer(number, station, card.content, answer)
+  if answer != :awaited { desk.answer(number, station, card.content, answer, at) }
 }

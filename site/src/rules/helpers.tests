@@ -40,5 +40,5 @@ pub fn queue(edit desk: Desk, text: Str, to: List<StationId>, urgency: Urgency =
 
 pub fn correct(edit desk: Desk, number: Int, text: Str) {
   seen = copy desk.messages[number - 1]
-  desk.revise(number, seen, Form { ..seen.form(), text })
+  desk.revise(number, seen, Form { ..seen.form(), text }, noon)
 }

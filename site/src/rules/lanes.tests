@@ -22,7 +22,7 @@ test "a station that has stood down gets its lane back for a correction" {
   desk.send(1, 1, :wording(0), noon)
   desk.change_station(1, Station { ..desk.stations[1], has_stood_down: true })
   expect lanes_of(desk).map(lane => lane.id) == [0, 1, 2]
-  desk.answer(1, 1, :wording(0), :acknowledged)
+  desk.answer(1, 1, :wording(0), :acknowledged, noon)
   expect lanes_of(desk).map(lane => lane.id) == [0, 2]
   correct(edit desk, 1, "Two tents")
   expect lanes_of(desk).map(lane => lane.id) == [0, 1, 2]

@@ -1,0 +1,69 @@
+// The log, newest first, to search or to download.
+import browser
+import csv
+import fields
+import icons { Icon }
+import extra/data_table { DataTable }
+import ./format
+import ./rules/desk { Desk }
+import ./rules/log { Entry }
+import ./state
+
+data Row { line: Int, time: Text, event: Text, message: Int?, station: Text, words: Text }
+pub Row is fields.Fields
+
+fn rows_of(desk: Desk) -> List<Row> {
+  var rows = List<Row>()
+  for line, entry in desk.log {
+    rows.push(Row {
+      line,
+      time: format.day_and_clock(entry.at),
+      event: entry.event.label,
+      message: entry.number,
+      station: if entry.station is some(id) {
+        desk.stations.get(id)?.call_sign else ""
+      } else {
+        ""
+      },
+      words: words_of(desk, entry) else "",
+    })
+  }
+
+  rows
+}
+
+// These are the words as they were then, which may have been replaced since.
+fn words_of(desk: Desk, entry: Entry) -> Text? {
+  message = try desk.message(try entry.number)
+  :wording(index) = try entry.content else return "Cancellation"
+  wording = try message.wordings.get(index)
+  "Wording {index + 1}: {wording.text}"
+}
+
+fn download() {
+  var out = csv.Writer.for_people(',')
+  out.write_row(["Time (UTC)", "Event", "Message", "Station", "Words"])
+  for row in rows_of(state.desk) {
+    number = if row.message is some(known) { "{known}" } else { "" }
+    out.write_row([row.time, row.event, number, row.station, row.words])
+  }
+
+  Files.download(File([out.take_text()], "radio-log.csv"))
+}
+
+pub view LogTable() {
+  live columns = [
+    data_table.column("time", "Time (UTC)", cell_class: "time"),
+    data_table.column("event", "Event", filter: true, cell_class: "event"),
+    data_table.column("message", "Message"),
+    data_table.column("station", "Station", filter: true),
+    data_table.column("words", "Words", sortable: false, cell_class: "wording"),
+  ]
+  live table = data_table.table(rows_of(state.desk).reversed(), row => "{row.line}", @columns)
+
+  <DataTable table={@table} label="Log" empty="Nothing has happened yet.">
+    view buttons() {
+      <button on.click={download()}><Icon name={icons.download}/>"Download log"</button>
+    }
+  </DataTable>
+}
