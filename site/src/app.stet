@@ -5,18 +5,22 @@ import widgets/tabs
 import widgets/toasts
 import widgets/tooltips
 import ./board { Board }
+import ./desk_dialog { DeskDialog }
 import ./editor { Editor }
 import ./format
 import ./log_table { LogTable }
 import ./message_list { MessageList }
 import ./message_sheet { MessageSheet }
 import ./next_contact { NextContact }
+import ./notices { Notices, Welcome }
 import ./on_air { OnAirConsole }
 import ./panels
 import ./state
 import ./station_dialog { StationDialog }
 import ./tally { Tally }
 import ./timetable
+
+claim before state.replace_desk(_, _) { dialog.confirm returned true }
 
 table Screen | label: Str {
   board      | "Board"
@@ -31,17 +35,21 @@ view Page() {
     <header class="masthead dark">
       <h1><Icon name={icons.radio_tower}/>"Relief Radio " <span>"Message Desk"</span></h1>
       <p class="clock wide-only">"{format.clock(timetable.now)} UTC"</p>
-      <button class="primary" on.click={panels.write_message()}>
+      <button class="ghost" on.click={panels.show_desk()}>"Your desk"</button>
+      <button class="primary" disabled={not state.can_write} on.click={panels.write_message()}>
         <Icon name={icons.plus}/>"New message"
       </button>
     </header>
     <main>
+      <Notices/>
       if state.desk.contact is some(contact) {
         <OnAirConsole contact={contact}/>
       } else if timetable.next_lane is some(lane) {
         <NextContact lane={lane}/>
+      } else {
+        <Welcome/>
       }
-      <Workspace/>
+      if not state.desk.stations.is_empty() { <Workspace/> }
     </main>
     if panels.message is some(number) { <MessageSheet number={number}/> }
     if panels.editor is some(job) { <Editor job={job}/> }
@@ -50,6 +58,7 @@ view Page() {
       some(:change(id)) => <StationDialog id={id}/>
       none => {}
     }
+    if panels.shows_desk { <DeskDialog/> }
     <dialog.ConfirmDialog/>
     <tooltips.Tooltips/>
     <toasts.ToastList/>

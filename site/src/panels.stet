@@ -21,6 +21,14 @@ pub fn add_station() { @station = :add }
 pub fn change_station(id: StationId) { @station = :change(id) }
 pub fn close_station() { @station = none }
 
+pub var shows_desk = false
+
+pub fn show_desk() { @shows_desk = true }
+
+pub fn close_all() {
+  (@editor, @message, @station, @shows_desk) = (none, none, none, false)
+}
+
 pub fn write_message() { @editor = :write }
 
 pub fn revise_message(number: Int) {

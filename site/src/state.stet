@@ -15,10 +15,14 @@ Saved is Json
 var first_visit = Saved { desk: example.practice_desk(Clock.now()), is_practice: true }
 
 // The area `:unsent` outlasts a killed browser, which matters where the power may fail.
-live store = storage.slot("desk", @first_visit, area: :unsent)
+live store = storage.slot("desk", @first_visit, area: :unsent, shows_notice: false)
 
 pub live desk = @store.value.desk
 pub live lanes = lanes_of(@desk)
+pub live can_write = @desk.stations.any(station => not station.has_stood_down)
+pub live is_practice = @store.value.is_practice
+pub live is_unreadable = @store.is_unreadable
+pub live has_save_failed = @store.has_failed
 
 pub fn call_sign(id: StationId) -> Text { @desk.stations.get(id)?.call_sign else "" }
 
@@ -106,3 +110,5 @@ pub fn save_station(id: StationId?, station: Station) -> Bool {
     it.add_station(station)
   })
 }
+
+pub fn replace_desk(desk: Desk, is_practice: Bool) { @store.set(Saved { desk, is_practice }) }

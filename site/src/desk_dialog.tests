@@ -1,0 +1,76 @@
+import test_tabs { css, open_tab, wait }
+import ./pages { lane, pile }
+
+with test_tabs
+
+test "the practice desk offers a correction to try" {
+  tab = open_tab("/")
+  tab.click("Correct #3")
+  tab.type("Words to read", "Water truck reaches Mill Bridge at 1600.")
+  tab.click("Issue correction")
+  expect tab.count(css(".slip .follow-up")) == 3 and not tab.is_visible("Correct #3")
+}
+
+test "an empty desk is set up from nothing, and its messages count from 1" {
+  tab = open_tab("/")
+  tab.click("Start my own desk")
+  tab.click("Keep this one")
+  expect tab.count(css(".lane")) == 4
+  tab.click("Start my own desk")
+  tab.click("Replace desk")
+  tab.reload()
+  expect tab.is_disabled("New message") and not tab.is_visible("Start my own desk")
+
+  tab.click("Add the first station")
+  tab.type("Call sign", "Plover")
+  tab.click("Save station")
+  tab.click("Messages")
+  expect tab.is_visible("No message has been written yet.")
+  tab.click("Log")
+  expect tab.is_visible("Nothing has happened yet.")
+  tab.click("Board")
+  tab.click("New message")
+  tab.type("Words to read", "Radio check.")
+  tab.click("To Plover")
+  tab.click("Queue message")
+  expect lane(tab, 0) == " | #1 |  |  | "
+}
+
+test "a backup hands the desk to another browser, and a damaged one is refused" {
+  tab = open_tab("/")
+  tab.click("Mark sent: #3 to Otter")
+  tab.click("Your desk")
+  tab.click("Download a backup")
+  backup = tab.downloads()[0].text()
+
+  relief = open_tab("/", browser: "relief")
+  relief.add_file(
+    "bad.json",
+    "application/json",
+    backup.replace(`"station":2`, `"station":9`).bytes,
+  )
+  relief.add_file("good.json", "application/json", backup.bytes)
+  relief.click("Your desk")
+  relief.type(css("input[type=file]"), "bad.json")
+  expect relief.is_visible("That file isn't a backup of a desk, or it's damaged.")
+  relief.type(css("input[type=file]"), "good.json")
+  relief.click("Replace desk")
+  expect pile(relief, 2, "sent") == "#3"
+}
+
+test "the page says so when the saved desk can't be read" {
+  tab = open_tab("/")
+  tab.store(:unsent, "desk", "not a desk")
+  tab.reload()
+  expect tab.has_text(css(".alert"), "can't be read")
+}
+
+test "when the browser can't save, the page says so, and still remembers what was read" {
+  tab = open_tab("/")
+  tab.set_storage_full(true)
+  tab.click("Mark sent: #3 to Otter")
+  tab.click("Mark sent: #6 to Kestrel")
+  wait(1s)
+  expect tab.is_visible("Download a backup now")
+  expect pile(tab, 2, "sent") == "#3" and pile(tab, 0, "sent") == "#6"
+}
