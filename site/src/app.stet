@@ -8,6 +8,8 @@ import ./board { Board }
 import ./desk_dialog { DeskDialog }
 import ./editor { Editor }
 import ./format
+import ./help { Help }
+import ./keys
 import ./log_table { LogTable }
 import ./message_list { MessageList }
 import ./message_sheet { MessageSheet }
@@ -31,10 +33,11 @@ table Screen | label: Str {
 var screen = Screen.board
 
 view Page() {
-  <div class="desk">
+  <div class="desk" on.keydown={keys.press(event)}>
     <header class="masthead dark">
       <h1><Icon name={icons.radio_tower}/>"Relief Radio " <span>"Message Desk"</span></h1>
       <p class="clock wide-only">"{format.clock(timetable.now)} UTC"</p>
+      <button class="ghost" on.click={panels.show_help()}>"Help"</button>
       <button class="ghost" on.click={panels.show_desk()}>"Your desk"</button>
       <button class="primary" disabled={not state.can_write} on.click={panels.write_message()}>
         <Icon name={icons.plus}/>"New message"
@@ -59,6 +62,7 @@ view Page() {
       none => {}
     }
     if panels.shows_desk { <DeskDialog/> }
+    if panels.shows_help { <Help/> }
     <dialog.ConfirmDialog/>
     <tooltips.Tooltips/>
     <toasts.ToastList/>

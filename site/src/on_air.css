@@ -32,3 +32,14 @@ li small { margin-inline-start: auto; color: var(--muted-foreground) }
   .on-air { grid-template-columns: minmax(0, 1fr) }
   .stage { padding: 0.8rem }
 }
+
+@media (hover: hover) {
+  [aria-keyshortcuts]::after {
+    content: attr(aria-keyshortcuts) / "";
+    padding: 0 0.35rem;
+    border: 1px solid;
+    border-radius: 4px;
+    font: 0.75rem/1.5 var(--mono);
+    opacity: 0.65;
+  }
+}

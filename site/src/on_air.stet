@@ -54,9 +54,13 @@ view Reading(lane: Lane, reading: OnAir) {
       since={reading.since}
     />
     <div class="row">
-      <button class="primary" on.click={state.acknowledge(card)}>"They acknowledged"</button>
-      <button on.click={state.move_on()}>"No answer"</button>
-      <button on.click={state.answer(card, :needs_repeat)}>"Needs a repeat"</button>
+      <button class="primary" aria-keyshortcuts="A" on.click={state.acknowledge(card)}>
+        "They acknowledged"
+      </button>
+      <button aria-keyshortcuts="X" on.click={state.move_on()}>"No answer"</button>
+      <button aria-keyshortcuts="P" on.click={state.answer(card, :needs_repeat)}>
+        "Needs a repeat"
+      </button>
     </div>
   } else {
     <div class="stop" role="alert">
@@ -65,7 +69,9 @@ view Reading(lane: Lane, reading: OnAir) {
         "#{reading.number} changed while you were reading it. {lane.station.call_sign} may have heard part of it, so a follow-up is queued."
       </p>
     </div>
-    <div class="row"><button class="primary" on.click={state.move_on()}>"Go on"</button></div>
+    <div class="row">
+      <button class="primary" aria-keyshortcuts="X" on.click={state.move_on()}>"Go on"</button>
+    </div>
   }
 }
 
@@ -82,7 +88,7 @@ view UpNext(lane: Lane, left: Int) {
       <p class="preview">{script_for(item.card, message).body}</p>
     </div>
     <div class="row">
-      <button class="primary" on.click={state.send(item.card)}>
+      <button class="primary" aria-keyshortcuts="R" on.click={state.send(item.card)}>
         "Start reading #{item.card.number}"
       </button>
       if item.seconds > left {

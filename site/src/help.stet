@@ -1,0 +1,34 @@
+// How the desk works, in an operator's words.
+import widgets/dialog
+import widgets/shortcuts
+import ./keys
+import ./panels
+import ./rules/script { seconds_to_answer }
+
+pub view Help() {
+  <dialog.Dialog class="help" aria-label="How the desk works" on.close={panels.close_all()}>
+    <div class="stack">
+      <h2>"How the desk works"</h2>
+      <p>
+        "Write a message and queue it. Each of its stations gets a card, which moves along that station's lane as you read it and hear the answer. Click a card to correct or cancel its message."
+      </p>
+      <h3>"What always holds"</h3>
+      <ul>
+        <li>"A wording that has been replaced is never queued again."</li>
+        <li>
+          "Every station that you began to read it to gets a follow-up, whether or not it answered."
+        </li>
+        <li>
+          "A message is delivered only when all its stations have acknowledged the current wording."
+        </li>
+      </ul>
+      <h3>"How a contact is filled"</h3>
+      <p>
+        "The most urgent cards go first, and the oldest of those. Each takes its words at the station's pace, and {seconds_to_answer} seconds for the answer. One that doesn't fit waits, and shorter ones fill the gap. The first in line always goes, even if it runs over."
+      </p>
+      <h3>"Keys"</h3>
+      <shortcuts.Sheet commands={keys.commands}/>
+      <div class="row"><button class="end" on.click={panels.close_all()}>"Close"</button></div>
+    </div>
+  </dialog.Dialog>
+}
