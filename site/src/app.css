@@ -19,5 +19,11 @@ main > :global(*) { min-width: 0 }
 .switcher :global([role="tablist"]) { border: 0; box-shadow: none }
 .screen { margin: 0; padding: 0 }
 
-.sheet-of-paper { padding: 1rem; border: 1px solid var(--border); border-radius: 10px; background: var(--card) }
+.sheet-of-paper { --background: var(--card); padding: 1rem; border: 1px solid var(--border); border-radius: 10px; background: var(--card) }
 .sheet-of-paper :global(td.wording) { min-width: min(22rem, 50vw); white-space: normal; overflow-wrap: anywhere }
+
+@media (width < 600px) {
+  .switcher { border: 0 }
+  h1 { flex-basis: 100% }
+  .masthead .primary { margin-inline-start: auto }
+}

@@ -54,7 +54,7 @@ view Page() {
       }
       if not state.desk.stations.is_empty() { <Workspace/> }
     </main>
-    if panels.message is some(number) { <MessageSheet number={number}/> }
+    if panels.message is some(number) and panels.editor is none { <MessageSheet number={number}/> }
     if panels.editor is some(job) { <Editor job={job}/> }
     match panels.station {
       some(:add) => <StationDialog id={none}/>

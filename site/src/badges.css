@@ -16,3 +16,5 @@
 }
 
 .follow-up { background: var(--chase) }
+
+.progress { height: auto; white-space: normal }

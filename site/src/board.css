@@ -1,6 +1,6 @@
 .board { display: grid; gap: 0.6rem }
 
-.stages, .lane { display: grid; grid-template-columns: 11.5rem 1fr 2.5fr 1.15fr 1fr }
+.stages, .lane { display: grid; grid-template-columns: 11rem 1fr 2.7fr 1.2fr 1fr }
 .stages > *, .lane > * { min-width: 0; padding: 0.65rem }
 
 .stages { position: sticky; top: 0; z-index: 2; margin-bottom: -0.5rem; background: var(--paper) }
@@ -26,7 +26,7 @@ h3 { font-size: 1.1rem }
 .queued { background: color-mix(in oklab, var(--paper) 45%, var(--card)) }
 
 ul, ol { display: grid; gap: 0.5rem; margin: 0; padding: 0; list-style: none }
-ol { grid-template-columns: repeat(auto-fill, minmax(min(13.5rem, 100%), 1fr)) }
+ol { grid-template-columns: repeat(auto-fill, minmax(min(14rem, 100%), 1fr)) }
 .pile > button { margin-top: 0.5rem }
 
 .aside { font-size: 0.85rem; color: var(--muted-foreground) }

@@ -20,21 +20,23 @@
 [data-stage="acknowledged"] .text { -webkit-line-clamp: 1; color: var(--muted-foreground) }
 
 header, footer { display: flex; flex-wrap: wrap; align-items: center; gap: 0.2rem 0.4rem }
-footer { margin-top: auto; justify-content: end }
+footer { justify-content: end; column-gap: 0.2rem; margin-top: auto }
 footer small { margin-inline-end: auto; font-size: 0.78rem; color: var(--muted-foreground) }
 
 /* The number's button covers the whole card, under the card's other buttons. */
 .serial { width: auto; font: 700 1rem var(--mono) }
 .serial::after { content: ""; position: absolute; inset: 0; cursor: pointer }
 .slip:hover { box-shadow: 0 2px 8px #00000026 }
-footer button { position: relative }
+footer button { position: relative; padding-inline: 0.45rem; font-size: 0.82rem }
+footer .ghost { color: var(--muted-foreground) }
 
-.length { margin-inline-start: auto; font: 0.8rem var(--mono); color: var(--muted-foreground) }
+.read-at { margin-inline-start: auto; font-size: 0.78rem; color: var(--muted-foreground) }
+.length { color: var(--foreground) }
 
 .text {
   display: -webkit-box;
   -webkit-box-orient: vertical;
-  -webkit-line-clamp: 3;
+  -webkit-line-clamp: 5;
   overflow: hidden;
   overflow-wrap: anywhere;
   font-size: 0.9rem;

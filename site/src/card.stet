@@ -11,6 +11,7 @@ import ./state
 pub view CardView(card: Card, seconds: Int? = none) {
   message = state.desk.message(card.number) else return
   last = message.last_read_to(card.station)
+  is_read = card.stage is :sent | :acknowledged
 
   <li
     id="card-{card.number}-{card.station}"
@@ -30,19 +31,24 @@ pub view CardView(card: Card, seconds: Int? = none) {
       </button>
       if card.stage != :acknowledged { <UrgencyBadge urgency={card.urgency}/> }
       <PurposeBadge purpose={card.purpose}/>
-      if seconds is some(length) {
-        <span class="length">{format.minutes_and_seconds(length)}</span>
+      if is_read and last is some(reading) {
+        <span class="read-at">"read {format.clock(reading.at)}"</span>
       }
     </header>
     <p class="text">{script_for(card, message).body}</p>
     <footer>
-      <small>
-        if last is some(reading) and reading.content == card.content {
-          if card.stage == :queued { "Repeat" } else { "Read {format.clock(reading.at)}" }
-        } else {
-          <RelativeTime at={card.filed_at} is_past={true}/>
-        }
-      </small>
+      if not is_read {
+        <small>
+          if seconds is some(length) {
+            <b class="length">{format.minutes_and_seconds(length)}</b> " · "
+          }
+          if last?.content == card.content {
+            "repeat"
+          } else {
+            <RelativeTime at={card.filed_at} is_past={true}/>
+          }
+        </small>
+      }
       <Moves card={card}/>
     </footer>
   </li>
@@ -69,6 +75,7 @@ view Moves(card: Card) {
     :sent | :acknowledged => {
       <Move
         card={card}
+        is_minor={true}
         label="Repeat #{card.number} to {call_sign}"
         on.move={state.answer(card, :needs_repeat)}
       >
@@ -87,7 +94,7 @@ view Moves(card: Card) {
   }
 }
 
-view Move(card: Card, label: Str, on.move, children: view()) {
+view Move(card: Card, label: Str, is_minor: Bool = false, on.move, children: view()) {
   // The focus follows the card to its new pile.
   fn press() {
     id = "card-{card.number}-{card.station}"
@@ -95,5 +102,7 @@ view Move(card: Card, label: Str, on.move, children: view()) {
     Window.focus(id)
   }
 
-  <button class="small" aria-label={label} on.click={press()}>children()</button>
+  <button class="small" class.ghost={is_minor} aria-label={label} on.click={press()}>
+    children()
+  </button>
 }

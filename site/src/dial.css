@@ -21,3 +21,8 @@ b { overflow: hidden; font-size: 0.75rem; color: var(--muted-foreground); text-o
 .track { position: relative; height: 0.95rem; overflow: hidden; background: linear-gradient(#ffffff1c, #ffffff1c) center / 100% 1px no-repeat }
 .track span { position: absolute; height: 100%; border: 1px solid #ffc35c80; border-radius: 3px; background: #0a1413 }
 .track .loaded { background: var(--lamp) }
+
+/* There is room to name only every other tick. */
+@media (width < 520px), (800px <= width < 1000px) {
+  .scale span:nth-child(even) { color: transparent }
+}

@@ -16,8 +16,8 @@ textarea { min-height: 5.5rem; font-size: 1.1rem }
   cursor: pointer;
 }
 
-.choice input { margin: 0 }
-.choice b { color: var(--urgency, inherit) }
+.choice input { grid-area: 1 / 1; margin: 0 }
+.choice b { grid-area: 1 / 2; color: var(--urgency, inherit) }
 .choice small { grid-column: 1 / -1; overflow-wrap: anywhere }
 
 .choice:has(:checked) {

@@ -19,7 +19,7 @@
   transition: width 0.3s;
 }
 
-.bar .spent { background: var(--input) }
+.bar .spent { background: color-mix(in oklab, var(--foreground) 35%, transparent) }
 .bar .chasing { background: var(--chase) }
 .large { font-size: 0.9rem }
 .large .bar { height: 1.7rem }

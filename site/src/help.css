@@ -2,3 +2,4 @@
 .stack { --gap: 0.6rem }
 ul { margin: 0 }
 h3 { margin-top: 0.4rem }
+h2 { outline: none }

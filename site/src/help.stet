@@ -8,7 +8,7 @@ import ./rules/script { seconds_to_answer }
 pub view Help() {
   <dialog.Dialog class="help" aria-label="How the desk works" on.close={panels.close_all()}>
     <div class="stack">
-      <h2>"How the desk works"</h2>
+      <h2 tabindex="-1" autofocus>"How the desk works"</h2>
       <p>
         "Write a message and queue it. Each of its stations gets a card, which moves along that station's lane as you read it and hear the answer. Click a card to correct or cancel its message."
       </p>

@@ -31,6 +31,7 @@ li small { margin-inline-start: auto; color: var(--muted-foreground) }
 @media (width < 900px) {
   .on-air { grid-template-columns: minmax(0, 1fr) }
   .stage { padding: 0.8rem }
+  .stage button { flex: 1 1 auto }
 }
 
 @media (hover: hover) {
