@@ -21,7 +21,7 @@ test "an empty desk is set up from nothing, and its messages count from 1" {
   tab.reload()
   expect tab.is_disabled("New message") and not tab.is_visible("Start my own desk")
 
-  tab.click("Add the first station")
+  tab.click("Add a station")
   tab.type("Call sign", "Plover")
   tab.click("Save station")
   tab.click("Messages")

@@ -69,24 +69,34 @@ pub view Editor(job: Job) {
     }
   }
 
-  <dialog.Dialog class="editor" aria-label={@title} on.close={leave()}>
+  <dialog.Dialog
+    class="editor"
+    class.correcting={@is_correction}
+    aria-label={@title}
+    on.close={leave()}
+  >
     <form on.submit={save(false)}>
       <h2>{@title}</h2>
       if @is_outdated and @saved is some(latest) {
         <ChangedElsewhere number={@number} latest={latest}/>
       }
-      <Fields entries={edit @entries} number={@number} preview={@preview} addressed={@at_first.to}/>
-      if @is_correction
-          and not @is_unchanged
-          and @saved is some(before)
-          and @preview is some(after) {
-        <div class="outcome">
-          if before.wording() != after.wording() {
-            <WordingChange before={before.wording()} after={after.wording()}/>
-          }
-          <Effects number={@number} before={before} after={after}/>
+      <div class="parts">
+        <div class="stack">
+          <Fields
+            entries={edit @entries}
+            number={@number}
+            preview={@preview}
+            addressed={@at_first.to}
+          />
         </div>
-      }
+        if @is_correction and @saved is some(before) {
+          <Outcome
+            number={@number}
+            before={before}
+            after={if @is_unchanged { none } else { @preview }}
+          />
+        }
+      </div>
       if @has_tried and @entries.problem() is some(problem) {
         <p class="alert danger" role="alert">{problem}</p>
       }
@@ -105,6 +115,20 @@ pub view Editor(job: Job) {
       </footer>
     </form>
   </dialog.Dialog>
+}
+
+view Outcome(number: Int, before: Message, after: Message?) {
+  <aside class="outcome">
+    <h3 class="eyebrow">"What this will do"</h3>
+    if after is some(changed) {
+      if before.wording() != changed.wording() {
+        <WordingChange before={before.wording()} after={changed.wording()}/>
+      }
+      <Effects number={number} before={before} after={changed}/>
+    } else {
+      <p class="muted">"Change the message to see which stations have to be told."</p>
+    }
+  </aside>
 }
 
 view ChangedElsewhere(number: Int, latest: Message) {

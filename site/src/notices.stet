@@ -56,7 +56,7 @@ pub view Welcome() {
       "Add each station that you pass messages to, with the times of its contacts. It gets a lane on the board."
     </p>
     <button class="primary" on.click={panels.add_station()}>
-      <Icon name={icons.plus}/>"Add the first station"
+      <Icon name={icons.plus}/>"Add a station"
     </button>
   </section>
 }
