@@ -44,8 +44,16 @@ test "undoing an acknowledgment doesn't drop a repeat that was asked for later" 
   tab = open_tab("/")
   tab.click("Acknowledged: #3 by Heron")
   tab.click("Repeat #3 to Heron")
-  tab.click("Undo")
+  tab.click(css(".toast[data-kind=success] button", text: "Undo"))
   expect pile(tab, 1, "planned") == "#2 #3 #5"
+}
+
+test "a repeat that was asked for by mistake can be undone" {
+  tab = open_tab("/")
+  tab.click("Repeat #1 to Heron")
+  expect tab.is_visible("0 of 6 delivered")
+  tab.click("Undo")
+  expect tab.is_visible("1 of 6 delivered") and pile(tab, 1, "acknowledged") == "#1"
 }
 
 test "a double click sends one card, and not the one that slides into its place" {

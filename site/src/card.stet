@@ -77,7 +77,7 @@ view Moves(card: Card) {
         card={card}
         is_minor={true}
         label="Repeat #{card.number} to {call_sign}"
-        on.move={state.answer(card, :needs_repeat)}
+        on.move={state.repeat(card)}
       >
         "Repeat"
       </Move>

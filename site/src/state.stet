@@ -6,7 +6,7 @@ import ./rules/cards { Card }
 import ./rules/desk { Desk }
 import ./rules/example
 import ./rules/lanes { lanes_of }
-import ./rules/message { Answer, Form, Message, StationId }
+import ./rules/message { Answer, Form, Message, Reading, StationId }
 import ./rules/station { Station }
 
 data Saved { desk: Desk, is_practice: Bool = false }
@@ -72,18 +72,36 @@ pub fn answer(card: Card, answer: Answer) -> ignorable Bool {
   change(it => it.answer(card.number, card.station, card.content, answer, now))
 }
 
-// A wrong click here would count a message as delivered, so it can be taken back.
-pub action acknowledge(card: Card) {
+// A wrong click on either of these changes whether a message is delivered, so each has an Undo.
+pub fn acknowledge(card: Card) {
+  answer_with_undo(card, :acknowledged, "{call_sign(card.station)} acknowledged #{card.number}.")
+}
+
+pub fn repeat(card: Card) {
+  answer_with_undo(
+    card,
+    :needs_repeat,
+    "#{card.number} is queued again for {call_sign(card.station)}.",
+  )
+}
+
+action answer_with_undo(card: Card, given: Answer, notice: Text) {
   overlap if running
 
-  if not answer(card, :acknowledged) { return }
-  notice = "{call_sign(card.station)} acknowledged #{card.number}."
-  if not await toasts.show_with_button(notice, "Undo", kind: :success) { return }
+  before = last_reading(card) else return
+  if not answer(card, given) { return }
+  kind: toasts.Kind = if given == :acknowledged { :success } else { :info }
+  if not await toasts.show_with_button(notice, "Undo", kind: kind) { return }
 
-  // A repeat that has been asked for since then has to stay queued.
-  latest = @desk.message(card.number)?.last_read_to(card.station)?.answer
-  if latest == :acknowledged { answer(card, :awaited) }
+  // Undo must not overrule a reading or an answer that has come since.
+  if last_reading(card) == (Reading { ..before, answer: given }) {
+    answer(card, before.answer)
+  } else {
+    toasts.show("That can't be undone, because the card has moved on since.", kind: :warning)
+  }
 }
+
+fn last_reading(card: Card) -> Reading? { @desk.message(card.number)?.last_read_to(card.station) }
 
 pub fn cancel(number: Int) -> Bool {
   now = Clock.now()

@@ -12,7 +12,7 @@ pub table Event    | label: Str {
   follow_up_queued | "Follow-up queued"
   sent             | "Sent"
   acknowledged     | "Acknowledged"
-  unacknowledged   | "Acknowledgment taken back"
+  unanswered       | "Answer taken back"
   repeat_queued    | "Repeat queued"
   delivered        | "Delivered"
   on_air           | "Contact opened"
@@ -28,7 +28,7 @@ pub data Entry {
 }
 
 pub table event_for(answer: Answer) -> Event {
-  :awaited      => :unacknowledged
+  :awaited      => :unanswered
   :acknowledged => :acknowledged
   :needs_repeat => :repeat_queued
 }
