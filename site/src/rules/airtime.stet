@@ -7,7 +7,7 @@ pub data Item { card: Card, seconds: Int } where seconds > 0
 // A place in the queue. `is_planned` says whether it's to be read in this contact.
 pub data Turn { item: Item, is_planned: Bool }
 
-spec fn may_precede(first: Card, second: Card) -> Bool {
+pub spec fn may_precede(first: Card, second: Card) -> Bool {
   first.urgency.rank < second.urgency.rank
     or (first.urgency.rank == second.urgency.rank and first.filed_at <= second.filed_at)
 }

@@ -1,6 +1,6 @@
 // Where a message stands at each station. The brief's three rules are claimed here, in terms of
 // the record of what was read on the air.
-import ./message { Content, Message, Reading, StationId }
+import ./message { Answer, Content, Message, Reading, StationId }
 import ./urgency { Urgency }
 
 pub table Stage | label: Str {
@@ -37,19 +37,12 @@ pub spec fn may_be_misled(message: Message, station: StationId) -> Bool {
   }
 }
 
-// Whether the last thing that was read to the station is `content`.
-spec fn was_last_read(message: Message, station: StationId, content: Content) -> Bool {
-  any i, reading in message.readings {
-    reading.station == station and reading.content == content and is_last_to_its_station(message, i)
-  }
-}
-
-// The same, where the station has acknowledged it too.
-spec fn has_acknowledged(message: Message, station: StationId, content: Content) -> Bool {
+// Whether the last thing that was read to the station is `content`, and got this answer.
+spec fn ends_with(message: Message, station: StationId, content: Content, answer: Answer) -> Bool {
   any i, reading in message.readings {
     reading.station == station
       and reading.content == content
-      and reading.answer == :acknowledged
+      and reading.answer == answer
       and is_last_to_its_station(message, i)
   }
 }
@@ -71,20 +64,27 @@ pub fn card_for(message: Message, number: Int, station: StationId) -> Card? {
 
   // Exactly the stations that may have been misled get a follow-up, whatever they answered.
   claim may_be_misled(message, station) == (result is some(card) and card.purpose != :original)
+  claim if result is some(card) {
+    (card.purpose == :cancellation) == (card.content == :cancellation)
+  }
 
   // Each intended station has a card for the current wording, and is never told to disregard it.
   claim if message.phase == :released and message.to.has(station) {
     result is some(card) and card.stage != :drafted and is_current(message, station, card.content)
   }
 
-  // A card stays queued until it has been read, and is acknowledged only by an answer to itself.
-  claim if result is some(card) and card.stage == :drafted { message.phase == :draft }
-  claim if result is some(card) and card.stage == :sent {
-    was_last_read(message, station, card.content)
+  // A card is queued until it has been read, and is acknowledged only by an answer to itself.
+  claim if result is some(card) {
+    (card.stage == :drafted) == (message.phase == :draft)
+      and (card.stage == :sent) == ends_with(message, station, card.content, :awaited)
+      and (card.stage == :acknowledged) == ends_with(message, station, card.content, :acknowledged)
   }
 
+  // A card has its message's age, and its urgency unless it's a follow-up that needs more.
   claim if result is some(card) {
-    (card.stage == :acknowledged) == has_acknowledged(message, station, card.content)
+    card.filed_at == message.filed_at
+      and card.urgency.rank <= message.urgency.rank
+      and (card.purpose != :original or card.urgency == message.urgency)
   }
 
   // A follow-up is at least as urgent as what it is chasing.
@@ -136,7 +136,7 @@ pub fn is_delivered(message: Message) -> Bool {
   // It is delivered just when all its intended stations have acknowledged the current wording.
   claim result
     == (message.phase == :released and every station in message.to {
-      has_acknowledged(message, station, :wording(message.wordings.size - 1))
+      ends_with(message, station, :wording(message.wordings.size - 1), :acknowledged)
     })
 
   message.phase == :released

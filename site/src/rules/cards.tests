@@ -1,4 +1,3 @@
-import ./message { Answer }
 import ./helpers { form, noon, released }
 
 // Station 0 has acknowledged, station 1 was read it and said nothing, and station 2 is waiting.

@@ -55,6 +55,13 @@ pub fn lane_for(desk: Desk, id: StationId) -> Lane {
     if card.stage == :queued { result.queue.any(turn => turn.item.card == card) }
   }
 
+  // It is in order of urgency, and then of age.
+  claim every later in 0..result.queue.size {
+    every earlier in 0..later {
+      airtime.may_precede(result.queue[earlier].item.card, result.queue[later].item.card)
+    }
+  }
+
   station = desk.stations[id]
   cards = cards_at(desk, id)
   queued = cards.filter(card => card.stage == :queued)

@@ -185,6 +185,8 @@ pub fn Message.send(edit self, station: StationId, content: Content, now: Moment
 // Records a station's answer to what it was last read. An answer to one wording is never counted
 // for another.
 pub fn Message.answer(edit self, station: StationId, content: Content, answer: Answer) {
+  claim succeeds == (old @last_read_to(station)?.content == content)
+  claim if succeeds { @last_read_to(station)?.answer == answer }
   claim @readings.size == old @readings.size
   claim every i, was in old @readings {
     @readings[i] == was

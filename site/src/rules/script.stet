@@ -17,6 +17,8 @@ pub fn tidy(text: Str) -> Text { unicode.words(text).join(" ") }
 // A correction gives the whole new text, since the station may have missed the old one. A
 // cancellation never repeats the words that it cancels.
 pub fn script_for(card: Card, message: Message) -> Script {
+  claim if card.content is :wording(at) { result.body == message.wordings[at].text }
+
   :wording(index) = card.content else return Script {
     heading: "Cancel message {card.number}.",
     body: "Disregard message {card.number}. Do not act on it.",
