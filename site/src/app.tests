@@ -1,4 +1,8 @@
+import json
 import test_tabs { css, open_tab }
+import ./pages { pile }
+import ./rules/desk { Desk }
+import ./rules/helpers { noon, queue, station }
 
 with test_tabs
 
@@ -18,4 +22,37 @@ test "nothing runs off a phone's screen, even a very long word" {
   }
 
   expect not tab.overflows_horizontally(css("html"))
+}
+
+test "random clicks and keys do not break the page" {
+  set_time_limit(120s)
+  open_tab("/").run_random_steps(80)
+}
+
+// Each of 500 messages went to three of ten stations, and all but the last ten were acknowledged.
+fn busy_desk() -> Desk {
+  var desk = Desk()
+  for id in 0..10 { desk.add_station(station("Post {id}")) }
+  for number in 1..=500 {
+    to: List<Size> = [number % 8, number % 8 + 1, number % 8 + 2]
+    queue(edit desk, "word ".repeat(25), to)
+    if number > 490 { continue }
+    for id in to {
+      desk.send(number, id, :wording(0), noon)
+      desk.answer(number, id, :wording(0), :acknowledged, noon)
+    }
+  }
+
+  desk
+}
+
+test "a desk with 500 messages can still be worked and saved" {
+  set_time_limit(120s)
+  tab = open_tab("/")
+  tab.store(:unsent, "desk", `{"desk":` + json.encode(busy_desk()) + "}")
+  tab.reload()
+  expect tab.is_visible("490 of 500 delivered")
+  tab.click("Mark sent: #496 to Post 0")
+  tab.reload()
+  expect pile(tab, 0, "sent") == "#496"
 }
