@@ -19,6 +19,12 @@ test "each lane has its own cards, with the queue by urgency and cut to fit" {
   expect tab.count(css("#card-2-1 .follow-up")) == 0
 }
 
+test "a card gives its age until it's read, and then when that was" {
+  tab = open_tab("/")
+  expect tab.texts(css("#lane-1 time")) == ["45 minutes ago", "14 minutes ago"]
+  expect tab.texts(css("#lane-1 .read-at")) == ["read 08:41", "read 08:11"]
+}
+
 test "a card moves through every stage, and is still there after a reload" {
   tab = open_tab("/")
   tab.click(css("#card-7-2 button", text: "Queue"))

@@ -58,6 +58,27 @@ test "a delivered message stops being delivered when it's corrected" {
   expect tab.texts(css(".wording-change ins")) == ["morning"]
 }
 
+test "a new sender is a correction too" {
+  tab = open_tab("/")
+  tab.click("Correct #3")
+  tab.type("From", "Food team")
+  expect tab.texts(css(".wording-change ins")) == ["Food"]
+  expect tab.texts(css(".effect"))[0] == "Correction queued"
+}
+
+test "a station that is dropped is told to disregard it, and is read it anew if it's put back" {
+  tab = open_tab("/")
+  tab.click("Correct #3")
+  tab.click("To Heron")
+  expect tab.texts(css(".effects li > *")) == ["Heron", "May have heard it", "Cancellation queued"]
+  tab.click("Issue correction")
+  tab.click("Mark sent: #3 to Heron")
+  tab.click("Correct #3")
+  tab.click("To Heron")
+  expect tab.texts(css(".effects li > *"))
+    == ["Heron", "Was told to disregard it", "Correction queued"]
+}
+
 test "a change of spacing alone isn't a correction" {
   tab = open_tab("/")
   begin_correction(tab, 5, 0, " Tell Amara Osei that her son  Kofi is safe at Ridge Road. ")

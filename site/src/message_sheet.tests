@@ -17,6 +17,13 @@ test "the sheet shows what each station has been read" {
   expect tab.texts(css(".outdated b")) == ["Wording 1"]
 }
 
+test "the sheet tells an acknowledgment from silence" {
+  tab = open_tab("/")
+  open_card(tab, 3, 0)
+  expect tab.texts(css(".trails small"))
+    == ["Read 08:34, acknowledged", "Read 08:41, no answer", "Queued"]
+}
+
 test "a message is delivered only when the last station acknowledges" {
   tab = open_tab("/")
   tab.click("Acknowledged: #3 by Heron")

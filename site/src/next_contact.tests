@@ -37,7 +37,13 @@ test "the dial puts each contact at its minute" {
   // The dial begins at 08:55, and Heron listens for three minutes at 09:11 and at 09:41.
   expect marks.map(mark => ((mark.x - track.x) / minute).round()) == [16.0, 46.0]
   expect marks.map(mark => (mark.width / minute).round()) == [3.0, 3.0]
-  expect tab.count(css("#track-1 .loaded")) == 1
+  expect tab.bounding_boxes(css("#track-1 .loaded")) == [marks[0]]
+
+  ticks = tab.bounding_boxes(css(".scale span"))
+  expect tab.texts(css(".scale span"))[..2] == ["09:00", "09:10"]
+  expect ticks[..2].map(tick => ((tick.x + tick.width / 2.0 - track.x) / minute).round())
+    == [5.0, 15.0]
+  expect ((tab.bounding_box(css(".needle")).x - track.x) / minute).round() == 5.0
 }
 
 test "the gauge warns of a contact that runs over, and of an emergency that has no room" {

@@ -9,6 +9,7 @@ test "a contact goes through its plan, and leaves the rest for later" {
   tab.click("Go on air")
   expect tab.texts(css(".countdown *")) == ["Time left", "2:00"]
   expect tab.texts(css(".order li small")) == ["0:40", "0:36", "no room, 0:54"]
+  expect tab.is_visible("It counts as sent from the moment you start.")
 
   tab.click("Start reading #6")
   expect pile(tab, 0, "sent") == "#6"
