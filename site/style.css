@@ -41,16 +41,48 @@ h1, h2, h3, h4, p { margin: 0 }
 }
 
 /* The console is dark in either scheme, and its controls take its tint. */
-.console, .masthead { --secondary: #243937; --accent: #2f4a47; --muted: #1a2c2a; --card: var(--console); --muted-foreground: #9db3b0 }
+.console, .masthead {
+  --secondary: #243937;
+  --accent: #2f4a47;
+  --muted: #1a2c2a;
+  --card: var(--console);
+  --muted-foreground: #9db3b0;
+}
+
 .console .primary { background: var(--lamp); color: var(--console); font-weight: 600 }
 .console .primary:hover { background: #ffd68f }
-.console { padding: 1rem 1.25rem; border: 1px solid #ffffff14; border-radius: 12px; background: var(--console) }
+
+.console {
+  padding: 1rem 1.25rem;
+  border: 1px solid #ffffff14;
+  border-radius: 12px;
+  background: var(--console);
+}
+
 .console header { display: flex; align-items: start; justify-content: space-between; gap: 1rem }
-.console h2 { display: flex; flex-wrap: wrap; align-items: baseline; column-gap: 0.6rem; font-size: 1.9rem }
-.console h2 small { font-size: 0.95rem; font-weight: 400; letter-spacing: 0; color: var(--muted-foreground) }
+
+.console h2 {
+  display: flex;
+  flex-wrap: wrap;
+  align-items: baseline;
+  column-gap: 0.6rem;
+  font-size: 1.9rem;
+}
+
+.console h2 small {
+  font-size: 0.95rem;
+  font-weight: 400;
+  letter-spacing: 0;
+  color: var(--muted-foreground);
+}
 
 .countdown { display: grid; justify-items: end; white-space: nowrap }
-.countdown b { font: 700 2.1rem/1.15 var(--mono); color: var(--lamp); text-shadow: 0 0 1rem #ffc35c55 }
+
+.countdown b {
+  font: 700 2.1rem/1.15 var(--mono);
+  color: var(--lamp);
+  text-shadow: 0 0 1rem #ffc35c55;
+}
 
 /* A message is one paragraph, so the comparison's count of paragraphs says nothing. */
 .wording-change > :first-child { display: none }

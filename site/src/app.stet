@@ -22,6 +22,7 @@ import ./station_dialog { StationDialog }
 import ./tally { Tally }
 import ./timetable
 
+// The desk is never replaced without a yes from the operator.
 claim before state.replace_desk(_, _) { dialog.confirm returned true }
 
 table Screen | label: Str {

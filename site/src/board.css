@@ -16,7 +16,15 @@
 }
 
 .lane { border: 1px solid var(--border); border-radius: 10px; background: var(--card) }
-.lane > header { display: flex; flex-direction: column; gap: 0.2rem; padding: 0.8rem; font-size: 0.87rem }
+
+.lane > header {
+  display: flex;
+  flex-direction: column;
+  gap: 0.2rem;
+  padding: 0.8rem;
+  font-size: 0.87rem;
+}
+
 .contact-time { margin-top: 0.4rem }
 .contact-time b { font-family: var(--mono) }
 .tools { display: flex; gap: 0.25rem; margin-top: 0.4rem }
@@ -31,7 +39,15 @@ ol { grid-template-columns: repeat(auto-fill, minmax(min(14rem, 100%), 1fr)) }
 
 .aside { font-size: 0.85rem; color: var(--muted-foreground) }
 
-.cut { display: flex; align-items: center; gap: 0.5rem; margin: 0.5rem 0; font-size: 0.78rem; color: var(--muted-foreground) }
+.cut {
+  display: flex;
+  align-items: center;
+  gap: 0.5rem;
+  margin: 0.5rem 0;
+  font-size: 0.78rem;
+  color: var(--muted-foreground);
+}
+
 .cut::after { content: ""; flex: 1; border-top: 1px dashed var(--input) }
 
 /* On a wide screen the stages are named once, above the lanes, and these are for screen readers. */

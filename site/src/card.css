@@ -13,10 +13,25 @@
   box-shadow: 0 1px 2px #0000000f;
 }
 
-.chasing { border-color: var(--chase); background: color-mix(in oklab, var(--chase) 7%, var(--popover)) }
+.chasing {
+  border-color: var(--chase);
+  background: color-mix(in oklab, var(--chase) 7%, var(--popover));
+}
 
-[data-stage="drafted"] { border-style: dashed; border-color: var(--input); border-top-width: 1px; background: none; box-shadow: none }
-[data-stage="acknowledged"] { border-top-color: var(--success-mark); background: none; box-shadow: none }
+[data-stage="drafted"] {
+  border-style: dashed;
+  border-color: var(--input);
+  border-top-width: 1px;
+  background: none;
+  box-shadow: none;
+}
+
+[data-stage="acknowledged"] {
+  border-top-color: var(--success-mark);
+  background: none;
+  box-shadow: none;
+}
+
 [data-stage="acknowledged"] .text { -webkit-line-clamp: 1; color: var(--muted-foreground) }
 
 header, footer { display: flex; flex-wrap: wrap; align-items: center; gap: 0.2rem 0.4rem }

@@ -2,7 +2,11 @@
 .words small { position: absolute; top: 0; inset-inline-end: 0; color: var(--muted-foreground) }
 textarea { min-height: 5.5rem; font-size: 1.1rem }
 
-.choices { display: grid; grid-template-columns: repeat(auto-fill, minmax(8.5rem, 1fr)); gap: 0.5rem }
+.choices {
+  display: grid;
+  grid-template-columns: repeat(auto-fill, minmax(8.5rem, 1fr));
+  gap: 0.5rem;
+}
 
 .choice {
   display: grid;

@@ -1,5 +1,12 @@
 .next { display: grid; grid-template-columns: 1fr 1fr; gap: 1rem 2rem }
-.summary { display: grid; grid-template-columns: minmax(0, 1fr) auto; align-content: space-between; gap: 0.7rem 1rem }
+
+.summary {
+  display: grid;
+  grid-template-columns: minmax(0, 1fr) auto;
+  align-content: space-between;
+  gap: 0.7rem 1rem;
+}
+
 button { align-self: start; min-height: 2.7rem }
 header { grid-column: 1 / -1 }
 

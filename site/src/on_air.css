@@ -1,7 +1,22 @@
-.on-air { display: grid; grid-template-columns: minmax(0, 1fr) 25rem; gap: 0.9rem 1.5rem; outline: none; scroll-margin: 5rem }
+.on-air {
+  display: grid;
+  grid-template-columns: minmax(0, 1fr) 25rem;
+  gap: 0.9rem 1.5rem;
+  outline: none;
+  scroll-margin: 5rem;
+}
+
 header { grid-column: 1 / -1 }
 
-.lamp { width: fit-content; padding: 0.1rem 0.55rem; border-radius: 4px; background: #d42a1e; color: #fff; box-shadow: 0 0 1rem #ff4a3a88 }
+.lamp {
+  width: fit-content;
+  padding: 0.1rem 0.55rem;
+  border-radius: 4px;
+  background: #d42a1e;
+  color: #fff;
+  box-shadow: 0 0 1rem #ff4a3a88;
+}
+
 .overtime b { color: #ff8577; text-shadow: none }
 
 .stage {
@@ -25,7 +40,17 @@ header { grid-column: 1 / -1 }
 .order > button { margin-top: auto }
 
 ul { max-height: 13rem; margin: 0; padding: 0; overflow: auto; list-style: none }
-li { display: flex; flex-wrap: wrap; align-items: center; gap: 0.2rem 0.5rem; margin: 0; padding: 0.35rem 0; border-top: 1px solid #ffffff14 }
+
+li {
+  display: flex;
+  flex-wrap: wrap;
+  align-items: center;
+  gap: 0.2rem 0.5rem;
+  margin: 0;
+  padding: 0.35rem 0;
+  border-top: 1px solid #ffffff14;
+}
+
 li small { margin-inline-start: auto; color: var(--muted-foreground) }
 
 @media (width < 900px) {
