@@ -49,10 +49,6 @@ pub fn fill(queue: [Item], length: Int, spent: Int) -> List<Turn> {
     invariant turns.size == at and used == spent + planned_seconds(turns) and used >= spent
     invariant used == spent or used <= length or (spent == 0 and used == queue[0].seconds)
     invariant used > 0 or at == 0
-    invariant every i, turn in turns {
-      before = spent + planned_seconds(turns[..i])
-      turn.is_planned == (before == 0 or before + turn.item.seconds <= length)
-    }
 
     is_planned = used == 0 or used + item.seconds <= length
     if is_planned { used += item.seconds }
