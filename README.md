@@ -39,12 +39,15 @@ worked out from that record. These are proved for every desk, in `site/src/rules
   that station, and otherwise a cancellation. It's at least as urgent as what it chases.
 - **A message is delivered just when all its intended stations have acknowledged the current
   wording.** An answer to one wording never counts for another.
-- Nothing that's done at a desk forgets a reading, changes a wording that has been queued, or
-  revives a canceled message. The page replaces the whole desk only after asking.
+- None of the desk's operations forgets a reading, changes a wording that has been queued, or
+  revives a canceled message. Starting over and opening a backup replace the whole desk, through
+  a function that the page calls only after you've said yes.
 - Every card that isn't acknowledged is in a lane of the board, even if its station has stood down.
 - A lane's queue has just its queued cards, by urgency and then by age.
 - Given the cards' times and a contact's length, a card is left out only if it doesn't fit after
   those ahead of it. A contact is overfilled only by its first card, alone.
+
+The proofs don't rule out a panic.
 
 **Only tested:** counting words and so the cards' times, the timetable, the time that is left in a
 contact, the preview of a correction, the counts, the log, saving and backups, and all that the
