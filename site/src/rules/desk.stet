@@ -2,7 +2,7 @@
 import json { Json }
 import ./cards { card_for, is_delivered }
 import ./log { Entry }
-import ./message { Answer, Content, Form, Message, Refusal, StationId, continues }
+import ./message { Answer, Content, Form, Message, Refusal, StationId, continues, keeps_answers }
 import ./script
 import ./station { Station }
 
@@ -39,12 +39,24 @@ pub type Desk {
       and old @messages.size <= @messages.size
       and every i, was in old @messages { continues(was, @messages[i]) }
   }
+  // Nothing is acknowledged until the operator records that it was, and delivery rests on that.
+  claim every method except [answer] { records_no_answer(old self, self) }
 
 pub Desk is Json
 
 spec fn is_within(message: Message, station_count: Int) -> Bool {
   message.to.all(station => station < station_count)
     and message.readings.all(reading => reading.station < station_count)
+}
+
+pub spec fn records_no_answer(before: Desk, after: Desk) -> Bool {
+  every i, message in after.messages {
+    if i < before.messages.size {
+      keeps_answers(before.messages[i], message)
+    } else {
+      message.readings.all(reading => reading.answer == :awaited)
+    }
+  }
 }
 
 pub fn Desk.new() -> Desk { Desk { stations: [], messages: [] } }

@@ -53,16 +53,17 @@ pub type Message {
     if reading.content is :wording(index) { index < @wordings.size }
   }
   claim every method { continues(old self, self) }
+  claim every method except [answer] { keeps_answers(old self, self) }
 
 pub Message is Json
 
-// Nothing that has gone on the air is ever taken back. No reading is forgotten, a released wording
-// is never changed or made current again, and a canceled message stays canceled.
+// Nothing that has gone on the air is ever taken back. A reading is never forgotten, and only its
+// answer may change. A released wording is never changed or made current again, and a canceled
+// message stays canceled.
 pub spec fn continues(before: Message, after: Message) -> Bool {
   keeps_readings = before.readings.size <= after.readings.size
     and every i in 0..before.readings.size {
-      after.readings[i].station == before.readings[i].station
-        and after.readings[i].content == before.readings[i].content
+      after.readings[i] == (Reading { ..before.readings[i], answer: after.readings[i].answer })
     }
 
   keeps_wordings = before.wordings.size <= after.wordings.size
@@ -72,6 +73,14 @@ pub spec fn continues(before: Message, after: Message) -> Bool {
     :draft | :discarded => true
     :released => keeps_wordings and after.phase is :released | :canceled
     :canceled => keeps_wordings and after.phase == :canceled
+  }
+}
+
+// No answer has been made up or lost. Each reading has the one that it had, and a new reading is
+// still waiting for its own.
+pub spec fn keeps_answers(before: Message, after: Message) -> Bool {
+  every i, reading in after.readings {
+    reading.answer == (before.readings.get(i)?.answer else Answer.awaited)
   }
 }
 
