@@ -1,6 +1,6 @@
 // Where a message stands at each station. The brief's three rules are claimed here, in terms of
 // the record of what was read on the air.
-import ./message { Answer, Content, Message, Reading, StationId }
+import ./message { Answer, Content, Message, Reading, StationId, is_last_to_its_station }
 import ./urgency { Urgency }
 
 pub table Stage | label: Str {
@@ -44,12 +44,6 @@ spec fn ends_with(message: Message, station: StationId, content: Content, answer
       and reading.content == content
       and reading.answer == answer
       and is_last_to_its_station(message, i)
-  }
-}
-
-spec fn is_last_to_its_station(message: Message, index: Int) -> Bool {
-  every later in index + 1..message.readings.size {
-    message.readings[later].station != message.readings[index].station
   }
 }
 
@@ -156,4 +150,14 @@ pub proof fn a_correction_chases(before: Message, after: Message, station: Stati
       and card.stage == :queued
       and card.purpose == if was_sent { Purpose.correction } else { Purpose.original }
   }
+}
+
+// What may be sent is just what the board shows as queued.
+pub proof fn only_a_queued_card_is_sent(message: Message, number: Int, station: StationId) {
+  claim message.queued_for(station)
+    == if card_for(message, number, station) is some(card) and card.stage == :queued {
+      some(card.content)
+    } else {
+      none
+    }
 }

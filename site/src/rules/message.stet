@@ -5,6 +5,8 @@
 import json { Json }
 import ./urgency { Urgency }
 
+part outcomes
+
 // A station's place in the desk's list of stations.
 pub type StationId = Size
 
@@ -54,6 +56,9 @@ pub type Message {
   }
   claim every method { continues(old self, self) }
   claim every method except [answer] { keeps_answers(old self, self) }
+  claim every method {
+    if fails { identical(self, old self) }
+  }
 
 pub Message is Json
 
@@ -84,9 +89,17 @@ pub spec fn keeps_answers(before: Message, after: Message) -> Bool {
   }
 }
 
+pub spec fn is_last_to_its_station(message: Message, index: Int) -> Bool {
+  every later in index + 1..message.readings.size {
+    message.readings[later].station != message.readings[index].station
+  }
+}
+
 pub fn Form.wording(self) -> Wording { Wording { from: @from, text: @text } }
 
 pub fn Message.draft(form: Form, now: Moment) -> Message {
+  claim is_new_draft(result, form, now)
+
   Message {
     phase: :draft,
     urgency: form.urgency,
@@ -103,15 +116,29 @@ pub fn Message.current(self) -> Size { @wordings.size - 1 }
 pub fn Message.wording(self) -> read Wording { @wordings[@current()] }
 
 pub fn Message.form(self) -> Form {
+  claim @wordings.last() == (Wording { from: result.from, text: result.text })
+  claim result.urgency == @urgency and result.to == @to
+
   Form { from: @wording().from, text: @wording().text, urgency: @urgency, to: @to }
 }
 
 // Whether the two would look the same to someone who is editing them.
 pub fn Message.reads_like(self, other: Message) -> Bool {
+  claim result
+    == (@phase == other.phase
+      and @wordings.last() == other.wordings.last()
+      and @urgency == other.urgency
+      and @to == other.to)
+
   @phase == other.phase and @form() == other.form()
 }
 
 pub fn Message.last_read_to(self, station: StationId) -> Reading? {
+  claim (result is none) == @readings.all(reading => reading.station != station)
+  claim every i, reading in @readings {
+    if reading.station == station and is_last_to_its_station(self, i) { result == reading }
+  }
+
   @readings.last_where(reading => reading.station == station)
 }
 
@@ -131,6 +158,7 @@ pub fn Message.queued_for(self, station: StationId) -> Content? {
 
 pub fn Message.release(edit self, now: Moment) {
   claim succeeds == (old @phase == :draft)
+  claim if succeeds { was_released(old self, self, now) }
 
   if @phase != :draft { fail Refusal.not_a_draft }
   @phase = :released
@@ -139,6 +167,11 @@ pub fn Message.release(edit self, now: Moment) {
 
 // A discarded draft keeps its number, and can be brought back.
 pub fn Message.set_discarded(edit self, is_discarded: Bool) {
+  claim succeeds == (old @phase is :draft | :discarded)
+  claim if succeeds {
+    was_moved_to(old self, self, if is_discarded { :discarded } else { :draft })
+  }
+
   if @phase is :released | :canceled { fail Refusal.not_a_draft }
   @phase = if is_discarded { :discarded } else { :draft }
 }
@@ -147,12 +180,7 @@ pub fn Message.set_discarded(edit self, is_discarded: Bool) {
 // new wording, so no station has to copy the same words twice.
 pub fn Message.revise(edit self, form: Form) {
   claim succeeds == (old @phase is :draft | :released)
-  claim if fails { identical(self, old self) }
-  claim if succeeds {
-    @wordings[@wordings.size - 1] == form.wording() and @to == form.to and @urgency == form.urgency
-  }
-
-  claim @readings == old @readings and @phase == old @phase and @filed_at == old @filed_at
+  claim if succeeds { was_revised(old self, self, form) }
 
   match @phase {
     :draft => @wordings = [form.wording()]
@@ -166,7 +194,7 @@ pub fn Message.revise(edit self, form: Form) {
 
 pub fn Message.cancel(edit self) {
   claim succeeds == (old @phase == :released)
-  claim if succeeds { @phase == :canceled }
+  claim if succeeds { was_moved_to(old self, self, :canceled) }
 
   if @phase != :released { fail Refusal.not_released }
   @phase = :canceled
@@ -176,13 +204,7 @@ pub fn Message.cancel(edit self) {
 // that is out of date can't send a wording that has been replaced.
 pub fn Message.send(edit self, station: StationId, content: Content, now: Moment) {
   claim succeeds == (old @queued_for(station) == content)
-  claim if fails { identical(self, old self) }
-  claim if succeeds {
-    @readings
-      == old @readings
-        + [Reading { station, content, urgency: @urgency, at: now, answer: :awaited }]
-  }
-
+  claim if succeeds { was_sent(old self, self, station, content, now) }
   claim if succeeds and content is :wording(index) {
     index == @wordings.size - 1 and @phase == :released and @to.has(station)
   }
@@ -196,6 +218,7 @@ pub fn Message.send(edit self, station: StationId, content: Content, now: Moment
 pub fn Message.answer(edit self, station: StationId, content: Content, answer: Answer) {
   claim succeeds == (old @last_read_to(station)?.content == content)
   claim if succeeds { @last_read_to(station)?.answer == answer }
+  claim if succeeds { was_answered(old self, self, station, answer) }
   claim @readings.size == old @readings.size
   claim every i, was in old @readings {
     @readings[i] == was

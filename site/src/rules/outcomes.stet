@@ -1,0 +1,64 @@
+// What each operation leaves of a message. The claims of a message's methods and of the desk's are
+// written with these. Each describes the whole message, and none calls the code that it judges.
+part of message
+
+pub spec fn is_new_draft(message: Message, form: Form, now: Moment) -> Bool {
+  message.phase == :draft
+    and message.urgency == form.urgency
+    and message.to == form.to
+    and message.wordings == [Wording { from: form.from, text: form.text }]
+    and message.readings.is_empty()
+    and message.filed_at == now
+}
+
+pub spec fn was_moved_to(before: Message, after: Message, phase: Phase) -> Bool {
+  after == (Message { ..before, phase })
+}
+
+pub spec fn was_released(before: Message, after: Message, now: Moment) -> Bool {
+  after == (Message { ..before, phase: :released, filed_at: now })
+}
+
+// A released message gets a new wording just when its words or its sender change.
+pub spec fn was_revised(before: Message, after: Message, form: Form) -> Bool {
+  wording = Wording { from: form.from, text: form.text }
+  has_right_wordings = if before.phase == :draft {
+    after.wordings == [wording]
+  } else if before.wordings.last() == wording {
+    after.wordings == before.wordings
+  } else {
+    after.wordings == before.wordings + [wording]
+  }
+
+  has_right_wordings
+    and after
+      == (Message { ..before, wordings: after.wordings, urgency: form.urgency, to: form.to })
+}
+
+pub spec fn was_sent(
+  before: Message,
+  after: Message,
+  station: StationId,
+  content: Content,
+  now: Moment,
+) -> Bool {
+  reading = Reading { station, content, urgency: before.urgency, at: now, answer: :awaited }
+
+  after.readings == before.readings + [reading]
+    and after == (Message { ..before, readings: after.readings })
+}
+
+// The answer goes on the last reading to that station, and on no other.
+pub spec fn was_answered(
+  before: Message,
+  after: Message,
+  station: StationId,
+  answer: Answer,
+) -> Bool {
+  after == (Message { ..before, readings: after.readings })
+    and after.readings.size == before.readings.size
+    and every i, was in before.readings {
+      is_answered = was.station == station and is_last_to_its_station(before, i)
+      after.readings[i] == if is_answered { Reading { ..was, answer } } else { was }
+    }
+}
