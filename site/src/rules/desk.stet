@@ -2,7 +2,10 @@
 import json { Json }
 import ./cards { card_for, is_delivered }
 import ./log { Entry }
-import ./message { Answer, Content, Form, Message, Refusal, StationId, continues, keeps_answers }
+import ./message {
+  Answer, Content, Form, Message, Refusal, StationId, continues, is_new_draft, keeps_answers,
+  was_answered, was_moved_to, was_released, was_revised, was_sent,
+}
 import ./script
 import ./station { Station }
 
@@ -41,6 +44,14 @@ pub type Desk {
   }
   // Nothing is acknowledged until the operator records that it was, and delivery rests on that.
   claim every method except [answer] { records_no_answer(old self, self) }
+  // Each operation that's listed in these two says exactly what it changes.
+  claim every method except [draft, set_discarded, release, revise, cancel, send, answer] {
+    @messages == old @messages
+  }
+  claim every method except [add_station, change_station] { @stations == old @stations }
+  claim every method {
+    if fails { identical(self, old self) }
+  }
 
 pub Desk is Json
 
@@ -59,9 +70,22 @@ pub spec fn records_no_answer(before: Desk, after: Desk) -> Bool {
   }
 }
 
-pub fn Desk.new() -> Desk { Desk { stations: [], messages: [] } }
+// No message has been added, lost or changed, apart from the one that has this number.
+spec fn keeps_the_others(before: Desk, after: Desk, number: Int) -> Bool {
+  1 <= number <= before.messages.size
+    and after.messages.size == before.messages.size
+    and every i, was in before.messages { i == number - 1 or after.messages[i] == was }
+}
+
+pub fn Desk.new() -> Desk {
+  claim result.stations.is_empty() and result.messages.is_empty() and result.contact is none
+
+  Desk { stations: [], messages: [] }
+}
 
 pub fn Desk.message(self, number: Int) -> read Message? {
+  claim result == @messages.get(number - 1)
+
   if 1 <= number <= @messages.size { @messages[number - 1] } else { none }
 }
 
@@ -74,26 +98,56 @@ fn Desk.check_stations(self, stations: [StationId]) {
   if stations.any(station => station >= @stations.size) { fail Stale.unknown }
 }
 
-pub fn Desk.add_station(edit self, station: Station) { @stations.push(station) }
+pub fn Desk.add_station(edit self, station: Station) {
+  claim @stations == old @stations + [station]
+
+  @stations.push(station)
+}
 
 pub fn Desk.change_station(edit self, id: StationId, station: Station) {
+  claim succeeds == (id < old @stations.size)
+  claim if succeeds { @stations == (old @stations).with_item_at(id, station) }
+
   @check_stations([id])
   @stations[id] = station
 }
 
 // Returns the new message's number.
 pub fn Desk.draft(edit self, form: Form, now: Moment) -> Int {
+  claim succeeds == form.to.all(station => station < old @stations.size)
+  claim if succeeds {
+    result == @messages.size == old @messages.size + 1
+      and @messages[..result - 1] == old @messages
+      and is_new_draft(@messages[result - 1], form, now)
+  }
+
   @check_stations(form.to)
   @messages.push(Message.draft(form, now))
   @messages.size
 }
 
 pub fn Desk.set_discarded(edit self, number: Int, is_discarded: Bool) {
+  claim succeeds == (old @message(number)?.phase is some(:draft | :discarded))
+  claim if succeeds {
+    keeps_the_others(old self, self, number)
+      and was_moved_to(
+        old @messages[number - 1],
+        @messages[number - 1],
+        if is_discarded { :discarded } else { :draft },
+      )
+  }
+
   at = @place_of(number)
   @messages[at].set_discarded(is_discarded)
 }
 
 pub fn Desk.release(edit self, number: Int, now: Moment) {
+  claim succeeds == (old @message(number)?.phase == :draft)
+  claim if succeeds {
+    keeps_the_others(old self, self, number)
+      and was_released(old @messages[number - 1], @messages[number - 1], now)
+  }
+
   at = @place_of(number)
   @messages[at].release(now)
   @log.push(Entry { at: now, event: :queued, number, content: :wording(@messages[at].current()) })
@@ -101,6 +155,16 @@ pub fn Desk.release(edit self, number: Int, now: Moment) {
 
 // `seen` is the message as the writer found it, so that one correction can't silently undo another.
 pub fn Desk.revise(edit self, number: Int, seen: Message, form: Form, now: Moment) {
+  claim succeeds
+    == (old @message(number) is some(was)
+      and was.phase is :draft | :released
+      and was.reads_like(seen)
+      and form.to.all(station => station < old @stations.size))
+  claim if succeeds {
+    keeps_the_others(old self, self, number)
+      and was_revised(old @messages[number - 1], @messages[number - 1], form)
+  }
+
   at = @place_of(number)
   @check_stations(form.to)
   if not @messages[at].reads_like(seen) { fail Stale.changed_elsewhere }
@@ -112,6 +176,12 @@ pub fn Desk.revise(edit self, number: Int, seen: Message, form: Form, now: Momen
 }
 
 pub fn Desk.cancel(edit self, number: Int, now: Moment) {
+  claim succeeds == (old @message(number)?.phase == :released)
+  claim if succeeds {
+    keeps_the_others(old self, self, number)
+      and was_moved_to(old @messages[number - 1], @messages[number - 1], :canceled)
+  }
+
   at = @place_of(number)
   before = copy @messages[at]
   @messages[at].cancel()
@@ -119,6 +189,12 @@ pub fn Desk.cancel(edit self, number: Int, now: Moment) {
 }
 
 pub fn Desk.send(edit self, number: Int, station: StationId, content: Content, now: Moment) {
+  claim succeeds == (old @message(number)?.queued_for(station) == content)
+  claim if succeeds {
+    keeps_the_others(old self, self, number)
+      and was_sent(old @messages[number - 1], @messages[number - 1], station, content, now)
+  }
+
   at = @place_of(number)
   @check_stations([station])
   card = card_for(@messages[at], number, station) else fail Refusal.not_queued
@@ -140,6 +216,12 @@ pub fn Desk.answer(
   answer: Answer,
   now: Moment,
 ) {
+  claim succeeds == (old @message(number)?.last_read_to(station)?.content == content)
+  claim if succeeds {
+    keeps_the_others(old self, self, number)
+      and was_answered(old @messages[number - 1], @messages[number - 1], station, answer)
+  }
+
   at = @place_of(number)
   was_delivered = is_delivered(@messages[at])
   @messages[at].answer(station, content, answer)
