@@ -24,6 +24,10 @@ import ./timetable
 
 // The desk is never replaced without a yes from the operator.
 claim before state.replace_desk(_, _) { dialog.confirm returned true }
+claim never uses state.replace_desk except [desk_dialog.offer_to_replace]
+
+// The only other way to write to storage is by a change that takes nothing back.
+claim never uses Storage.set except [state.save_change, state.replace_desk]
 
 table Screen | label: Str {
   board      | "Board"

@@ -3,7 +3,7 @@ import json { Json }
 import storage
 import widgets/toasts
 import ./rules/cards { Card }
-import ./rules/desk { Desk }
+import ./rules/desk { Desk, takes_nothing_back }
 import ./rules/example
 import ./rules/lanes { lanes_of }
 import ./rules/message { Answer, Form, Message, Reading, StationId }
@@ -26,10 +26,25 @@ pub live has_save_failed = @store.has_failed
 
 pub fn call_sign(id: StationId) -> Text { @desk.stations.get(id)?.call_sign else "" }
 
+// This and `replace_desk` are all that may write to the store. No claim can see inside it, so keep
+// each of them to its one line.
+fn save_change<E>(make_change: pure fn(edit Desk) fails E) {
+  @store.change(saved => saved.change_desk(make_change))
+}
+
+pub fn replace_desk(desk: Desk, is_practice: Bool) { @store.set(Saved { desk, is_practice }) }
+
+fn Saved.change_desk<E>(edit self, make_change: pure fn(edit Desk) fails E) {
+  // This is proved of each change that the page makes, including any that's added later.
+  claim takes_nothing_back(old @desk, @desk)
+
+  make_change(edit @desk)
+}
+
 // Returns whether the change was made. The page offers only what the desk allows, so a refusal
 // means that the desk was changed in another tab, or that a button was pressed twice.
 fn change<E>(make_change: pure fn(edit Desk) fails E) -> ignorable Bool {
-  @store.change(saved => make_change(edit saved.desk)) catch _ {
+  save_change(make_change) catch _ {
     toasts.show("That wasn't done, because the desk has changed meanwhile.", kind: :warning)
     return false
   }
@@ -128,5 +143,3 @@ pub fn save_station(id: StationId?, station: Station) -> Bool {
     it.add_station(station)
   })
 }
-
-pub fn replace_desk(desk: Desk, is_practice: Bool) { @store.set(Saved { desk, is_practice }) }

@@ -37,11 +37,7 @@ pub type Desk {
   claim every message in @messages { is_within(message, @stations.size) }
   claim if @contact is some(contact) { contact.station < @stations.size }
   // Whatever is done at the desk, it takes back nothing that has gone on the air.
-  claim every method {
-    old @stations.size <= @stations.size
-      and old @messages.size <= @messages.size
-      and every i, was in old @messages { continues(was, @messages[i]) }
-  }
+  claim every method { takes_nothing_back(old self, self) }
   // Nothing is acknowledged until the operator records that it was, and delivery rests on that.
   claim every method except [answer] { records_no_answer(old self, self) }
   // Each operation that's listed in these two says exactly what it changes.
@@ -58,6 +54,12 @@ pub Desk is Json
 spec fn is_within(message: Message, station_count: Int) -> Bool {
   message.to.all(station => station < station_count)
     and message.readings.all(reading => reading.station < station_count)
+}
+
+pub spec fn takes_nothing_back(before: Desk, after: Desk) -> Bool {
+  before.stations.size <= after.stations.size
+    and before.messages.size <= after.messages.size
+    and every i, was in before.messages { continues(was, after.messages[i]) }
 }
 
 pub spec fn records_no_answer(before: Desk, after: Desk) -> Bool {
