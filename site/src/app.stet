@@ -5,6 +5,8 @@ import widgets/tabs
 import widgets/toasts
 import widgets/tooltips
 import ./board { Board }
+import ./cancel_dialog
+import ./card
 import ./desk_dialog { DeskDialog }
 import ./editor { Editor }
 import ./format
@@ -17,6 +19,8 @@ import ./next_contact { NextContact }
 import ./notices { Notices, Welcome }
 import ./on_air { OnAirConsole }
 import ./panels
+import ./rules/desk { Desk }
+import ./rules/example { practice_desk }
 import ./state
 import ./station_dialog { StationDialog }
 import ./tally { Tally }
@@ -28,6 +32,29 @@ claim never uses state.replace_desk except [desk_dialog.offer_to_replace]
 
 // The only other way to write to storage is by a change that takes nothing back.
 claim never uses Storage.set except [state.save_change, state.replace_desk]
+
+// Each step that a station may hear of is taken only by the function that's meant for it.
+claim never uses Desk.release except [state.write, state.revise, state.release, practice_desk]
+claim never uses Desk.revise except [state.revise, practice_desk]
+claim never uses Desk.cancel except [state.cancel]
+claim never uses Desk.send except [state.send, practice_desk]
+
+claim never uses Desk.answer except [
+  state.acknowledge,
+  state.repeat,
+  state.read_again,
+  practice_desk,
+]
+
+// Only the controls that say so can cancel or acknowledge. Signing off, for one, does neither.
+claim never uses state.cancel except [cancel_dialog.CancelDialog]
+
+claim never uses state.acknowledge except [
+  card.Moves,
+  on_air.Reading,
+  on_air.RunningOrder,
+  keys.press,
+]
 
 table Screen | label: Str {
   board      | "Board"

@@ -3,7 +3,7 @@ import json { Json }
 import storage
 import widgets/toasts
 import ./rules/cards { Card }
-import ./rules/desk { Desk, takes_nothing_back }
+import ./rules/desk { Desk, keeps_the_others, takes_nothing_back }
 import ./rules/example
 import ./rules/lanes { lanes_of }
 import ./rules/message { Answer, Form, Message, Reading, StationId }
@@ -52,40 +52,95 @@ fn change<E>(make_change: pure fn(edit Desk) fails E) -> ignorable Bool {
   true
 }
 
+// Each of the functions below claims that it asks the desk for what it was asked for, and each
+// change to a message claims that it leaves the others alone.
+
 pub fn write(form: Form, releases: Bool) -> Bool {
+  claim if result {
+    any Desk.draft(_, drafted, _) returned number {
+      drafted == form and (not releases or Desk.release(number: number) returned _)
+    }
+  }
+
   now = Clock.now()
   change(it => {
+    claim (old it.messages).is_prefix_of(it.messages)
+
     number = it.draft(form, now)
     if releases { it.release(number, now) }
   })
 }
 
 pub fn revise(number: Int, seen: Message, form: Form, releases: Bool) -> Bool {
+  claim if result {
+    Desk.revise(number: number, seen: seen, form: form) returned _
+  }
+
+  claim if result and releases { Desk.release(number: number) returned _ }
+
   now = Clock.now()
   change(it => {
+    claim keeps_the_others(old it, it, number)
+
     it.revise(number, seen, form, now)
     if releases { it.release(number, now) }
   })
 }
 
 pub fn set_discarded(number: Int, is_discarded: Bool) -> ignorable Bool {
-  change(it => it.set_discarded(number, is_discarded))
+  claim if result {
+    Desk.set_discarded(number: number, is_discarded: is_discarded) returned _
+  }
+
+  change(it => {
+    claim keeps_the_others(old it, it, number)
+
+    it.set_discarded(number, is_discarded)
+  })
 }
 
 pub fn release(number: Int) {
+  claim Desk.release(number: number) called
+
   now = Clock.now()
-  change(it => it.release(number, now))
+  change(it => {
+    claim keeps_the_others(old it, it, number)
+
+    it.release(number, now)
+  })
 }
 
 pub fn send(card: Card) {
+  claim Desk.send(number: card.number, station: card.station, content: card.content) called
+
   now = Clock.now()
-  change(it => it.send(card.number, card.station, card.content, now))
+  change(it => {
+    claim keeps_the_others(old it, it, card.number) and Desk.send.calls.size == 1
+
+    it.send(card.number, card.station, card.content, now)
+  })
 }
 
-pub fn answer(card: Card, answer: Answer) -> ignorable Bool {
+fn answer(card: Card, answer: Answer) -> ignorable Bool {
+  claim if result {
+    Desk.answer(
+      number: card.number,
+      station: card.station,
+      content: card.content,
+      answer: answer,
+    ) returned _
+  }
+
   now = Clock.now()
-  change(it => it.answer(card.number, card.station, card.content, answer, now))
+  change(it => {
+    claim keeps_the_others(old it, it, card.number) and Desk.answer.calls.size == 1
+
+    it.answer(card.number, card.station, card.content, answer, now)
+  })
 }
+
+// The card that is on the air has to be read again.
+pub fn read_again(card: Card) { answer(card, :needs_repeat) }
 
 // A wrong click on either of these changes whether a message is delivered, so each has an Undo.
 pub fn acknowledge(card: Card) {
@@ -119,8 +174,14 @@ action answer_with_undo(card: Card, given: Answer, notice: Text) {
 fn last_reading(card: Card) -> Reading? { @desk.message(card.number)?.last_read_to(card.station) }
 
 pub fn cancel(number: Int) -> Bool {
+  claim if result { Desk.cancel(number: number) returned _ }
+
   now = Clock.now()
-  change(it => it.cancel(number, now))
+  change(it => {
+    claim keeps_the_others(old it, it, number)
+
+    it.cancel(number, now)
+  })
 }
 
 pub fn open_contact(station: StationId) {

@@ -73,9 +73,8 @@ pub spec fn records_no_answer(before: Desk, after: Desk) -> Bool {
 }
 
 // No message has been added, lost or changed, apart from the one that has this number.
-spec fn keeps_the_others(before: Desk, after: Desk, number: Int) -> Bool {
-  1 <= number <= before.messages.size
-    and after.messages.size == before.messages.size
+pub spec fn keeps_the_others(before: Desk, after: Desk, number: Int) -> Bool {
+  after.messages.size == before.messages.size
     and every i, was in before.messages { i == number - 1 or after.messages[i] == was }
 }
 
@@ -130,13 +129,13 @@ pub fn Desk.draft(edit self, form: Form, now: Moment) -> Int {
 
 pub fn Desk.set_discarded(edit self, number: Int, is_discarded: Bool) {
   claim succeeds == (old @message(number)?.phase is some(:draft | :discarded))
+  claim keeps_the_others(old self, self, number)
   claim if succeeds {
-    keeps_the_others(old self, self, number)
-      and was_moved_to(
-        old @messages[number - 1],
-        @messages[number - 1],
-        if is_discarded { :discarded } else { :draft },
-      )
+    was_moved_to(
+      old @messages[number - 1],
+      @messages[number - 1],
+      if is_discarded { :discarded } else { :draft },
+    )
   }
 
   at = @place_of(number)
@@ -145,9 +144,9 @@ pub fn Desk.set_discarded(edit self, number: Int, is_discarded: Bool) {
 
 pub fn Desk.release(edit self, number: Int, now: Moment) {
   claim succeeds == (old @message(number)?.phase == :draft)
+  claim keeps_the_others(old self, self, number)
   claim if succeeds {
-    keeps_the_others(old self, self, number)
-      and was_released(old @messages[number - 1], @messages[number - 1], now)
+    was_released(old @messages[number - 1], @messages[number - 1], now)
   }
 
   at = @place_of(number)
@@ -162,9 +161,9 @@ pub fn Desk.revise(edit self, number: Int, seen: Message, form: Form, now: Momen
       and was.phase is :draft | :released
       and was.reads_like(seen)
       and form.to.all(station => station < old @stations.size))
+  claim keeps_the_others(old self, self, number)
   claim if succeeds {
-    keeps_the_others(old self, self, number)
-      and was_revised(old @messages[number - 1], @messages[number - 1], form)
+    was_revised(old @messages[number - 1], @messages[number - 1], form)
   }
 
   at = @place_of(number)
@@ -179,9 +178,9 @@ pub fn Desk.revise(edit self, number: Int, seen: Message, form: Form, now: Momen
 
 pub fn Desk.cancel(edit self, number: Int, now: Moment) {
   claim succeeds == (old @message(number)?.phase == :released)
+  claim keeps_the_others(old self, self, number)
   claim if succeeds {
-    keeps_the_others(old self, self, number)
-      and was_moved_to(old @messages[number - 1], @messages[number - 1], :canceled)
+    was_moved_to(old @messages[number - 1], @messages[number - 1], :canceled)
   }
 
   at = @place_of(number)
@@ -192,9 +191,9 @@ pub fn Desk.cancel(edit self, number: Int, now: Moment) {
 
 pub fn Desk.send(edit self, number: Int, station: StationId, content: Content, now: Moment) {
   claim succeeds == (old @message(number)?.queued_for(station) == content)
+  claim keeps_the_others(old self, self, number)
   claim if succeeds {
-    keeps_the_others(old self, self, number)
-      and was_sent(old @messages[number - 1], @messages[number - 1], station, content, now)
+    was_sent(old @messages[number - 1], @messages[number - 1], station, content, now)
   }
 
   at = @place_of(number)
@@ -219,9 +218,9 @@ pub fn Desk.answer(
   now: Moment,
 ) {
   claim succeeds == (old @message(number)?.last_read_to(station)?.content == content)
+  claim keeps_the_others(old self, self, number)
   claim if succeeds {
-    keeps_the_others(old self, self, number)
-      and was_answered(old @messages[number - 1], @messages[number - 1], station, answer)
+    was_answered(old @messages[number - 1], @messages[number - 1], station, answer)
   }
 
   at = @place_of(number)
