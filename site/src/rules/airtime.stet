@@ -25,6 +25,21 @@ spec fn planned_seconds(turns: [Turn]) -> Int {
   turns.sum(turn => if turn.is_planned { turn.item.seconds } else { 0 })
 }
 
+// Only the cards ahead of a card can keep it out, so it never gives way to a less urgent one.
+pub spec fn takes_all_that_fit(turns: [Turn], length: Int, spent: Int) -> Bool {
+  every i, turn in turns {
+    before = spent + planned_seconds(turns[..i])
+    turn.is_planned == (before == 0 or before + turn.item.seconds <= length)
+  }
+}
+
+// No contact is overfilled, except by a single card that is longer than all of it.
+pub spec fn is_not_overfilled(turns: [Turn], length: Int, spent: Int) -> Bool {
+  planned_seconds(turns) == 0
+    or spent + planned_seconds(turns) <= length
+    or (spent == 0 and turns.first()?.item.seconds == planned_seconds(turns))
+}
+
 // Plans a contact of `length` seconds, of which `spent` have gone. A card that doesn't fit is
 // passed over for shorter ones behind it. But a contact always takes its first card, or one that's
 // longer than any contact would wait for ever.
@@ -32,17 +47,8 @@ pub fn fill(queue: [Item], length: Int, spent: Int) -> List<Turn> {
   require spent >= 0
 
   claim result.size == queue.size and every i, turn in result { turn.item == queue[i] }
-
-  // Only the cards ahead of a card can keep it out, so it never gives way to a less urgent one.
-  claim every i, turn in result {
-    before = spent + planned_seconds(result[..i])
-    turn.is_planned == (before == 0 or before + turn.item.seconds <= length)
-  }
-
-  // No contact is overfilled, except by a single card that is longer than all of it.
-  claim planned_seconds(result) == 0
-    or spent + planned_seconds(result) <= length
-    or (spent == 0 and planned_seconds(result) == queue[0].seconds)
+  claim takes_all_that_fit(result, length, spent)
+  claim is_not_overfilled(result, length, spent)
 
   var turns = List<Turn>(), used = spent
   for at, item in queue {

@@ -62,6 +62,23 @@ pub fn lane_for(desk: Desk, id: StationId) -> Lane {
     }
   }
 
+  // Each card is timed by its own script, at this station's pace.
+  claim every turn in result.queue {
+    card = turn.item.card
+    desk.message(card.number) is some(message)
+      and turn.item.seconds == script.seconds_for(card, message, desk.stations[id].pace)
+  }
+
+  // It fills the contact that's on the air, or else one as long as the station's schedule says.
+  claim if desk.contact is some(contact) and contact.station == id {
+    result.seconds == contact.seconds and result.spent == contact.spent
+  } else {
+    result.seconds == desk.stations[id].schedule.minutes * 60 and result.spent == 0
+  }
+
+  claim airtime.takes_all_that_fit(result.queue, result.seconds, result.spent)
+  claim airtime.is_not_overfilled(result.queue, result.seconds, result.spent)
+
   station = desk.stations[id]
   cards = cards_at(desk, id)
   queued = cards.filter(card => card.stage == :queued)
@@ -77,19 +94,36 @@ pub fn lane_for(desk: Desk, id: StationId) -> Lane {
 }
 
 pub fn Lane.at_stage(self, stage: Stage) -> List<Card> {
+  claim every card: Card {
+    result.has(card) == (@cards.has(card) and card.stage == stage)
+  }
+
   @cards.filter(card => card.stage == stage)
 }
 
 pub fn Lane.planned(self) -> List<Item> {
+  claim result == @queue.flat_map(turn => if turn.is_planned { [turn.item] } else { [] })
+
   @queue.filter(turn => turn.is_planned).map(turn => turn.item)
 }
 
 pub fn Lane.waiting(self) -> List<Item> {
+  claim result == @queue.flat_map(turn => if turn.is_planned { [] } else { [turn.item] })
+
   @queue.filter(turn => not turn.is_planned).map(turn => turn.item)
 }
 
 // It's none if the message has been corrected or canceled since the reading began.
 pub fn Lane.card_on_air(self, reading: OnAir) -> Card? {
+  spec is_on_air = any card in @cards {
+    card.number == reading.number and card.content == reading.content
+  }
+
+  claim (result is not none) == is_on_air
+  claim if result is some(card) {
+    @cards.has(card) and card.number == reading.number and card.content == reading.content
+  }
+
   @cards.first_where(card => card.number == reading.number and card.content == reading.content)
 }
 
@@ -103,6 +137,11 @@ pub fn lanes_of(desk: Desk) -> List<Lane> {
   claim every id in 0..desk.stations.size {
     lane = lane_for(desk, id)
     if lane.cards.any(card => card.stage != :acknowledged) { result.has(lane) }
+  }
+
+  // The board has no lane but a station's own, so all that's claimed of `lane_for` is true of it.
+  claim every lane in result {
+    lane.id < desk.stations.size and lane == lane_for(desk, lane.id)
   }
 
   List.filled_by(desk.stations.size, id => lane_for(desk, id)).filter(lane => lane.is_shown())

@@ -9,4 +9,7 @@ pub table Urgency | rank: Int | label: Str  | meaning: Str {
   routine         | 3         | "Routine"   | "It can wait"
 }
 
+// The claims about a queue's order go by rank, so they rest on this.
+claim Urgency.emergency.rank < Urgency.priority.rank < Urgency.welfare.rank < Urgency.routine.rank
+
 pub Urgency is Json
