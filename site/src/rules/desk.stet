@@ -7,7 +7,7 @@ import ./message {
   was_answered, was_moved_to, was_released, was_revised, was_sent,
 }
 import ./script
-import ./station { Station }
+import ./station { Station, is_on_the_calendar }
 
 // Why the desk didn't do something. Either can happen when another tab has changed it.
 pub type Stale = unknown | changed_elsewhere
@@ -45,6 +45,9 @@ pub type Desk {
     @messages == old @messages
   }
   claim every method except [add_station, change_station] { @stations == old @stations }
+  claim every method except [open_contact, send, answer, move_on, sign_off] {
+    @contact == old @contact
+  }
   claim every method {
     if fails { identical(self, old self) }
   }
@@ -196,6 +199,18 @@ pub fn Desk.send(edit self, number: Int, station: StationId, content: Content, n
     was_sent(old @messages[number - 1], @messages[number - 1], station, content, now)
   }
 
+  // The card goes on the air, and uses up its own time, only in its own station's contact.
+  claim if succeeds and old @contact is some(was) and was.station == station {
+    message = old @messages[number - 1]
+    card_for(message, number, station) is some(card)
+      and @contact is some(contact)
+      and contact.spent == was.spent + script.seconds_for(card, message, @stations[station].pace)
+      and contact.reading == (OnAir { number, content, since: now })
+      and contact == (Contact { ..was, spent: contact.spent, reading: contact.reading })
+  } else {
+    @contact == old @contact
+  }
+
   at = @place_of(number)
   @check_stations([station])
   card = card_for(@messages[at], number, station) else fail Refusal.not_queued
@@ -223,6 +238,16 @@ pub fn Desk.answer(
     was_answered(old @messages[number - 1], @messages[number - 1], station, answer)
   }
 
+  // An answer ends the reading that it's about, and no other.
+  claim if succeeds
+      and old @contact is some(was)
+      and was.station == station
+      and was.reading?.number == number {
+    @contact == (Contact { ..was, reading: none })
+  } else {
+    @contact == old @contact
+  }
+
   at = @place_of(number)
   was_delivered = is_delivered(@messages[at])
   @messages[at].answer(station, content, answer)
@@ -240,6 +265,16 @@ pub fn Desk.next_start(self, id: StationId, now: Moment) -> Moment {
 
 // A contact that's opened late has only what is left of its time. An extra call has all of it.
 pub fn Desk.open_contact(edit self, station: StationId, now: Moment) {
+  claim succeeds == (station < @stations.size and old @contact is none)
+  claim if succeeds {
+    length = @stations[station].schedule.minutes * 60
+    end = (old @next_start(station, now)).seconds() + length
+    @contact is some(contact)
+      and contact == (Contact { station, opened_at: now, seconds: contact.seconds })
+      and contact.seconds == min(length, end - now.seconds())
+      and (contact.seconds > 0 or not is_on_the_calendar(now))
+  }
+
   @check_stations([station])
   if @contact is not none { fail Stale.changed_elsewhere }
   late = max(0, now.seconds() - @next_start(station, now).seconds())
@@ -254,10 +289,15 @@ pub fn Desk.open_contact(edit self, station: StationId, now: Moment) {
 
 // Ends the reading. Its card stays sent, so the station still counts as having heard it.
 pub fn Desk.move_on(edit self) {
+  claim @contact == (old @contact).map(was => Contact { ..was, reading: none })
+
   if edit @contact is some(contact) { contact.reading = none }
 }
 
 pub fn Desk.sign_off(edit self, now: Moment) {
+  claim @contact is none
+  claim if old @contact is some(was) { @signed_off_at.get(was.station) == now }
+
   contact = @contact.take() else return
   @signed_off_at[contact.station] = now
   @log.push(Entry { at: now, event: :off_air, station: contact.station })

@@ -37,8 +37,26 @@ pub Station is Json
 pub fn Schedule.seconds(self) -> Int { @minutes * 60 }
 pub fn Schedule.length(self) -> Duration { 1m * @minutes }
 
+// A Moment ends in the year 20237, where there is no next contact. The claims stop at 10000.
+pub spec fn is_on_the_calendar(moment: Moment) -> Bool { moment.seconds().abs() < 253_402_300_800 }
+
+// Whether a contact begins at this second.
+pub spec fn Schedule.begins_at(self, second: Int) -> Bool {
+  (second - @at.hour * 3600 - @at.minute * 60).floor_mod(@interval.minutes * 60) == 0
+}
+
+spec fn Schedule.is_over(self, start: Int, now: Moment, signed_off_at: Moment?) -> Bool {
+  start + @minutes * 60 <= now.seconds()
+    or (signed_off_at is some(at) and start <= at.seconds() and at <= now)
+}
+
 // Returns the start of the first contact that begins after `moment`.
 pub fn Schedule.start_after(self, moment: Moment) -> Moment {
+  claim if is_on_the_calendar(moment) {
+    @begins_at(result.seconds())
+      and 0 < result.seconds() - moment.seconds() <= @interval.minutes * 60
+  }
+
   period = @interval.minutes * 60
   offset = @at.hour * 3600 + @at.minute * 60
   since_last = (moment.seconds() - offset).floor_mod(period)
@@ -48,6 +66,13 @@ pub fn Schedule.start_after(self, moment: Moment) -> Moment {
 // Returns the start of the contact that is under way, or else of the next one. A contact is over
 // once the operator has signed off from it, even if it has time left.
 pub fn Schedule.next_start(self, now: Moment, signed_off_at: Moment?) -> Moment {
+  // It's a contact that isn't over, and the one before it is, so none is skipped.
+  claim if is_on_the_calendar(now) {
+    @begins_at(result.seconds())
+      and not @is_over(result.seconds(), now, signed_off_at)
+      and @is_over(result.seconds() - @interval.minutes * 60, now, signed_off_at)
+  }
+
   start = @start_after(now - @length())
   if signed_off_at is some(at) and start <= at <= now { @start_after(at) } else { start }
 }
