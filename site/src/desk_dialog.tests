@@ -1,5 +1,5 @@
 import test_tabs { css, open_tab, wait }
-import ./pages { lane, pile }
+import ./pages { begin_correction, lane, pile }
 
 with test_tabs
 
@@ -73,4 +73,19 @@ test "when the browser can't save, the page says so, and still remembers what wa
   wait(1s)
   expect tab.is_visible("Download a backup now")
   expect pile(tab, 2, "sent") == "#3" and pile(tab, 0, "sent") == "#6"
+}
+
+test "a message that has lost its words in a backup can still be corrected" {
+  tab = open_tab("/")
+  tab.click("Your desk")
+  tab.click("Download a backup")
+  words = "Tell Amara Osei that her son Kofi is safe at Ridge Road."
+  tab.add_file("blank.json", "application/json", tab.downloads()[0].text().replace(words, "").bytes)
+  tab.type(css("input[type=file]"), "blank.json")
+  tab.click("Replace desk")
+  expect tab.texts(css("#card-5-1 .text")) == [""]
+
+  begin_correction(tab, 5, 1, "Kofi is safe.")
+  tab.click("Issue correction")
+  expect tab.texts(css("#card-5-1 .text")) == ["Kofi is safe."]
 }

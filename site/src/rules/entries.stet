@@ -11,8 +11,10 @@ pub data Entries {
 }
 
 pub fn Entries.from_message(message: Message) -> Entries {
-  Form { from, text, urgency, to } = message.form()
-  Entries { from, text, urgency, to }
+  claim never panics
+
+  wording = message.wording()
+  Entries { from: wording.from, text: wording.text, urgency: message.urgency, to: message.to }
 }
 
 pub fn Entries.problem(self) -> Text? {

@@ -116,6 +116,8 @@ pub fn Message.current(self) -> Size { @wordings.size - 1 }
 pub fn Message.wording(self) -> read Wording { @wordings[@current()] }
 
 pub fn Message.form(self) -> Form {
+  require not @wordings[@wordings.size - 1].text.is_empty()  // A damaged backup may have no words.
+
   claim @wordings.last() == (Wording { from: result.from, text: result.text })
   claim result.urgency == @urgency and result.to == @to
 
@@ -130,7 +132,9 @@ pub fn Message.reads_like(self, other: Message) -> Bool {
       and @urgency == other.urgency
       and @to == other.to)
 
-  @phase == other.phase and @form() == other.form()
+  (@phase, @urgency) == (other.phase, other.urgency)
+    and @to == other.to
+    and @wording() == other.wording()
 }
 
 pub fn Message.last_read_to(self, station: StationId) -> Reading? {
