@@ -67,6 +67,16 @@ pub fn card_for(message: Message, number: Int, station: StationId) -> Card? {
     result is some(card) and card.stage != :drafted and is_current(message, station, card.content)
   }
 
+  // A draft shows its own words, in its own stations' lanes alone.
+  claim if message.phase == :draft {
+    result?.content
+      == if message.to.has(station) {
+        some(Content.wording(message.wordings.size - 1))
+      } else {
+        none
+      }
+  }
+
   // A card is queued until it has been read, and is acknowledged only by an answer to itself.
   claim if result is some(card) {
     (card.stage == :drafted) == (message.phase == :draft)

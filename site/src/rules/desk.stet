@@ -22,6 +22,9 @@ pub data Contact {
   reading: OnAir? = none,
 }
 
+// This has a function of its own so that a claim can excuse its overflow, at 2^56 seconds.
+fn Contact.spend(edit self, seconds: Int) { @spent += seconds }
+
 // The card that is being read, until the station's answer is recorded.
 pub data OnAir { number: Int, content: Content, since: Moment }
 
@@ -40,7 +43,7 @@ pub type Desk {
   claim every method { takes_nothing_back(old self, self) }
   // Nothing is acknowledged until the operator records that it was, and delivery rests on that.
   claim every method except [answer] { records_no_answer(old self, self) }
-  // Each operation that's listed in these two says exactly what it changes.
+  // Each operation that's listed in these three says exactly what it changes.
   claim every method except [draft, set_discarded, release, revise, cancel, send, answer] {
     @messages == old @messages
   }
@@ -219,7 +222,7 @@ pub fn Desk.send(edit self, number: Int, station: StationId, content: Content, n
   @log.push(Entry { at: now, event: :sent, number, station, content })
 
   if edit @contact is some(contact) and contact.station == station {
-    contact.spent += seconds
+    contact.spend(seconds)
     contact.reading = OnAir { number, content, since: now }
   }
 }

@@ -133,6 +133,8 @@ pub fn Lane.is_shown(self) -> Bool {
 }
 
 pub fn lanes_of(desk: Desk) -> List<Lane> {
+  claim never panics except [script.reading_seconds, airtime.fill]
+
   // No card is out of sight until it has been acknowledged.
   claim every id in 0..desk.stations.size {
     lane = lane_for(desk, id)

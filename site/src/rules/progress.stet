@@ -14,6 +14,7 @@ pub table Status | label: Str {
 pub data Progress { status: Status, intended: Int, acknowledged: Int, chasing: Int }
 
 pub fn progress_of(message: Message, number: Int, station_count: Size) -> Progress {
+  claim never panics
   claim (result.status == :delivered) == is_delivered(message)
 
   cards = List.filled_by(station_count, id => id).filter_map(id => card_for(message, number, id))

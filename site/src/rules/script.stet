@@ -17,6 +17,8 @@ pub fn tidy(text: Str) -> Text { unicode.words(text).join(" ") }
 // A correction gives the whole new text, since the station may have missed the old one. A
 // cancellation never repeats the words that it cancels.
 pub fn script_for(card: Card, message: Message) -> Script {
+  require card.content is not :wording(at) or at < message.wordings.size
+
   claim if card.content is :wording(at) { result.body == message.wordings[at].text }
 
   // A cancellation names its own message, and says nothing else.
