@@ -51,6 +51,7 @@ pub type Desk {
   claim every method except [open_contact, send, answer, move_on, sign_off] {
     @contact == old @contact
   }
+  claim every method { (old @log).is_prefix_of(@log) }
   claim every method {
     if fails { identical(self, old self) }
   }

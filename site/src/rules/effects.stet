@@ -11,8 +11,26 @@ pub fn effects_of(
   number: Int,
   station_count: Size,
 ) -> List<Effect> {
+  // It lists just the stations whose queue changes, and says how.
+  claim every station in 0..station_count {
+    result.any(effect => effect.station == station)
+      == (before.queued_for(station) != after.queued_for(station))
+  }
+
+  claim every effect in result {
+    is_queued = after.queued_for(effect.station) is not none
+    effect.station < station_count
+      and effect.withdraws == (before.queued_for(effect.station) is not none)
+      and effect.queues
+        == if is_queued { card_for(after, number, effect.station)?.purpose } else { none }
+  }
+
   var effects = List<Effect>()
   for station in 0..station_count {
+    invariant every effect in effects {
+      before.queued_for(effect.station) != after.queued_for(effect.station)
+    }
+
     was = queued_card(before, number, station)
     now = queued_card(after, number, station)
     if was?.content == now?.content { continue }

@@ -1,5 +1,5 @@
 // What has been typed in the editor so far, which may not yet make a Form.
-import ./message { Form, Message, StationId }
+import ./message { Form, Message, StationId, Wording }
 import ./script { tidy, word_count }
 import ./urgency { Urgency }
 
@@ -11,6 +11,8 @@ pub data Entries {
 }
 
 pub fn Entries.from_message(message: Message) -> Entries {
+  claim message.wordings.last() == (Wording { from: result.from, text: result.text })
+  claim result.urgency == message.urgency and result.to == message.to
   claim never panics
 
   wording = message.wording()
@@ -24,6 +26,14 @@ pub fn Entries.problem(self) -> Text? {
 }
 
 pub fn Entries.form(self) -> Form? {
+  // The message goes to just the stations that were chosen, with the words that were typed.
+  claim if result is some(form) {
+    is_permutation(form.to, @to)
+      and form.urgency == @urgency
+      and form.text == tidy(@text)
+      and form.from == tidy(@from)
+  }
+
   if @problem() is not none { return none }
   Form { from: tidy(@from), text: tidy(@text), urgency: @urgency, to: @to.sorted() }
 }

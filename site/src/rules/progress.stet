@@ -1,5 +1,5 @@
 // How far a message has got, over all its stations.
-import ./cards { card_for, is_delivered }
+import ./cards { card_for, is_delivered, may_be_misled }
 import ./message { Message }
 
 pub table Status | label: Str {
@@ -16,6 +16,11 @@ pub data Progress { status: Status, intended: Int, acknowledged: Int, chasing: I
 pub fn progress_of(message: Message, number: Int, station_count: Size) -> Progress {
   claim never panics
   claim (result.status == :delivered) == is_delivered(message)
+
+  // It shows a follow-up as open for just as long as some station hasn't acknowledged its own.
+  claim (result.chasing > 0) == any id in 0..station_count {
+    may_be_misled(message, id) and card_for(message, number, id)?.stage != :acknowledged
+  }
 
   cards = List.filled_by(station_count, id => id).filter_map(id => card_for(message, number, id))
   intended = cards.filter(card => card.content != :cancellation)
