@@ -1,4 +1,6 @@
-import ./helpers { correct, noon, queue, three_stations }
+import json
+import ./cards { is_delivered }
+import ./helpers { correct, form, noon, queue, three_stations }
 
 fn queue_at(desk: Desk, id: StationId) -> List<(Int, Int, Bool)> {
   lane_for(desk, id).queue.map(turn => (turn.item.card.number, turn.item.seconds, turn.is_planned))
@@ -36,4 +38,125 @@ test "an emergency that comes during a contact takes the time that is left" {
   expect queue_at(desk, 0) == [(2, 50, true)]
   queue(edit desk, "word ".repeat(3), [0], urgency: :emergency)
   expect queue_at(desk, 0) == [(3, 21, true), (2, 50, false)]
+}
+
+// The model below works on three messages, which come after these, so their numbers are 9 to 11.
+const earlier_drafts = 8
+
+type Slot = Size where it < 3
+type Reply = acknowledges | is_silent | asks_again | is_cut_off
+
+type Step =
+  | correct(message: Slot)
+  | reroute(message: Slot, station: Slot)
+  | cancel(message: Slot)
+  | contact(station: Slot, reply: Reply)
+
+// What the sender wants the stations to know.
+data Truth { text: Text, to: List<StationId>, is_canceled: Bool = false }
+
+// What a station has written down for one message, and whether it has said so.
+data Note { text: Text, is_confirmed: Bool = false }
+
+// The far end of the radio. It knows only the words that it hears, and nothing of cards.
+data Pad { notes: Map<Int, Note> = Map() }
+
+// Returns the number of the message that the station took this to be about.
+fn Pad.hear(edit self, said: script.Script) -> Int {
+  number = first_number(said.heading)
+  if said.body.starts_with("Disregard") {
+    expect first_number(said.body) == number
+    _ = @notes.swap_remove(number)
+    return number
+  }
+
+  // Words that differ from those on the pad have to come as a correction.
+  if @notes.get(number) is some(note) and note.text != said.body {
+    expect said.heading.starts_with("Correction")
+  }
+
+  @notes[number] = Note { text: said.body }
+  number
+}
+
+fn first_number(text: Str) -> Int {
+  words = text.replace(",", "").replace(".", "")
+  words.words().list().filter_map(word => word.to_int()).first() else panic("it names no message")
+}
+
+// Reads out the first card of the plan, if there is one, in a contact of its own.
+fn call(edit desk: Desk, edit pad: Pad, id: StationId, reply: Reply) {
+  desk.open_contact(id, noon)
+  if lane_for(desk, id).planned().first() is some(item) {
+    card = item.card
+    desk.send(card.number, id, card.content, noon)
+    number = pad.hear(script.script_for(card, desk.messages[card.number - 1]))
+    match reply {
+      :acknowledges => {
+        desk.answer(number, id, card.content, :acknowledged, noon)
+        if edit pad.notes.get(number) is some(note) { note.is_confirmed = true }
+      }
+      :asks_again => desk.answer(number, id, card.content, :needs_repeat, noon)
+      :is_silent => desk.move_on()
+      :is_cut_off => {}
+    }
+  }
+
+  desk.sign_off(noon)
+}
+
+fn tell_desk(edit desk: Desk, number: Int, truth: Truth) {
+  seen = copy desk.messages[number - 1]
+  desk.revise(number, seen, form(truth.text, truth.to), noon)
+}
+
+test "stations that only listen end up with the truth about every message" (steps: List<Step>) {
+  var desk = three_stations()
+  for _ in 0..earlier_drafts { _ = desk.draft(form("Not yet", [0]), noon) }
+  var truths: List<Truth> = [
+    Truth { text: "Tents", to: [0, 1] },
+    Truth { text: "Cots", to: [1] },
+    Truth { text: "Water", to: [0, 1, 2] },
+  ]
+
+  for truth in truths { queue(edit desk, truth.text, truth.to) }
+  var pads = List.filled(3, Pad {})
+  first = earlier_drafts + 1
+
+  for i, step in steps {
+    match step {
+      :contact(id, reply) => call(edit desk, edit pads[id], id, reply)
+      :correct(at) | :reroute(at, _) | :cancel(at) if truths[at].is_canceled => {}
+      :correct(at) => {
+        truths[at].text = "Change {i}"
+        tell_desk(edit desk, first + at, truths[at])
+      }
+      :reroute(at, id) => {
+        edit to = truths[at].to
+        if not to.has(id) { to.push(id) } else if to.size > 1 { to.retain(it => it != id) }
+        tell_desk(edit desk, first + at, truths[at])
+      }
+      :cancel(at) => {
+        truths[at].is_canceled = true
+        desk.cancel(first + at, noon)
+      }
+    }
+
+    for at, truth in truths {
+      confirmed = Note { text: truth.text, is_confirmed: true }
+      all_have_it = truth.to.all(id => pads[id].notes.get(first + at) == confirmed)
+      expect is_delivered(desk.messages[first + at - 1]) == (all_have_it and not truth.is_canceled)
+    }
+  }
+
+  // The page is reloaded, and then each station has as many contacts as there are messages.
+  desk = json.decode<Desk>(json.encode(desk))
+  for id in 0..3 {
+    for _ in truths { call(edit desk, edit pads[id], id, :acknowledges) }
+    expect lane_for(desk, id).queue.is_empty()
+    for at, truth in truths {
+      is_meant = truth.to.has(id) and not truth.is_canceled
+      expect pads[id].notes.get(first + at)?.text == if is_meant { some(truth.text) } else { none }
+    }
+  }
 }
