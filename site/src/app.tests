@@ -1,6 +1,6 @@
 import json
 import test_tabs { css, open_tab }
-import ./pages { pile }
+import ./pages { open_card, pile }
 import ./rules/desk { Desk }
 import ./rules/helpers { noon, queue, station }
 
@@ -55,4 +55,17 @@ test "a desk with 500 messages can still be worked and saved" {
   tab.click("Mark sent: #496 to Post 0")
   tab.reload()
   expect pile(tab, 0, "sent") == "#496"
+
+  open_card(tab, 496, 0)
+  tab.click("Cancel message")
+  tab.click("Cancel it")
+  tab.click("Close message")
+  tab.click("Call Post 0 now")
+  tab.click("Start reading #496")
+  expect tab.texts(css(".prompter p"))
+    == ["Cancel message 496.", "Disregard message 496. Do not act on it.", "Over."]
+  tab.click("No answer")
+  tab.click("Sign off")
+  tab.reload()
+  expect tab.texts(css(".tally span")) == ["1 follow-up open", "490 of 499 delivered"]
 }

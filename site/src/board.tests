@@ -1,4 +1,4 @@
-import test_tabs { css, open_tab }
+import test_tabs { css, open_tab, wait }
 import ./pages { lane, pile }
 
 with test_tabs
@@ -75,4 +75,22 @@ test "older acknowledged cards are folded away" {
   expect pile(tab, 0, "acknowledged") == "#6 #3"
   tab.click("Show 1 more")
   expect pile(tab, 0, "acknowledged") == "#6 #3 #1"
+}
+
+test "undoing a repeat gives back the answer that there was, and doesn't make one up" {
+  tab = open_tab("/")
+  tab.click("Repeat #3 to Heron")
+  tab.click("Undo")
+  expect lane(tab, 1) == " | #2 #5 |  | #3 | #1"
+}
+
+test "an Undo doesn't count an old acknowledgment for a reading that another tab has begun" {
+  (first, second) = (open_tab("/"), open_tab("/"))
+  first.click("Repeat #1 to Heron")
+  wait(1s)
+  second.click("Mark sent: #1 to Heron")
+  wait(1s)
+  first.click("Undo")
+  expect first.is_visible("That can't be undone, because the card has moved on since.")
+  expect pile(first, 1, "sent") == "#1 #3" and first.is_visible("0 of 6 delivered")
 }

@@ -89,3 +89,23 @@ test "a message that has lost its words in a backup can still be corrected" {
   tab.click("Issue correction")
   expect tab.texts(css("#card-5-1 .text")) == ["Kofi is safe."]
 }
+
+test "each way to replace the desk can be declined, and then nothing is lost" {
+  tab = open_tab("/")
+  tab.click("Your desk")
+  tab.click("Download a backup")
+  tab.add_file("old.json", "application/json", tab.downloads()[0].text().bytes)
+  tab.click("Close")
+  tab.click("Mark sent: #3 to Otter")
+
+  tab.click("Your desk")
+  tab.type(css("input[type=file]"), "old.json")
+  tab.click("Keep this one")
+  for button in ["Empty desk", "Practice desk"] {
+    tab.click(button)
+    tab.click("Keep this one")
+  }
+
+  tab.reload()
+  expect pile(tab, 2, "sent") == "#3"
+}

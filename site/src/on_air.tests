@@ -1,5 +1,5 @@
 import test_tabs { css, open_tab, wait }
-import ./pages { begin_correction, lane, pile }
+import ./pages { begin_correction, lane, open_card, pile }
 
 with test_tabs
 
@@ -88,4 +88,19 @@ test "a late start has less time, and the console says when it has run out" {
   wait(65s)
   expect tab.texts(css(".countdown *")) == ["Over time by", "0:05"]
   expect tab.is_visible("It takes 0:40, which is more than is left.")
+}
+
+test "a cancellation in another tab stops the reading, and is the next thing to be read" {
+  (operator, writer) = (open_tab("/"), open_tab("/"))
+  open_card(writer, 6, 0)
+  writer.click("Cancel message")
+  operator.click("Go on air")
+  operator.click("Start reading #6")
+  wait(1s)
+  expect writer.texts(css(".effect")) == ["Cancellation queued"]
+  writer.click("Cancel it")
+  wait(1s)
+  expect operator.is_visible("Stop reading") and not operator.is_visible("They acknowledged")
+  operator.click("Go on")
+  expect operator.texts(css(".up-next .preview")) == ["Disregard message 6. Do not act on it."]
 }
