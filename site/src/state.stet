@@ -58,6 +58,7 @@ fn change<E>(make_change: pure fn(edit Desk) fails E) -> ignorable Bool {
 // change to a message claims that it leaves the others alone.
 
 pub fn write(form: Form, releases: Bool) -> Bool {
+  claim Desk.draft(form: form) called
   claim if result {
     any Desk.draft(_, drafted, _) returned number {
       drafted == form and (not releases or Desk.release(number: number) returned _)
@@ -74,6 +75,7 @@ pub fn write(form: Form, releases: Bool) -> Bool {
 }
 
 pub fn revise(number: Int, seen: Message, form: Form, releases: Bool) -> Bool {
+  claim Desk.revise(number: number) called
   claim if result {
     Desk.revise(number: number, seen: seen, form: form) returned _
   }
@@ -90,6 +92,7 @@ pub fn revise(number: Int, seen: Message, form: Form, releases: Bool) -> Bool {
 }
 
 pub fn set_discarded(number: Int, is_discarded: Bool) -> ignorable Bool {
+  claim Desk.set_discarded(number: number) called
   claim if result {
     Desk.set_discarded(number: number, is_discarded: is_discarded) returned _
   }
@@ -124,6 +127,7 @@ pub fn send(card: Card) {
 }
 
 fn answer(card: Card, answer: Answer) -> ignorable Bool {
+  claim Desk.answer(number: card.number) called
   claim if result {
     Desk.answer(
       number: card.number,
@@ -176,6 +180,7 @@ action answer_with_undo(card: Card, given: Answer, notice: Text) {
 fn last_reading(card: Card) -> Reading? { @desk.message(card.number)?.last_read_to(card.station) }
 
 pub fn cancel(number: Int) -> Bool {
+  claim Desk.cancel(number: number) called
   claim if result { Desk.cancel(number: number) returned _ }
 
   now = Clock.now()
@@ -187,19 +192,30 @@ pub fn cancel(number: Int) -> Bool {
 }
 
 pub fn open_contact(station: StationId) {
+  claim Desk.open_contact(station: station) called
+
   now = Clock.now()
   change(it => it.open_contact(station, now))
 }
 
-pub fn move_on() { change(it => it.move_on()) }
+pub fn move_on() {
+  claim Desk.move_on called
+
+  change(it => it.move_on())
+}
 
 pub fn sign_off() {
+  claim Desk.sign_off called
+
   now = Clock.now()
   change(it => it.sign_off(now))
 }
 
 // `id` is none for a new station.
 pub fn save_station(id: StationId?, station: Station) -> Bool {
+  claim if id is some(known) { Desk.change_station(id: known, station: station) called }
+  claim if id is none { Desk.add_station(station: station) called }
+
   change(it => if id is some(known) {
     it.change_station(known, station)
   } else {

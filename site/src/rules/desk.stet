@@ -264,6 +264,10 @@ pub fn Desk.answer(
 }
 
 pub fn Desk.next_start(self, id: StationId, now: Moment) -> Moment {
+  claim if is_on_the_calendar(now) {
+    @stations[id].schedule.is_next(result.seconds(), now, @signed_off_at.get(id))
+  }
+
   @stations[id].schedule.next_start(now, @signed_off_at.get(id))
 }
 

@@ -12,7 +12,13 @@ pub data Script { heading: Text, body: Text, ending: Text }
 pub fn word_count(text: Str) -> Size { unicode.words(text).size }
 
 // Spaces and line breaks can't be heard, so a change to them alone mustn't count as a correction.
-pub fn tidy(text: Str) -> Text { unicode.words(text).join(" ") }
+pub fn tidy(text: Str) -> Text {
+  // No word is lost or changed. It's only tested, since `unicode.words` claims too little for a
+  // proof.
+  tested claim unicode.words(result) == unicode.words(text)
+
+  unicode.words(text).join(" ")
+}
 
 // A correction gives the whole new text, since the station may have missed the old one. A
 // cancellation never repeats the words that it cancels.

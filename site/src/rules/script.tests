@@ -8,6 +8,7 @@ fn spoken(message: Message) -> Text {
 
 expect word_count(" ten\u{a0}tents,\n two  cots ") == 4
 expect tidy(" ten\ttents,\n two  cots ") == "ten tents, two cots"
+expect tidy("ten  tents ".repeat(2000)) == "ten tents ".repeat(2000).trim()
 expect reading_seconds(20, 60) == 30
 expect reading_seconds(21, 40) == 42
 

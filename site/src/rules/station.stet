@@ -41,13 +41,20 @@ pub fn Schedule.length(self) -> Duration { 1m * @minutes }
 pub spec fn is_on_the_calendar(moment: Moment) -> Bool { moment.seconds().abs() < 253_402_300_800 }
 
 // Whether a contact begins at this second.
-pub spec fn Schedule.begins_at(self, second: Int) -> Bool {
+spec fn Schedule.begins_at(self, second: Int) -> Bool {
   (second - @at.hour * 3600 - @at.minute * 60).floor_mod(@interval.minutes * 60) == 0
 }
 
 spec fn Schedule.is_over(self, start: Int, now: Moment, signed_off_at: Moment?) -> Bool {
   start + @minutes * 60 <= now.seconds()
     or (signed_off_at is some(at) and start <= at.seconds() and at <= now)
+}
+
+// The next contact isn't over, and the one before it is, so none is skipped.
+pub spec fn Schedule.is_next(self, start: Int, now: Moment, signed_off_at: Moment?) -> Bool {
+  @begins_at(start)
+    and not @is_over(start, now, signed_off_at)
+    and @is_over(start - @interval.minutes * 60, now, signed_off_at)
 }
 
 // Returns the start of the first contact that begins after `moment`.
@@ -66,12 +73,7 @@ pub fn Schedule.start_after(self, moment: Moment) -> Moment {
 // Returns the start of the contact that is under way, or else of the next one. A contact is over
 // once the operator has signed off from it, even if it has time left.
 pub fn Schedule.next_start(self, now: Moment, signed_off_at: Moment?) -> Moment {
-  // It's a contact that isn't over, and the one before it is, so none is skipped.
-  claim if is_on_the_calendar(now) {
-    @begins_at(result.seconds())
-      and not @is_over(result.seconds(), now, signed_off_at)
-      and @is_over(result.seconds() - @interval.minutes * 60, now, signed_off_at)
-  }
+  claim if is_on_the_calendar(now) { @is_next(result.seconds(), now, signed_off_at) }
 
   start = @start_after(now - @length())
   if signed_off_at is some(at) and start <= at <= now { @start_after(at) } else { start }
