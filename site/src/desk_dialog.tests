@@ -63,6 +63,10 @@ test "the page says so when the saved desk can't be read" {
   tab.store(:unsent, "desk", "not a desk")
   tab.reload()
   expect tab.has_text(css(".alert"), "can't be read")
+
+  // The next change saves the practice desk in its place, but what was there isn't thrown away.
+  tab.click("Mark sent: #3 to Otter")
+  expect tab.stored(:unsent, "desk.unread") == "not a desk"
 }
 
 test "when the browser can't save, the page says so, and still remembers what was read" {

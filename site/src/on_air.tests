@@ -104,3 +104,12 @@ test "a cancellation in another tab stops the reading, and is the next thing to 
   operator.click("Go on")
   expect operator.texts(css(".up-next .preview")) == ["Disregard message 6. Do not act on it."]
 }
+
+test "a late acknowledgment is recorded during a contact, for its own card alone" {
+  tab = open_tab("/")
+  tab.click("Call Heron now")
+  tab.click("Read #5 now")
+  tab.click("Acknowledged #3 now")
+  expect lane(tab, 1) == " | #2 |  | #5 | #3 #1"
+  expect tab.is_visible("They acknowledged")
+}

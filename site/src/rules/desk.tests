@@ -47,3 +47,34 @@ test "only what is read to the station on the air uses up its contact" {
   desk.answer(1, 0, :wording(0), :acknowledged, noon)
   expect desk.contact?.reading is none
 }
+
+// Returns the events that have been logged since the log had `size` entries.
+fn events_since(desk: Desk, size: Int) -> List<Text> {
+  desk.log[size..].map(entry => "{entry.event.name}")
+}
+
+test "the log tells each answer from the others, and says delivered only as that comes true" {
+  var desk = three_stations()
+  queue(edit desk, "Ten tents", [0])
+  desk.send(1, 0, :wording(0), noon)
+  for answer in [Answer.needs_repeat, :acknowledged, :acknowledged, :awaited] {
+    desk.answer(1, 0, :wording(0), answer, noon)
+  }
+
+  expect events_since(desk, 2)
+    == ["repeat_queued", "acknowledged", "delivered", "acknowledged", "unanswered"]
+}
+
+test "the log has a dropped station, a new urgency and a cancellation" {
+  var desk = three_stations()
+  queue(edit desk, "Ten tents", [0, 1])
+  desk.send(1, 0, :wording(0), noon)
+  desk.answer(1, 0, :wording(0), :acknowledged, noon)
+
+  desk.revise(1, copy desk.messages[0], form("Ten tents", [0]), noon)
+  expect events_since(desk, 3) == ["rerouted", "withdrawn", "delivered"]
+  desk.revise(1, copy desk.messages[0], form("Ten tents", [0], urgency: :priority), noon)
+  expect events_since(desk, 6) == ["rerouted"]
+  desk.cancel(1, noon)
+  expect events_since(desk, 7) == ["canceled", "follow_up_queued"]
+}
