@@ -33,7 +33,9 @@ claim never uses state.replace_desk except [desk_dialog.offer_to_replace]
 // The only other way to write to storage is by a change that takes nothing back.
 claim never uses Storage.set except [state.save_change, state.replace_desk]
 
-// Each step that a station may hear of is taken only by the function that's meant for it.
+// Each change to a message is made only by the function that's meant for it.
+claim never uses Desk.draft except [state.write, practice_desk]
+claim never uses Desk.set_discarded except [state.set_discarded]
 claim never uses Desk.release except [state.write, state.revise, state.release, practice_desk]
 claim never uses Desk.revise except [state.revise, practice_desk]
 claim never uses Desk.cancel except [state.cancel]
@@ -46,8 +48,12 @@ claim never uses Desk.answer except [
   practice_desk,
 ]
 
-// Only the controls that say so can cancel or acknowledge. Signing off, for one, does neither.
+// Only the controls that say so can cancel, send or answer. Signing off, for one, does none of
+// them.
 claim never uses state.cancel except [cancel_dialog.CancelDialog]
+claim never uses state.send except [card.Moves, on_air.UpNext, on_air.RunningOrder, keys.read_next]
+claim never uses state.repeat except [card.Moves]
+claim never uses state.read_again except [on_air.Reading, keys.press]
 
 claim never uses state.acknowledge except [
   card.Moves,
