@@ -30,7 +30,9 @@ The first visit opens a practice desk. Press **Correct #3** to see a correction 
 ## The rules, and what's proved
 
 No queue is stored. A message records its wordings and each reading of them, and its cards are
-worked out from that record. These are proved for every desk, in `site/src/rules/`:
+worked out from that record.
+
+**Proved for every desk,** in `site/src/rules/`:
 
 - **A replaced message is never queued again.** A queued card has the current wording of a message
   that still stands, or else word to disregard it. Nothing else can be recorded as sent.
@@ -38,21 +40,55 @@ worked out from that record. These are proved for every desk, in `site/src/rules
   and no other station does. The follow-up is the new wording if the message is still meant for
   that station, and otherwise a cancellation. It's at least as urgent as what it chases.
 - **A message is delivered just when all its intended stations have acknowledged the current
-  wording.** An answer to one wording never counts for another.
-- None of the desk's operations forgets a reading, changes a wording that has been queued, or
-  revives a canceled message. Starting over and opening a backup replace the whole desk, through
-  a function that the page calls only after you've said yes.
+  wording.** An answer to one wording never counts for another. Only recording an answer marks a
+  reading as acknowledged, and it marks just the last reading of that message to that station.
+- Drafting, discarding, queuing, correcting, canceling, sending and answering each succeed just
+  when they should, do their job on the message named, and leave the other messages alone. No other
+  operation touches a message, and one that's refused changes nothing.
+- No operation forgets a reading or a line of the log, changes a wording that has been queued, or
+  revives a canceled message.
+- A script names its own message. It has that card's words, or else says to disregard that number,
+  and only a correction says that it is one.
 - Every card that isn't acknowledged is in a lane of the board, even if its station has stood down.
-- A lane's queue has just its queued cards, by urgency and then by age.
-- Given the cards' times and a contact's length, a card is left out only if it doesn't fit after
-  those ahead of it. A contact is overfilled only by its first card, alone.
+  A lane's queue has just its queued cards, by urgency and then by age.
+- A lane times each card by its whole script at that station's pace, and fills a contact as long as
+  the station's schedule says. On the air, it fills what was left when the contact opened, less the
+  times of the cards that have been read. A card is left out only if it doesn't fit after those
+  ahead of it, and a contact is overfilled only by its first card, alone.
+- A station's next contact is the first in its schedule that hasn't ended or been signed off from,
+  for dates before the year 10000.
+- The preview of a correction or a cancellation lists just the stations whose queued copy changes.
+- A message's status has an open follow-up just while some station hasn't acknowledged its own.
 
-The proofs don't rule out a panic.
+**Proved of the page,** in `site/src/app.stet` and `site/src/state.stet`, which covers handlers
+that are added later:
 
-**Only tested:** counting words and so the cards' times, the timetable, the time that is left in a
-contact, the preview of a correction, the counts, the log, saving and backups, and all that the
-page draws or that a button does. The tests include a model of what each station has written down,
-two tabs at work on one message, and a desk of 500 messages.
+- The page writes to storage in two ways only. Starting over and opening a backup replace the whole
+  desk, and only after you've said yes. Every other change is proved not to lose a message, a
+  station or a reading, change a queued wording or revive a canceled message.
+- Each function that changes a message asks the desk for that change to that message, and changes
+  no other message.
+- Only the Cancel dialog cancels. Only a card's buttons, the console's buttons for a card, the keys
+  and an Undo can record a reading or an answer, apart from the practice desk's sample traffic.
+- No change to the desk panics, and nor does working out the lanes. The arithmetic on seconds is
+  excused, though it can overflow only on absurd numbers.
+
+**Where the proofs stop:**
+
+- At the store. `save_change` and `replace_desk` are one line each, and no claim sees what they
+  give to Stet's storage, or what the browser does with it. The page's claims also take Stet's
+  experimental page runtime on trust.
+- At the controls. No claim says what's drawn, that a button or a key does what its label says, or
+  which answer Acknowledged, Repeat and Undo record.
+- At splitting text into words. Times are proved for whatever words Stet's `unicode.words` finds.
+- At a panic anywhere else, since a claim says nothing of a call that panics.
+
+**Checked at run time:** a saved desk or a backup is refused if it names a station that it doesn't
+have, or has a reading of a wording that it doesn't have. Otherwise its record is believed.
+
+**Only tested:** all that the proofs stop at, and also that tidying spaces loses no word, the dial,
+the counts, what the log says, saving and backups. The tests include a model of stations that know
+only the words that they hear, two tabs at work on one message, and a desk of 500 messages.
 
 ## Where the brief was silent
 
@@ -67,6 +103,8 @@ two tabs at work on one message, and a desk of 500 messages.
   acknowledgment. It's read again only if you press Repeat.
 - A change of urgency or stations alone isn't a new wording. A station that's dropped after it was
   read the message gets a cancellation. A correction back to earlier words is a new wording.
+- Dropping the last station that hasn't acknowledged makes a message delivered. A station that's
+  put back before it's read its cancellation keeps its answer, if the wording is still the same.
 - Sending, correcting and canceling have no Undo, since that could break the rules.
 
 ## Limits
@@ -74,12 +112,14 @@ two tabs at work on one message, and a desk of 500 messages.
 - The desk knows only what you record. **Mark sent** is for a card that you read without the console.
 - An old backup knows nothing of later readings or corrections, so the rules hold only up to it.
 - Tabs share the desk, but if two save within a few milliseconds, one change may be lost.
+- If the saved desk can't be read, the page says so and shows the practice desk. The next change
+  saves that without asking, and moves the unreadable text to the storage key `desk.unread`.
 
 ## The code
 
 `site/src/rules/` has the rules, with no page in them. Begin with `message.stet` and `cards.stet`.
-`site/src/state.stet` saves the desk, and the files beside it are the views, with their styles and
-tests.
+`outcomes.stet` says what each operation has to leave of a message. `site/src/state.stet` saves the
+desk, and the files beside it are the views, with their styles and tests.
 
 It uses Stet's look, data table, diff view, dialogs, tabs, toasts, tooltips, shortcuts, file button
 and icons. It leaves out three parts that might seem to fit:
