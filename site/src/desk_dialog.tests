@@ -58,14 +58,21 @@ test "a backup hands the desk to another browser, and a damaged one is refused" 
   expect pile(relief, 2, "sent") == "#3"
 }
 
-test "the page says so when the saved desk can't be read" {
+test "a saved desk that can't be read is left as it is, and the page goes on saying so" {
   tab = open_tab("/")
   tab.store(:unsent, "desk", "not a desk")
   tab.reload()
   expect tab.has_text(css(".alert"), "can't be read")
 
-  // The next change saves the practice desk in its place, but what was there isn't thrown away.
-  tab.click("Mark sent: #3 to Otter")
+  tab.press("g")
+  tab.reload()
+  expect tab.stored(:unsent, "desk") == "not a desk"
+  expect tab.has_text(css(".alert"), "can't be read")
+
+  // Starting over replaces it, but even then what was there isn't thrown away.
+  tab.click("Start my own desk")
+  tab.click("Replace desk")
+  expect tab.count(css(".alert")) == 0 and tab.is_visible("Add a station")
   expect tab.stored(:unsent, "desk.unread") == "not a desk"
 }
 
