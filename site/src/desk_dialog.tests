@@ -120,3 +120,24 @@ test "each way to replace the desk can be declined, and then nothing is lost" {
   tab.reload()
   expect pile(tab, 2, "sent") == "#3"
 }
+
+// Each of these begins a different change to the desk.
+const changes: List<List<Text>> = [
+  ["Go on air", "Start reading #6", "No answer", "Sign off"],
+  ["Mark sent: #3 to Otter"],
+  ["Acknowledged: #3 by Heron", "Undo"],
+  ["Correct #3", "Emergency", "Issue correction"],
+  ["Open #6", "Cancel message", "Cancel it"],
+  ["Edit Otter", "Stood down", "Save station"],
+]
+
+test "no change is saved over what can't be read, even by a tab that slept through it" {
+  (clicks, is_heard) = (changes[each(0..changes.size)], each(true, false))
+  tab = open_tab("/")
+  tab.click("Mark sent: #5 to Heron")
+  damaged = (tab.stored(:unsent, "desk") else "").replace("half_hourly", "fortnightly")
+  tab.store(:unsent, "desk", damaged, is_heard: is_heard)
+  for target in clicks { tab.click(target) }
+  expect tab.stored(:unsent, "desk") == damaged
+  expect tab.has_text(css(".alert"), "can't be read")
+}
