@@ -75,7 +75,7 @@ that are added later:
 
 **Where the proofs stop:**
 
-- At the store. `save_change` and `replace_desk` are one line each, and no claim sees what they
+- At the store. `save_change` and `replace_desk` are a few lines each, and no claim sees what they
   give to Stet's storage, or what the browser does with it. The page's claims also take Stet's
   experimental page runtime on trust.
 - At the controls. No claim says what's drawn, that a button or a key does what its label says, or
@@ -112,8 +112,8 @@ only the words that they hear, two tabs at work on one message, and a desk of 50
 - The desk knows only what you record. **Mark sent** is for a card that you read without the console.
 - An old backup knows nothing of later readings or corrections, so the rules hold only up to it.
 - Tabs share the desk, but if two save within a few milliseconds, one change may be lost.
-- If the saved desk can't be read, the page says so and shows the practice desk. The next change
-  saves that without asking, and moves the unreadable text to the storage key `desk.unread`.
+- If the saved desk can't be read, the page says so, shows the practice desk and saves nothing.
+  Opening a backup or starting over moves the unreadable text to the storage key `desk.unread`.
 
 ## The code
 

@@ -10,7 +10,7 @@ const message_to_correct = 3
 pub view Notices() {
   if state.is_unreadable {
     <p class="alert danger" role="alert">
-      "The desk that was saved in this browser can't be read, so this is the practice desk. Open a backup under “Your desk”."
+      "The desk that was saved in this browser can't be read, so this is the practice desk, and nothing that you do on it is saved. Open a backup or start over under “Your desk”."
     </p>
   }
   if state.has_save_failed {

@@ -18,19 +18,28 @@ var first_visit = Saved { desk: example.practice_desk(Clock.now()), is_practice:
 // The area `:unsent` outlasts a killed browser, which matters where the power may fail.
 live store = storage.slot("desk", @first_visit, area: :unsent, shows_notice: false)
 
-pub live desk = @store.value.desk
+live shown = if @is_unreadable { @first_visit } else { @store.value }
+
+pub live desk = @shown.desk
 pub live lanes = lanes_of(@desk)
 pub live can_write = @desk.stations.any(station => not station.has_stood_down)
-pub live is_practice = @store.value.is_practice
+pub live is_practice = @shown.is_practice
 pub live is_unreadable = @store.is_unreadable
 pub live has_save_failed = @store.has_failed
 
 pub fn call_sign(id: StationId) -> Text { @desk.stations.get(id)?.call_sign else "" }
 
 // This and `replace_desk` are all that may write to the store. No claim can see inside it, so keep
-// each of them to its one line.
+// each of them this short.
 fn save_change<E>(make_change: pure fn(edit Desk) fails E) {
-  @store.change(saved => saved.change_desk(make_change))
+  @store.read_again()  // A tab that has been asleep may have missed a save.
+
+  // The practice desk stands in for one that can't be read, and must not be saved over it.
+  if @is_unreadable {
+    @first_visit.change_desk(make_change)
+  } else {
+    @store.change(saved => saved.change_desk(make_change))
+  }
 }
 
 pub fn replace_desk(desk: Desk, is_practice: Bool) { @store.set(Saved { desk, is_practice }) }
