@@ -113,3 +113,13 @@ test "a late acknowledgment is recorded during a contact, for its own card alone
   expect lane(tab, 1) == " | #2 |  | #5 | #3 #1"
   expect tab.is_visible("They acknowledged")
 }
+
+test "marking another card sent doesn't change the card that is being read" {
+  tab = open_tab("/")
+  tab.click("Go on air")
+  tab.click("Start reading #6")
+  tab.click("Mark sent: #5 to Kestrel")
+  expect tab.texts(css(".prompter p"))[0] == "Message 6, emergency, from Air desk, 16 words."
+  tab.press("a")
+  expect lane(tab, 0) == " |  | #4 | #5 | #6 #3"
+}
