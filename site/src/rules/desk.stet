@@ -51,6 +51,10 @@ pub type Desk {
   claim every method except [open_contact, send, answer, move_on, sign_off] {
     @contact == old @contact
   }
+  // The card that is being read stays on the air until the operator ends its reading.
+  claim every method except [answer, move_on, sign_off] {
+    if old @contact?.reading is some(reading) { @contact?.reading == reading }
+  }
   claim every method { (old @log).is_prefix_of(@log) }
   claim every method {
     if fails { identical(self, old self) }
