@@ -207,13 +207,14 @@ pub fn Desk.send(edit self, number: Int, station: StationId, content: Content, n
     was_sent(old @messages[number - 1], @messages[number - 1], station, content, now)
   }
 
-  // The card goes on the air, and uses up its own time, only in its own station's contact.
+  // The card uses up its own time only in its own station's contact. It goes on the air there
+  // unless another is being read.
   claim if succeeds and old @contact is some(was) and was.station == station {
     message = old @messages[number - 1]
     card_for(message, number, station) is some(card)
       and @contact is some(contact)
       and contact.spent == was.spent + script.seconds_for(card, message, @stations[station].pace)
-      and contact.reading == (OnAir { number, content, since: now })
+      and contact.reading == (was.reading else OnAir { number, content, since: now })
       and contact == (Contact { ..was, spent: contact.spent, reading: contact.reading })
   } else {
     @contact == old @contact
@@ -228,7 +229,7 @@ pub fn Desk.send(edit self, number: Int, station: StationId, content: Content, n
 
   if edit @contact is some(contact) and contact.station == station {
     contact.spend(seconds)
-    contact.reading = OnAir { number, content, since: now }
+    if contact.reading is none { contact.reading = OnAir { number, content, since: now } }
   }
 }
 
