@@ -3,8 +3,8 @@ import json { Json }
 import ./cards { card_for, is_delivered }
 import ./log { Entry }
 import ./message {
-  Answer, Content, Form, Message, Refusal, StationId, continues, is_new_draft, keeps_answers,
-  was_answered, was_moved_to, was_released, was_revised, was_sent,
+  Answer, Content, Form, Message, Reading, Refusal, StationId, continues, is_new_draft,
+  keeps_answers, was_answered, was_moved_to, was_released, was_revised, was_sent,
 }
 import ./script
 import ./station { Station, is_on_the_calendar }
@@ -233,6 +233,8 @@ pub fn Desk.send(edit self, number: Int, station: StationId, content: Content, n
   }
 }
 
+// A screen passes the reading that it has `seen`, so that an answer can't land on a later reading
+// of the same words, or overrule a later answer.
 pub fn Desk.answer(
   edit self,
   number: Int,
@@ -240,8 +242,11 @@ pub fn Desk.answer(
   content: Content,
   answer: Answer,
   now: Moment,
+  seen: Reading? = none,
 ) {
-  claim succeeds == (old @message(number)?.last_read_to(station)?.content == content)
+  spec last = old @message(number)?.last_read_to(station)
+
+  claim succeeds == (last?.content == content and (seen is none or seen == last))
   claim keeps_the_others(old self, self, number)
   claim if succeeds {
     was_answered(old @messages[number - 1], @messages[number - 1], station, answer)
