@@ -52,11 +52,14 @@ fn Saved.change_desk<E>(edit self, make_change: pure fn(edit Desk) fails E) {
   make_change(edit @desk)
 }
 
+const not_done = "That wasn't done, because the desk has changed meanwhile."
+const not_undone = "That can't be undone, because the card has moved on since."
+
 // Returns whether the change was made. The page offers only what the desk allows, so a refusal
 // means that the desk was changed in another tab, or that a button was pressed twice.
-fn change<E>(make_change: pure fn(edit Desk) fails E) -> ignorable Bool {
+fn change<E>(make_change: pure fn(edit Desk) fails E, refusal: Str = not_done) -> ignorable Bool {
   save_change(make_change) catch _ {
-    toasts.show("That wasn't done, because the desk has changed meanwhile.", kind: :warning)
+    toasts.show(refusal, kind: :warning)
     return false
   }
 
@@ -135,7 +138,7 @@ pub fn send(card: Card) {
   })
 }
 
-fn answer(card: Card, answer: Answer) -> ignorable Bool {
+fn answer(card: Card, seen: Reading, answer: Answer, refusal: Str = not_done) -> ignorable Bool {
   claim Desk.answer(number: card.number) called
   claim if result {
     Desk.answer(
@@ -143,6 +146,7 @@ fn answer(card: Card, answer: Answer) -> ignorable Bool {
       station: card.station,
       content: card.content,
       answer: answer,
+      seen: some(seen),
     ) returned _
   }
 
@@ -150,12 +154,14 @@ fn answer(card: Card, answer: Answer) -> ignorable Bool {
   change(it => {
     claim keeps_the_others(old it, it, card.number) and Desk.answer.calls.size == 1
 
-    it.answer(card.number, card.station, card.content, answer, now)
-  })
+    it.answer(card.number, card.station, card.content, answer, now, seen: seen)
+  }, refusal: refusal)
 }
 
 // The card that is on the air has to be read again.
-pub fn read_again(card: Card) { answer(card, :needs_repeat) }
+pub fn read_again(card: Card) {
+  if last_reading(card) is some(seen) { answer(card, seen, :needs_repeat) }
+}
 
 // A wrong click on either of these changes whether a message is delivered, so each has an Undo.
 pub fn acknowledge(card: Card) {
@@ -174,16 +180,10 @@ action answer_with_undo(card: Card, given: Answer, notice: Text) {
   overlap if running
 
   before = last_reading(card) else return
-  if not answer(card, given) { return }
+  if not answer(card, before, given) { return }
   kind: toasts.Kind = if given == :acknowledged { :success } else { :info }
   if not await toasts.show_with_button(notice, "Undo", kind: kind) { return }
-
-  // Undo must not overrule a reading or an answer that has come since.
-  if last_reading(card) == (Reading { ..before, answer: given }) {
-    answer(card, before.answer)
-  } else {
-    toasts.show("That can't be undone, because the card has moved on since.", kind: :warning)
-  }
+  answer(card, Reading { ..before, answer: given }, before.answer, refusal: not_undone)
 }
 
 fn last_reading(card: Card) -> Reading? { @desk.message(card.number)?.last_read_to(card.station) }

@@ -263,6 +263,10 @@ pub fn Desk.answer(
   }
 
   at = @place_of(number)
+  if seen is not none and seen != @messages[at].last_read_to(station) {
+    fail Stale.changed_elsewhere
+  }
+
   was_delivered = is_delivered(@messages[at])
   @messages[at].answer(station, content, answer)
   @log.push(Entry { at: now, event: log.event_for(answer), number, station, content })
