@@ -136,3 +136,14 @@ test "a tab that hasn't heard of a correction can't send the old wording, and sa
   expect tab.is_visible("That wasn't done, because the desk has changed meanwhile.")
   expect pile(tab, 2, "sent") == "" and tab.texts(css("#card-3-2 .text")) == ["No water."]
 }
+
+test "going on with a correction keeps the urgency and the station that another tab has added" {
+  (writer, other) = (open_tab("/"), open_tab("/"))
+  begin_correction(writer, 3, 0, "No water.")
+  for target in ["Correct #3", "Emergency", "To Marten", "Issue correction"] { other.click(target) }
+  wait(1s)
+  writer.click("Go on with mine")
+  writer.click("Issue correction")
+  expect writer.texts(css("#card-3-0 .urgency")) == ["Emergency"]
+  expect writer.texts(css("#card-3-3 .text")) == ["No water."]
+}

@@ -1,4 +1,4 @@
-import test_tabs { css, open_tab }
+import test_tabs { css, open_tab, wait }
 import ./pages { begin_correction, pile }
 
 with test_tabs
@@ -62,4 +62,27 @@ test "a station that has stood down is still chased" {
   begin_correction(tab, 1, 0, "Send no more counts.")
   tab.click("Issue correction")
   expect pile(tab, 3, "planned") == "#1"
+}
+
+test "a form that was left open doesn't put back a contact time that another tab has changed" {
+  (first, second) = (open_tab("/"), open_tab("/"))
+  first.click("Edit Kestrel")
+  first.type("Place", "Lower Ford")
+  second.click("Edit Kestrel")
+  second.type("One contact is at (UTC)", "09:20")
+  second.click("Save station")
+  wait(1s)
+  first.click("Save station")
+  expect first.texts(css("#lane-0 .contact-time b")) == ["09:20"]
+  expect first.value("Place") == "Lower Ford"
+  expect first.has_text(css(".toast"), "changed in another tab")
+}
+
+test "a station that is chosen stays in the editor if another tab stands it down" {
+  (writer, other) = (open_tab("/"), open_tab("/"))
+  writer.click("New message")
+  writer.click("To Marten")
+  for target in ["Edit Marten", "Stood down", "Save station"] { other.click(target) }
+  wait(1s)
+  expect writer.is_checked("To Marten")
 }
