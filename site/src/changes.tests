@@ -1,4 +1,4 @@
-import test_tabs { css, open_tab, wait }
+import test_tabs { BrowserTab, css, open_tab, wait }
 import ./pages { begin_correction, lane, open_card, pile }
 
 with test_tabs
@@ -146,4 +146,42 @@ test "going on with a correction keeps the urgency and the station that another 
   writer.click("Issue correction")
   expect writer.texts(css("#card-3-0 .urgency")) == ["Emergency"]
   expect writer.texts(css("#card-3-3 .text")) == ["No water."]
+}
+
+type Part = words | sender | urgency | added_station | dropped_station
+
+fn change(tab: BrowserTab, part: Part) {
+  match part {
+    :words => tab.type("Words to read", "No ferry.")
+    :sender => tab.type("From", "Harbor")
+    :urgency => tab.click("Emergency")
+    :added_station => tab.click("To Heron")
+    :dropped_station => tab.click("To Marten")
+  }
+}
+
+// Draft #7 is a routine one from Logistics, to Otter and Marten.
+test "whichever parts of a message two tabs change, both changes are kept" {
+  (mine, theirs) = (Part.all[each(0..5)], Part.all[each(0..5)])
+  (writer, other) = (open_tab("/"), open_tab("/"))
+  for (tab, part) in [(writer, mine), (other, theirs)] {
+    open_card(tab, 7, 2)
+    tab.click("Edit draft")
+    change(tab, part)
+  }
+
+  other.click("Save draft")
+  wait(1s)
+  writer.click("Go on with mine")
+  writer.click("Save draft")
+  open_card(writer, 7, 2)
+  writer.click("Edit draft")
+
+  changed = [mine, theirs]
+  expect (writer.value("Words to read") == "No ferry.") == changed.has(:words)
+  expect (writer.value("From") == "Harbor") == changed.has(:sender)
+  expect writer.is_checked("Emergency") == changed.has(:urgency)
+  expect writer.is_checked("To Heron") == changed.has(:added_station)
+  expect writer.is_checked("To Marten") != changed.has(:dropped_station)
+  expect writer.is_checked("To Otter") and not writer.is_checked("To Kestrel")
 }

@@ -220,14 +220,17 @@ pub fn sign_off() {
   change(it => it.sign_off(now))
 }
 
-// `id` is none for a new station.
-pub fn save_station(id: StationId?, station: Station) -> Bool {
-  claim if id is some(known) { Desk.change_station(id: known, station: station) called }
-  claim if id is none { Desk.add_station(station: station) called }
+pub fn add_station(station: Station) -> Bool {
+  claim Desk.add_station(station: station) called
 
-  change(it => if id is some(known) {
-    it.change_station(known, station)
-  } else {
-    it.add_station(station)
-  })
+  change(it => it.add_station(station))
+}
+
+pub fn change_station(id: StationId, seen: Station, station: Station) -> Bool {
+  claim Desk.change_station(id: id, seen: seen, station: station) called
+
+  change(
+    it => it.change_station(id, seen, station),
+    refusal: "This station has been changed in another tab. Close the form and open it again.",
+  )
 }

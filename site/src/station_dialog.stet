@@ -46,10 +46,10 @@ fn Entries.station(self, taken: [Text]) -> Station {
 
 // `id` is none for a new station.
 pub view StationDialog(id: StationId?) {
-  live saved: Station? = if id is some(known) { state.desk.stations.get(known) } else { none }
-  var entries = if @saved is some(station) { Entries.from_station(station) } else { Entries {} }
+  var seen: Station? = if id is some(known) { state.desk.stations.get(known) } else { none }
+  var entries = if @seen is some(station) { Entries.from_station(station) } else { Entries {} }
   var problem: Text? = none
-  live title = if @saved is some(station) { "Edit {station.call_sign}" } else { "New station" }
+  live title = if @seen is some(station) { "Edit {station.call_sign}" } else { "New station" }
 
   fn save() {
     var taken = state.desk.stations.map(station => station.call_sign)
@@ -59,7 +59,13 @@ pub view StationDialog(id: StationId?) {
       return
     }
 
-    if state.save_station(id, station) { panels.close_station() }
+    is_saved = if id is some(known) and @seen is some(seen) {
+      state.change_station(known, seen, station)
+    } else {
+      state.add_station(station)
+    }
+
+    if is_saved { panels.close_station() }
   }
 
   // A click outside an AlertDialog does nothing, so it can't lose a half-filled form.

@@ -116,8 +116,9 @@ pub fn Desk.add_station(edit self, station: Station) {
   @stations.push(station)
 }
 
-pub fn Desk.change_station(edit self, id: StationId, station: Station) {
-  claim succeeds == (id < old @stations.size)
+// `seen` is the station as the operator found it, so that one change can't silently undo another.
+pub fn Desk.change_station(edit self, id: StationId, seen: Station, station: Station) {
+  claim succeeds == (old @stations.get(id) == seen)
   claim if succeeds { @stations == (old @stations).with_item_at(id, station) }
 
   @check_stations([id])

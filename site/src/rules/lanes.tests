@@ -8,7 +8,7 @@ fn queue_at(desk: Desk, id: StationId) -> List<(Int, Int, Bool)> {
 
 test "a lane's queue is timed at its own station's pace" {
   var desk = three_stations()
-  desk.change_station(1, Station { ..desk.stations[1], pace: 30 })
+  desk.change_station(1, copy desk.stations[1], Station { ..desk.stations[1], pace: 30 })
   queue(edit desk, "word ".repeat(30), [0, 1])
   queue(edit desk, "word ".repeat(20), [0, 1], urgency: :priority)
 
@@ -22,7 +22,11 @@ test "a station that has stood down gets its lane back for a correction" {
   var desk = three_stations()
   queue(edit desk, "Ten tents", [1])
   desk.send(1, 1, :wording(0), noon)
-  desk.change_station(1, Station { ..desk.stations[1], has_stood_down: true })
+  desk.change_station(1, copy desk.stations[1], Station {
+    ..desk.stations[1],
+    has_stood_down: true,
+  })
+
   expect lanes_of(desk).map(lane => lane.id) == [0, 1, 2]
   desk.answer(1, 1, :wording(0), :acknowledged, noon)
   expect lanes_of(desk).map(lane => lane.id) == [0, 2]
