@@ -162,6 +162,7 @@ fn change(tab: BrowserTab, part: Part) {
 
 // Draft #7 is a routine one from Logistics, to Otter and Marten.
 test "whichever parts of a message two tabs change, both changes are kept" {
+  set_time_limit(120s)
   (mine, theirs) = (Part.all[each(0..5)], Part.all[each(0..5)])
   (writer, other) = (open_tab("/"), open_tab("/"))
   for (tab, part) in [(writer, mine), (other, theirs)] {

@@ -56,6 +56,11 @@ pub view Editor(job: Job) {
     panels.close_message()
   }
 
+  fn go_on_from(latest: Message) {
+    @entries = @entries.merged_with(@at_first, Entries.from_message(latest))
+    panels.revise_message(@number)
+  }
+
   action leave() {
     skip if running
 
@@ -78,7 +83,7 @@ pub view Editor(job: Job) {
     <form on.submit={save(false)}>
       <h2>{@title}</h2>
       if @is_outdated and @saved is some(latest) {
-        <ChangedElsewhere number={@number} latest={latest}/>
+        <ChangedElsewhere latest={latest} on.go_on={go_on_from(latest)}/>
       }
       <div class="parts">
         <div class="stack">
@@ -131,15 +136,13 @@ view Outcome(number: Int, before: Message, after: Message?) {
   </aside>
 }
 
-view ChangedElsewhere(number: Int, latest: Message) {
+view ChangedElsewhere(latest: Message, on.go_on) {
   <div class="alert warning" role="alert">
     if latest.phase is :canceled | :discarded {
       <p>"This message has been {latest.phase.name} in another tab."</p>
     } else {
       <p>"This message has been changed in another tab. It now reads: “{latest.wording().text}”"</p>
-      <button type="button" class="small" on.click={panels.revise_message(number)}>
-        "Go on with mine"
-      </button>
+      <button type="button" class="small" on.click={on.go_on()}>"Go on with mine"</button>
     }
   </div>
 }

@@ -8,7 +8,7 @@ import ./rules/station { Station }
 import ./rules/urgency { Urgency }
 import ./state
 
-// A station that has stood down is offered only if the message was `addressed` to it already.
+// A station that has stood down is offered only if it's chosen, or was `addressed` already.
 pub view Fields(edit entries: Entries, number: Int, preview: Message?, addressed: [StationId]) {
   <div class="words">
     <label>"Words to read" <textarea autofocus value={edit @entries.text}></textarea></label>
@@ -21,7 +21,7 @@ pub view Fields(edit entries: Entries, number: Int, preview: Message?, addressed
   <fieldset class="choices">
     <legend>"Stations"</legend>
     for id, station in state.desk.stations key id {
-      if station.has_stood_down and not addressed.has(id) { continue }
+      if station.has_stood_down and not addressed.has(id) and not @entries.to.has(id) { continue }
       seconds = if preview is some(message) { time_at(message, number, id, station) } else { none }
       <StationChoice id={id} station={station} seconds={seconds} to={edit @entries.to}/>
     }

@@ -122,6 +122,7 @@ pub fn Desk.change_station(edit self, id: StationId, seen: Station, station: Sta
   claim if succeeds { @stations == (old @stations).with_item_at(id, station) }
 
   @check_stations([id])
+  if @stations[id] != seen { fail Stale.changed_elsewhere }
   @stations[id] = station
 }
 

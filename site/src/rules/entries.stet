@@ -19,6 +19,25 @@ pub fn Entries.from_message(message: Message) -> Entries {
   Entries { from: wording.from, text: wording.text, urgency: message.urgency, to: message.to }
 }
 
+// These entries began as `base`, which another tab has since changed to `theirs`. Each part that
+// the writer has left alone takes that tab's change.
+pub fn Entries.merged_with(self, base: Entries, theirs: Entries) -> Entries {
+  claim every id: StationId {
+    result.to.has(id)
+      == if @to.has(id) == base.to.has(id) { theirs.to.has(id) } else { @to.has(id) }
+  }
+
+  kept = theirs.to.filter(id => @to.has(id) or not base.to.has(id))
+  added = @to.filter(id => not base.to.has(id) and not theirs.to.has(id))
+
+  Entries {
+    from: if tidy(@from) == base.from { theirs.from } else { @from },
+    text: if tidy(@text) == base.text { theirs.text } else { @text },
+    urgency: if @urgency == base.urgency { theirs.urgency } else { @urgency },
+    to: (kept + added).sorted(),
+  }
+}
+
 pub fn Entries.problem(self) -> Text? {
   if word_count(@text) == 0 { return "Write the words that are to be read." }
   if @to.is_empty() { return "Choose at least one station." }
