@@ -141,3 +141,14 @@ test "no change is saved over what can't be read, even by a tab that slept throu
   expect tab.stored(:unsent, "desk") == damaged
   expect tab.has_text(css(".alert"), "can't be read")
 }
+
+test "the browser asks before a reload loses a reading that couldn't be saved" {
+  tab = open_tab("/")
+  tab.click("Mark sent: #5 to Heron")
+  tab.reload()
+  expect tab.browser_messages().is_empty()
+  tab.set_storage_full(true)
+  tab.click("Mark sent: #3 to Otter")
+  tab.reload()
+  expect tab.browser_messages() == ["Leave site?"]
+}

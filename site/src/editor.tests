@@ -67,3 +67,14 @@ test "a double click queues one message" {
   tab.double_click("Queue message")
   expect pile(tab, 2, "planned") == "#3 #8"
 }
+
+test "the browser asks before a reload loses a half-written message, but not an empty form" {
+  tab = open_tab("/")
+  tab.click("New message")
+  tab.reload()
+  expect tab.browser_messages().is_empty()
+  tab.click("New message")
+  tab.type("Words to read", "Boil all")
+  tab.reload()
+  expect tab.browser_messages() == ["Leave site?"]
+}

@@ -86,3 +86,23 @@ test "a station that is chosen stays in the editor if another tab stands it down
   wait(1s)
   expect writer.is_checked("To Marten")
 }
+
+test "a half-filled form isn't lost to Escape or to a reload without a question" {
+  tab = open_tab("/")
+  tab.click("Add station")
+  tab.press("escape")
+  expect not tab.is_visible("Save station")
+  tab.click("Add station")
+  tab.type("Call sign", "Plover")
+  tab.press("escape")
+  tab.click("Keep writing")
+  expect tab.value("Call sign") == "Plover"
+  tab.click("Close")
+  tab.click("Discard")
+  expect not tab.is_visible("Save station")
+
+  tab.click("Edit Otter")
+  tab.type("Place", "North landing")
+  tab.reload()
+  expect tab.browser_messages() == ["Leave site?"]
+}
