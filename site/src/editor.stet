@@ -3,6 +3,7 @@ import widgets/dialog
 import widgets/toasts
 import ./changes { Effects, WordingChange }
 import ./editor_fields { Fields }
+import ./leaving { AskBeforeLeaving, may_discard_typing }
 import ./panels { Job }
 import ./rules/entries { Entries }
 import ./rules/message { Form, Message }
@@ -64,16 +65,10 @@ pub view Editor(job: Job) {
   action leave() {
     skip if running
 
-    if @is_unchanged
-        or await dialog.confirm(
-          "Discard what you've typed?",
-          accept: "Discard",
-          decline: "Keep writing",
-        ) {
-      panels.close_editor()
-    }
+    if @is_unchanged or await may_discard_typing() { panels.close_editor() }
   }
 
+  if not @is_unchanged { <AskBeforeLeaving/> }
   <dialog.Dialog
     class="editor"
     class.correcting={@is_correction}

@@ -1,6 +1,7 @@
 // What the page says above the board: trouble with saving, and how to begin.
 import icons { Icon }
 import ./desk_dialog
+import ./leaving { AskBeforeLeaving }
 import ./panels
 import ./state
 
@@ -14,6 +15,7 @@ pub view Notices() {
     </p>
   }
   if state.has_save_failed {
+    <AskBeforeLeaving/>
     <p class="alert danger notice" role="alert">
       <span>
         "This browser couldn't save the desk. What you do now will be lost when the page is closed."

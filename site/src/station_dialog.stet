@@ -2,6 +2,7 @@
 import time
 import unicode
 import widgets/dialog
+import ./leaving { AskBeforeLeaving, may_discard_typing }
 import ./panels
 import ./rules/message { StationId }
 import ./rules/script { tidy }
@@ -47,7 +48,8 @@ fn Entries.station(self, taken: [Text]) -> Station {
 // `id` is none for a new station.
 pub view StationDialog(id: StationId?) {
   var seen: Station? = if id is some(known) { state.desk.stations.get(known) } else { none }
-  var entries = if @seen is some(station) { Entries.from_station(station) } else { Entries {} }
+  live at_first = if @seen is some(station) { Entries.from_station(station) } else { Entries {} }
+  var entries = @at_first
   var problem: Text? = none
   live title = if @seen is some(station) { "Edit {station.call_sign}" } else { "New station" }
 
@@ -68,8 +70,14 @@ pub view StationDialog(id: StationId?) {
     if is_saved { panels.close_station() }
   }
 
-  // A click outside an AlertDialog does nothing, so it can't lose a half-filled form.
-  <dialog.AlertDialog aria-label={@title} on.close={panels.close_station()}>
+  action leave() {
+    skip if running
+
+    if @entries == @at_first or await may_discard_typing() { panels.close_station() }
+  }
+
+  if @entries != @at_first { <AskBeforeLeaving/> }
+  <dialog.AlertDialog aria-label={@title} on.close={leave()}>
     <form on.submit={save()} on.input={@problem = none}>
       <h2>{@title}</h2>
       <div class="pairs">
@@ -98,7 +106,7 @@ pub view StationDialog(id: StationId?) {
       }
       if @problem is some(text) { <p class="alert danger" role="alert">{text}</p> }
       <footer>
-        <button type="button" class="ghost" on.click={panels.close_station()}>"Close"</button>
+        <button type="button" class="ghost" on.click={leave()}>"Close"</button>
         <button class="primary">"Save station"</button>
       </footer>
     </form>
