@@ -60,3 +60,13 @@ test "the gauge warns of a contact that runs over, and of an emergency that has 
   expect tab.texts(css("#lane-2 .gauge p"))
     == ["2:18 of 2:00 filled", "Runs over by 0:18", "No room for 1 emergency"]
 }
+
+test "Go on air straight after signing off calls the next station, and not the same one" {
+  tab = open_tab("/")
+  wait(4m)
+  tab.press("g")
+  wait(30200ms)
+  tab.click("Sign off")
+  tab.press("g")
+  expect tab.texts(css("#on-air h2 .call-sign")) == ["Heron"]
+}
