@@ -70,3 +70,16 @@ test "Go on air straight after signing off calls the next station, and not the s
   tab.press("g")
   expect tab.texts(css("#on-air h2 .call-sign")) == ["Heron"]
 }
+
+test "whenever a contact is signed off from, every tab moves on to the next at once" {
+  (operator, other) = (open_tab("/"), open_tab("/"))
+  wait(4m)
+  operator.click("Go on air")
+  wait(each(0s, 1s, 119s) + each(0ms, 1ms, 500ms, 900ms))
+  operator.click("Sign off")
+  wait(50ms)
+  for tab in [operator, other] {
+    expect tab.texts(css(".next h2 .call-sign")) == ["Heron"]
+    expect tab.texts(css("#lane-0 .contact-time b")) == ["09:34"]
+  }
+}
