@@ -72,6 +72,7 @@ test "Go on air straight after signing off calls the next station, and not the s
 }
 
 test "whenever a contact is signed off from, every tab moves on to the next at once" {
+  set_time_limit(120s)
   (operator, other) = (open_tab("/"), open_tab("/"))
   wait(4m)
   operator.click("Go on air")

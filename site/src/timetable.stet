@@ -5,9 +5,12 @@ import ./state
 pub var now = Clock.now()
 
 task keep_time {
+  // A sign-off that is later than `now` would be ignored until the next tick.
+  restart on state.desk.contact
+
   loop {
-    await sleep(Clock.now().round_down(1s) + 1s - Clock.now())
     @now = Clock.now()
+    await sleep(@now.round_down(1s) + 1s - @now)
   }
 }
 
