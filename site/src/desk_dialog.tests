@@ -1,4 +1,4 @@
-import test_tabs { css, open_tab, wait }
+import test_tabs { BrowserTab, css, open_tab, wait }
 import ./pages { begin_correction, lane, pile }
 
 with test_tabs
@@ -151,4 +151,25 @@ test "the browser asks before a reload loses a reading that couldn't be saved" {
   tab.click("Mark sent: #3 to Otter")
   tab.reload()
   expect tab.browser_messages() == ["Leave site?"]
+}
+
+// The tab's desk has been opened from old.json, so it's no longer the practice desk.
+fn tab_with_backup() -> BrowserTab {
+  tab = open_tab("/")
+  tab.click("Your desk")
+  tab.click("Download a backup")
+  tab.add_file("old.json", "application/json", tab.downloads()[0].text().bytes)
+  tab.type(css("input[type=file]"), "old.json")
+  expect not tab.has_text(css("body"), "This backup lacks")
+  tab.click("Replace desk")
+  tab
+}
+
+test "the operator is warned of a backup that would queue a replaced wording again" {
+  tab = tab_with_backup()
+  begin_correction(tab, 3, 0, "No water.")
+  tab.click("Issue correction")
+  tab.click("Your desk")
+  tab.type(css("input[type=file]"), "old.json")
+  expect tab.has_text(css("body"), "This backup lacks part of the record of #3.")
 }
