@@ -173,3 +173,22 @@ test "the operator is warned of a backup that would queue a replaced wording aga
   tab.type(css("input[type=file]"), "old.json")
   expect tab.has_text(css("body"), "This backup lacks part of the record of #3.")
 }
+
+// What is done after the backup, and the messages that the backup then can't answer for.
+const since_backup: List<(List<Text>, Text)> = [
+  (["Go on air", "Sign off"], ""),
+  (["Mark sent: #5 to Heron", "Mark sent: #3 to Otter"], "#3, #5"),
+  (["Open #6", "Cancel message", "Cancel it", "Close message"], "#6"),
+  (["Repeat #1 to Heron", "Mark sent: #1 to Heron"], "#1"),
+]
+
+test "the warning names just the messages whose record a backup would cut short" {
+  (clicks, named) = since_backup[each(0..since_backup.size)]
+  tab = tab_with_backup()
+  for target in clicks { tab.click(target) }
+  tab.click("Your desk")
+  tab.type(css("input[type=file]"), "old.json")
+  expect tab.is_visible("Replace desk")
+  expect tab.has_text(css("body"), "This backup lacks") == not named.is_empty()
+  if not named.is_empty() { expect tab.has_text(css("body"), "the record of {named}.") }
+}
