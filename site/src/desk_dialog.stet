@@ -10,13 +10,16 @@ import ./rules/desk { Desk }
 import ./rules/example
 import ./state
 
+const most_named = 10
+
 pub fn download_backup() {
   Files.download(File([json.encode(state.desk)], "radio-desk.json"))
 }
 
 // This is the one way to lose the record of who has heard what, so it always asks first.
-fn offer_to_replace(question: Str, desk: Desk, is_practice: Bool = false) {
-  detail = "It replaces the desk that is open, with its record of which station has heard what."
+fn offer_to_replace(question: Str, desk: Desk, is_practice: Bool = false, warning: Str = "") {
+  detail =
+    "{warning}It replaces the desk that is open, with its record of which station has heard what."
   if not await dialog.confirm(
     question,
     detail: detail,
@@ -56,7 +59,15 @@ action open_backup(file: File) {
     return
   }
 
-  await offer_to_replace("Go back to this backup?", desk)
+  await offer_to_replace("Go back to this backup?", desk, warning: warning_about(desk))
+}
+
+fn warning_about(backup: Desk) -> Text {
+  numbers = state.desk.forgotten_by(backup)
+  if numbers.is_empty() or state.is_practice { return "" }
+  named = numbers[..min(numbers.size, most_named)].map(number => "#{number}").join(", ")
+  others = if numbers.size > most_named { " and {numbers.size - most_named} more" } else { "" }
+  "This backup lacks part of the record of {named}{others}. It may queue words that have been replaced, miss a station that needs a correction, or use a number again. "
 }
 
 pub view DeskDialog() {

@@ -101,6 +101,32 @@ pub fn Desk.message(self, number: Int) -> read Message? {
   if 1 <= number <= @messages.size { @messages[number - 1] } else { none }
 }
 
+// Returns the numbers of the queued messages of which a backup would take something back.
+pub fn Desk.forgotten_by(self, backup: Desk) -> List<Int> {
+  // For any other, the backup queues no words that have been replaced or canceled here, and it
+  // knows of each station that has been read the message.
+  claim every i, known in @messages {
+    if known.phase is :released | :canceled and not result.has(i + 1) {
+      backup.messages.get(i) is some(kept)
+        and known.readings.all(heard => kept.last_read_to(heard.station) is not none)
+        and every station: StationId {
+          if kept.queued_for(station) is some(:wording(index)) {
+            known.phase == :released and index >= known.wordings.size - 1
+          }
+        }
+    }
+  }
+
+  var numbers = List<Int>()
+  for i, known in @messages {
+    if known.phase is :draft | :discarded { continue }
+    if backup.messages.get(i) is some(kept) and continues(known, kept) { continue }
+    numbers.push(i + 1)
+  }
+
+  numbers
+}
+
 fn Desk.place_of(self, number: Int) -> Size {
   if not (1 <= number <= @messages.size) { fail Stale.unknown }
   number - 1

@@ -65,7 +65,7 @@ pub Message is Json
 // Nothing that has gone on the air is ever taken back. A reading is never forgotten, and only its
 // answer may change. A released wording is never changed or made current again, and a canceled
 // message stays canceled.
-pub spec fn continues(before: Message, after: Message) -> Bool {
+pub fn continues(before: Message, after: Message) -> Bool {
   keeps_readings = before.readings.size <= after.readings.size
     and every i in 0..before.readings.size {
       after.readings[i] == (Reading { ..before.readings[i], answer: after.readings[i].answer })
