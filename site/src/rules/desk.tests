@@ -78,3 +78,12 @@ test "the log has a dropped station, a new urgency and a cancellation" {
   desk.cancel(1, noon)
   expect events_since(desk, 7) == ["canceled", "follow_up_queued"]
 }
+
+test "a card can be read in a contact that a damaged backup says is used up many times over" {
+  var desk = three_stations()
+  queue(edit desk, "Ten tents", [0])
+  desk.open_contact(0, noon)
+  desk = json.decode<Desk>(json.encode(desk).replace(`"spent":0`, `"spent":72057594037927936`))
+  desk.send(1, 0, :wording(0), noon)
+  expect desk.messages[0].readings.size == 1
+}
