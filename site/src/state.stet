@@ -3,7 +3,7 @@ import json { Json }
 import storage
 import widgets/toasts
 import ./rules/cards { Card }
-import ./rules/desk { Contact, Desk, keeps_the_others, takes_nothing_back }
+import ./rules/desk { Desk, keeps_the_others, takes_nothing_back }
 import ./rules/example
 import ./rules/lanes { lanes_of }
 import ./rules/message { Answer, Form, Message, Reading, StationId }
@@ -47,7 +47,7 @@ pub fn replace_desk(desk: Desk, is_practice: Bool) { @store.set(Saved { desk, is
 fn Saved.change_desk<E>(edit self, make_change: pure fn(edit Desk) fails E) {
   // This is proved of each change that the page makes, including any that's added later.
   claim takes_nothing_back(old @desk, @desk)
-  claim never panics except [reading_seconds, Contact.spend]
+  claim never panics except [reading_seconds]
 
   make_change(edit @desk)
 }
