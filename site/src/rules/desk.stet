@@ -22,8 +22,8 @@ pub data Contact {
   reading: OnAir? = none,
 }
 
-// This has a function of its own so that a claim can excuse its overflow, at 2^56 seconds.
-fn Contact.spend(edit self, seconds: Int) { @spent += seconds }
+// Only a damaged backup can get here, and a contact that has spent this much is full anyway.
+const most_spent = 1 << 56
 
 // The card that is being read, until the station's answer is recorded.
 pub data OnAir { number: Int, content: Content, since: Moment }
@@ -241,7 +241,8 @@ pub fn Desk.send(edit self, number: Int, station: StationId, content: Content, n
     message = old @messages[number - 1]
     card_for(message, number, station) is some(card)
       and @contact is some(contact)
-      and contact.spent == was.spent + script.seconds_for(card, message, @stations[station].pace)
+      and contact.spent
+        == min(most_spent, was.spent + script.seconds_for(card, message, @stations[station].pace))
       and contact.reading == (was.reading else OnAir { number, content, since: now })
       and contact == (Contact { ..was, spent: contact.spent, reading: contact.reading })
   } else {
@@ -256,7 +257,7 @@ pub fn Desk.send(edit self, number: Int, station: StationId, content: Content, n
   @log.push(Entry { at: now, event: :sent, number, station, content })
 
   if edit @contact is some(contact) and contact.station == station {
-    contact.spend(seconds)
+    contact.spent += min(seconds, most_spent - contact.spent)
     if contact.reading is none { contact.reading = OnAir { number, content, since: now } }
   }
 }
