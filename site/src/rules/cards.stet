@@ -100,6 +100,15 @@ pub fn card_for(message: Message, number: Int, station: StationId) -> Card? {
     }
   }
 
+  // It's no more urgent than it has to be, so it can't push in ahead of a real emergency.
+  claim if result is some(card) and card.urgency != message.urgency {
+    any reading in message.readings {
+      reading.station == station
+        and reading.content != card.content
+        and reading.urgency == card.urgency
+    }
+  }
+
   is_drafted = message.phase == :draft and message.to.has(station)
   content = if is_drafted {
     Content.wording(message.current())

@@ -51,6 +51,8 @@ pub type Desk {
   claim every method except [open_contact, send, answer, move_on, sign_off] {
     @contact == old @contact
   }
+  // No contact is skipped unless the operator has signed off from it.
+  claim every method except [sign_off] { @signed_off_at == old @signed_off_at }
   // The card that is being read stays on the air until the operator ends its reading.
   claim every method except [answer, move_on, sign_off] {
     if old @contact?.reading is some(reading) { @contact?.reading == reading }
@@ -348,6 +350,9 @@ pub fn Desk.move_on(edit self) {
 pub fn Desk.sign_off(edit self, now: Moment) {
   claim @contact is none
   claim if old @contact is some(was) { @signed_off_at.get(was.station) == now }
+  claim every other: StationId {
+    other == old @contact?.station or @signed_off_at.get(other) == old @signed_off_at.get(other)
+  }
 
   contact = @contact.take() else return
   @signed_off_at[contact.station] = now

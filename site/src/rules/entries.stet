@@ -45,6 +45,8 @@ pub fn Entries.problem(self) -> Text? {
 }
 
 pub fn Entries.form(self) -> Form? {
+  claim (result is none) == (word_count(@text) == 0 or @to.is_empty())
+
   // The message goes to just the stations that were chosen, with the words that were typed.
   claim if result is some(form) {
     is_permutation(form.to, @to)
