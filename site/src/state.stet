@@ -80,6 +80,7 @@ pub fn write(form: Form, releases: Bool) -> Bool {
   now = Clock.now()
   change(it => {
     claim (old it.messages).is_prefix_of(it.messages)
+    claim releases or Desk.release never called
 
     number = it.draft(form, now)
     if releases { it.release(number, now) }
@@ -97,6 +98,7 @@ pub fn revise(number: Int, seen: Message, form: Form, releases: Bool) -> Bool {
   now = Clock.now()
   change(it => {
     claim keeps_the_others(old it, it, number)
+    claim releases or Desk.release never called
 
     it.revise(number, seen, form, now)
     if releases { it.release(number, now) }
@@ -160,15 +162,21 @@ fn answer(card: Card, seen: Reading, answer: Answer, refusal: Str = not_done) ->
 
 // The card that is on the air has to be read again.
 pub fn read_again(card: Card) {
+  claim last_reading returned none or answer(card: card, answer: :needs_repeat) called
+
   if last_reading(card) is some(seen) { answer(card, seen, :needs_repeat) }
 }
 
 // A wrong click on either of these changes whether a message is delivered, so each has an Undo.
 pub fn acknowledge(card: Card) {
+  claim answer_with_undo(card: card, given: :acknowledged) called
+
   answer_with_undo(card, :acknowledged, "{call_sign(card.station)} acknowledged #{card.number}.")
 }
 
 pub fn repeat(card: Card) {
+  claim answer_with_undo(card: card, given: :needs_repeat) called
+
   answer_with_undo(
     card,
     :needs_repeat,
@@ -178,6 +186,8 @@ pub fn repeat(card: Card) {
 
 action answer_with_undo(card: Card, given: Answer, notice: Text) {
   overlap if running
+
+  claim last_reading returned none or answer(card: card, answer: given) called
 
   before = last_reading(card) else return
   if not answer(card, before, given) { return }
