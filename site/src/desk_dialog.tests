@@ -149,8 +149,22 @@ test "the browser asks before a reload loses a reading that couldn't be saved" {
   expect tab.browser_messages().is_empty()
   tab.set_storage_full(true)
   tab.click("Mark sent: #3 to Otter")
+  tab.click("Download a backup now")
+  expect tab.downloads().size == 1 and tab.browser_messages().is_empty()
   tab.reload()
   expect tab.browser_messages() == ["Leave site?"]
+}
+
+test "a desk can be started over one that can't be read, even if the browser can't save" {
+  tab = open_tab("/")
+  tab.store(:unsent, "desk", "not a desk")
+  tab.set_storage_full(true)
+  tab.click("Start my own desk")
+  tab.click("Replace desk")
+  tab.click("Add a station")
+  tab.type("Call sign", "Plover")
+  tab.click("Save station")
+  expect tab.texts(css(".lane h3")) == ["Plover"] and tab.is_visible("Download a backup now")
 }
 
 // The tab's desk has been opened from old.json, so it's no longer the practice desk.
