@@ -12,6 +12,28 @@ whose pages are experimental, and has been tried only in Chromium.
     stet prove          # proves the claims
     stet release        # writes the site to site/dist
 
+## Questions for the owner
+
+The brief doesn't settle these, and each can do harm.
+
+1. **Should a backup that is behind the desk be refused?** It can queue a replaced wording again,
+   forget who heard it, and use a message's number twice. The page names the messages at risk, and
+   lets you go on, since that's also the only way back from a wrong Cancel or Mark sent.
+2. **Should only one tab be allowed to work?** If two save within a few milliseconds, one change is
+   lost without a warning, and it may be a reading or a correction. The browser's storage has no
+   lock.
+3. **Should a card that gets no answer be queued again by itself?** It stays in Sent until you press
+   Repeat, even if it's an emergency, a correction or a cancellation.
+4. **Should an urgent card that doesn't fit hold back the rest?** Shorter and less urgent cards fill
+   the time, and the gauge warns only of an emergency.
+5. **Should dropping the last station that hasn't acknowledged make a message delivered?** It does,
+   even while that station's cancellation is open, and the preview doesn't say so.
+6. **Should Mark sent ask which wording was read?** It records the one that the card has now. If the
+   message was corrected while you read it from paper, the station has the old words and isn't
+   chased.
+7. **Which station is next when contacts overlap?** It's the one whose contact began first, whatever
+   is queued. So a long contact can hide a short one that has an emergency.
+
 ## Using it
 
 The first visit opens a practice desk. Press **Correct #3** to see a correction go out, and
@@ -38,13 +60,17 @@ worked out from that record.
   that still stands, or else word to disregard it. Nothing else can be recorded as sent.
 - **Every station that was sent the old wording gets a follow-up,** whether or not it acknowledged,
   and no other station does. The follow-up is the new wording if the message is still meant for
-  that station, and otherwise a cancellation. It's at least as urgent as what it chases.
+  that station, and otherwise a cancellation. It's as urgent as its message or what it chases,
+  whichever is more.
 - **A message is delivered just when all its intended stations have acknowledged the current
   wording.** An answer to one wording never counts for another. Only recording an answer marks a
   reading as acknowledged, and it marks just the last reading of that message to that station.
 - Drafting, discarding, queuing, correcting, canceling, sending and answering each succeed just
   when they should, do their job on the message named, and leave the other messages alone. No other
   operation touches a message, and one that's refused changes nothing.
+- An answer from the page goes only on the reading that the page showed, and a station is changed
+  only from what its form began with. Only an answer, moving on or signing off ends the reading that
+  is on the air.
 - No operation forgets a reading or a line of the log, changes a wording that has been queued, or
   revives a canceled message.
 - A script names its own message. It has that card's words, or else says to disregard that number,
@@ -58,6 +84,8 @@ worked out from that record.
 - A station's next contact is the first in its schedule that hasn't ended or been signed off from,
   for dates before the year 10000.
 - The preview of a correction or a cancellation lists just the stations whose queued copy changes.
+- Unless a queued message is among those that a backup is found to cut short, the backup queues none
+  of its replaced or canceled words, and knows each station that was read it.
 - A message's status has an open follow-up just while some station hasn't acknowledged its own.
 
 **Proved of the page,** in `site/src/app.stet` and `site/src/state.stet`, which covers handlers
@@ -67,11 +95,12 @@ that are added later:
   desk, and only after you've said yes. Every other change is proved not to lose a message, a
   station or a reading, change a queued wording or revive a canceled message.
 - Each function that changes a message asks the desk for that change to that message, and changes
-  no other message.
+  no other message. Saving a draft doesn't queue it.
+- The functions behind Acknowledged, Repeat and Needs a repeat each ask for their own answer.
 - Only the Cancel dialog cancels. Only a card's buttons, the console's buttons for a card, the keys
   and an Undo can record a reading or an answer, apart from the practice desk's sample traffic.
-- No change to the desk panics, and nor does working out the lanes. The arithmetic on seconds is
-  excused, though it can overflow only on absurd numbers.
+- No change to the desk panics, and nor does working out the lanes. Timing a script and filling a
+  contact are excused, though they can overflow only on more words than a browser can hold.
 
 **Where the proofs stop:**
 
@@ -79,21 +108,24 @@ that are added later:
   give to Stet's storage, or what the browser does with it. The page's claims also take Stet's
   experimental page runtime on trust.
 - At the controls. No claim says what's drawn, that a button or a key does what its label says, or
-  which answer Acknowledged, Repeat and Undo record.
+  which answer Undo puts back.
 - At splitting text into words. Times are proved for whatever words Stet's `unicode.words` finds.
 - At a panic anywhere else, since a claim says nothing of a call that panics.
 
-**Checked at run time:** a saved desk or a backup is refused if it names a station that it doesn't
-have, or has a reading of a wording that it doesn't have. Otherwise its record is believed.
+**Checked at run time:** a saved desk or a backup is refused if a message or the contact names a
+station that it doesn't have, or if it has a reading of a wording that it doesn't have. Otherwise
+its record is believed, and its log isn't checked.
 
 **Only tested:** all that the proofs stop at, and also that tidying spaces loses no word, the dial,
-the counts, what the log says, saving and backups. The tests include a model of stations that know
-only the words that they hear, two tabs at work on one message, and a desk of 500 messages.
+the counts, what the log says, saving, backups and their warning, and that a desk that can't be read
+isn't saved over. The tests include a model of stations that know only the words that they hear, two
+tabs at work on one message, and a desk of 500 messages.
 
 ## Where the brief was silent
 
 - A card's time is its whole script at the station's pace, and 10 seconds for the answer. Words are
-  counted by their spaces, so spelling a name out takes longer than is allowed for.
+  counted by their spaces, so spelling a name out, or a language that has no spaces, takes longer
+  than is allowed for.
 - The first card in line is always planned, or one that's longer than any contact would wait for
   ever. The gauge warns when a contact runs over, and when an emergency has no room.
 - Age counts from when a message was first queued, and a follow-up has its message's age.
@@ -103,15 +135,21 @@ only the words that they hear, two tabs at work on one message, and a desk of 50
   acknowledgment. It's read again only if you press Repeat.
 - A change of urgency or stations alone isn't a new wording. A station that's dropped after it was
   read the message gets a cancellation. A correction back to earlier words is a new wording.
-- Dropping the last station that hasn't acknowledged makes a message delivered. A station that's
-  put back before it's read its cancellation keeps its answer, if the wording is still the same.
+- A station that's put back before it's read its cancellation keeps its answer, if the wording is
+  still the same.
+- If another tab changes a message that you're editing, **Go on with mine** keeps that tab's change
+  to each part that you left alone. If it changes a station, you have to open the form again.
 - Sending, correcting and canceling have no Undo, since that could break the rules.
 
 ## Limits
 
-- The desk knows only what you record. **Mark sent** is for a card that you read without the console.
+- The desk knows only what you record. **Mark sent** is for a card that you read without the
+  console.
 - An old backup knows nothing of later readings or corrections, so the rules hold only up to it.
-- Tabs share the desk, but if two save within a few milliseconds, one change may be lost.
+- A half-filled form isn't saved. The browser asks before you leave it, but a phone may not, and a
+  crash loses it.
+- The browser's storage holds about 3,500 messages of 25 words to three stations. A tab that can't
+  save says so, and doesn't see other tabs' changes meanwhile, so work in that tab alone.
 - If the saved desk can't be read, the page says so, shows the practice desk and saves nothing.
   Opening a backup or starting over moves the unreadable text to the storage key `desk.unread`.
 
