@@ -24,6 +24,7 @@ pub live desk = @shown.desk
 pub live lanes = lanes_of(@desk)
 pub live can_write = @desk.stations.any(station => not station.has_stood_down)
 pub live is_practice = @shown.is_practice
+
 // A desk that replaces unreadable text is the one in use, even if it couldn't be saved.
 pub live is_unreadable = @store.is_unreadable and not @has_save_failed
 pub live has_save_failed = @store.has_failed
