@@ -57,6 +57,13 @@ pub type Desk {
   claim every method except [answer, move_on, sign_off] {
     if old @contact?.reading is some(reading) { @contact?.reading == reading }
   }
+  // However a contact opens or ends, no card of that station's is left waiting for an answer.
+  claim every method {
+    if @contact?.station != old @contact?.station {
+      (if @contact is some(opened) { queues_all_that_is_owed(self, opened.station) })
+        and (if old @contact is some(ended) { queues_all_that_is_owed(self, ended.station) })
+    }
+  }
   claim every method { (old @log).is_prefix_of(@log) }
   claim every method {
     if fails { identical(self, old self) }
@@ -89,6 +96,15 @@ pub spec fn records_no_answer(before: Desk, after: Desk) -> Bool {
 pub spec fn keeps_the_others(before: Desk, after: Desk, number: Int) -> Bool {
   after.messages.size == before.messages.size
     and every i, was in before.messages { i == number - 1 or after.messages[i] == was }
+}
+
+// Each card that the station hasn't acknowledged is in its queue, drafts apart.
+spec fn queues_all_that_is_owed(desk: Desk, station: StationId) -> Bool {
+  every i, message in desk.messages {
+    if card_for(message, i + 1, station) is some(card) {
+      card.stage is :drafted | :queued | :acknowledged
+    }
+  }
 }
 
 pub fn Desk.new() -> Desk {

@@ -48,7 +48,7 @@ test "an emergency that comes during a contact takes the time that is left" {
 const earlier_drafts = 8
 
 type Slot = Size where it < 3
-type Reply = acknowledges | is_silent | asks_again | is_cut_off
+type Reply = acknowledges | is_silent | asks_again | is_cut_off | hears_nothing
 
 type Step =
   | correct(message: Slot)
@@ -94,7 +94,8 @@ fn call(edit desk: Desk, edit pad: Pad, id: StationId, reply: Reply) {
   if lane_for(desk, id).planned().first() is some(item) {
     card = item.card
     desk.send(card.number, id, card.content, noon)
-    number = pad.hear(script.script_for(card, desk.messages[card.number - 1]))
+    said = script.script_for(card, desk.messages[card.number - 1])
+    number = if reply == :hears_nothing { card.number } else { pad.hear(said) }
     match reply {
       :acknowledges => {
         desk.answer(number, id, card.content, :acknowledged, noon)
@@ -103,6 +104,8 @@ fn call(edit desk: Desk, edit pad: Pad, id: StationId, reply: Reply) {
       :asks_again => desk.answer(number, id, card.content, :needs_repeat, noon)
       :is_silent => desk.move_on()
       :is_cut_off => {}
+      // The desk can't tell what the station has now, so an earlier answer no longer counts.
+      :hears_nothing => if edit pad.notes.get(number) is some(note) { note.is_confirmed = false }
     }
   }
 
@@ -162,5 +165,9 @@ test "stations that only listen end up with the truth about every message" (step
       is_meant = truth.to.has(id) and not truth.is_canceled
       expect pads[id].notes.get(first + at)?.text == if is_meant { some(truth.text) } else { none }
     }
+  }
+
+  for at, truth in truths {
+    expect is_delivered(desk.messages[first + at - 1]) != truth.is_canceled
   }
 }
