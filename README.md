@@ -22,16 +22,14 @@ The brief doesn't settle these, and each can do harm.
 2. **Should only one tab be allowed to work?** If two save within a few milliseconds, one change is
    lost without a warning, and it may be a reading or a correction. The browser's storage has no
    lock.
-3. **Should a card that gets no answer be queued again by itself?** It stays in Sent until you press
-   Repeat, even if it's an emergency, a correction or a cancellation.
-4. **Should an urgent card that doesn't fit hold back the rest?** Shorter and less urgent cards fill
+3. **Should an urgent card that doesn't fit hold back the rest?** Shorter and less urgent cards fill
    the time, and the gauge warns only of an emergency.
-5. **Should dropping the last station that hasn't acknowledged make a message delivered?** It does,
+4. **Should dropping the last station that hasn't acknowledged make a message delivered?** It does,
    even while that station's cancellation is open, and the preview doesn't say so.
-6. **Should Mark sent ask which wording was read?** It records the one that the card has now. If the
+5. **Should Mark sent ask which wording was read?** It records the one that the card has now. If the
    message was corrected while you read it from paper, the station has the old words and isn't
    chased.
-7. **Which station is next when contacts overlap?** It's the one whose contact began first, whatever
+6. **Which station is next when contacts overlap?** It's the one whose contact began first, whatever
    is queued. So a long contact can hide a short one that has an emergency.
 
 ## Using it
@@ -65,9 +63,11 @@ worked out from that record.
 - **A message is delivered just when all its intended stations have acknowledged the current
   wording.** An answer to one wording never counts for another. Only recording an answer marks a
   reading as acknowledged, and it marks just the last reading of that message to that station.
+- **When a contact opens or ends, every card that its station hasn't acknowledged is in its queue,**
+  drafts apart. A card that's queued again keeps its words, urgency and age, and no other changes.
 - Drafting, discarding, queuing, correcting, canceling, sending and answering each succeed just
-  when they should, do their job on the message named, and leave the other messages alone. No other
-  operation touches a message, and one that's refused changes nothing.
+  when they should, do their job on the message named, and leave the other messages alone. Only
+  those and opening or ending a contact touch a message, and one that's refused changes nothing.
 - An answer from the page goes only on the reading that the page showed, and a station is changed
   only from what its form began with. Only an answer, moving on or signing off ends the reading that
   is on the air.
@@ -131,8 +131,11 @@ tabs at work on one message, and a desk of 500 messages.
 - Age counts from when a message was first queued, and a follow-up has its message's age.
 - A station may have heard a message if a reading to it was begun. Overhearing another station's
   contact isn't tracked.
-- A card that gets no answer stays in Sent, and is offered at each contact for a late
-  acknowledgment. It's read again only if you press Repeat.
+- A card that gets no answer stays in Sent until you go on air with its station or sign off from it.
+  Then it's queued again and marked "no answer", and the log says "Repeat queued". You can still
+  acknowledge it without a second reading, from the board or the console, until it's replaced.
+- A card that comes back to Sent, by an Undo or because its station is put back, waits there for the
+  next of those two moments.
 - A change of urgency or stations alone isn't a new wording. A station that's dropped after it was
   read the message gets a cancellation. A correction back to earlier words is a new wording.
 - A station that's put back before it's read its cancellation keeps its answer, if the wording is

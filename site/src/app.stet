@@ -58,7 +58,7 @@ claim never uses state.read_again except [on_air.Reading, keys.press]
 claim never uses state.acknowledge except [
   card.Moves,
   on_air.Reading,
-  on_air.RunningOrder,
+  on_air.LateAnswer,
   keys.press,
 ]
 

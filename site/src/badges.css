@@ -17,4 +17,13 @@
 
 .follow-up { background: var(--chase) }
 
+.no-answer {
+  padding: 0 0.35rem;
+  border: 1px solid var(--warning-mark);
+  border-radius: 4px;
+  font-size: 0.75rem;
+  font-weight: 600;
+  white-space: nowrap;
+}
+
 .progress { height: auto; white-space: normal }

@@ -1,5 +1,5 @@
 // The small labels that say what a card is, wherever it's shown.
-import ./rules/cards { Purpose }
+import ./rules/cards { Card, Purpose }
 import ./rules/progress { Progress }
 import ./rules/urgency { Urgency }
 
@@ -13,6 +13,10 @@ pub view PurposeBadge(purpose: Purpose) {
     :correction => <span class="follow-up">"Correction"</span>
     :cancellation => <span class="follow-up">"Cancellation"</span>
   }
+}
+
+pub view NoAnswerBadge(card: Card) {
+  if card.got_no_answer { <span class="no-answer">"no answer"</span> }
 }
 
 pub view ProgressBadge(progress: Progress) {

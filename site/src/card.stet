@@ -1,6 +1,6 @@
 // One card on the board, with the buttons that move it on.
 import widgets/relative_time { RelativeTime }
-import ./badges { PurposeBadge, UrgencyBadge }
+import ./badges { NoAnswerBadge, PurposeBadge, UrgencyBadge }
 import ./format
 import ./panels
 import ./rules/cards { Card }
@@ -31,6 +31,7 @@ pub view CardView(card: Card, seconds: Int? = none) {
       </button>
       if card.stage != :acknowledged { <UrgencyBadge urgency={card.urgency}/> }
       <PurposeBadge purpose={card.purpose}/>
+      <NoAnswerBadge card={card}/>
       if is_read and last is some(reading) {
         <span class="read-at">"read {format.clock(reading.at)}"</span>
       }
@@ -42,7 +43,7 @@ pub view CardView(card: Card, seconds: Int? = none) {
           if seconds is some(length) {
             <b class="length">{format.minutes_and_seconds(length)}</b> " · "
           }
-          if last?.content == card.content {
+          if last?.content == card.content and not card.got_no_answer {
             "repeat"
           } else {
             <RelativeTime at={card.filed_at} is_past={true}/>
@@ -72,25 +73,23 @@ view Moves(card: Card) {
     >
       "Mark sent"
     </Move>
-    :sent | :acknowledged => {
-      <Move
-        card={card}
-        is_minor={true}
-        label="Repeat #{card.number} to {call_sign}"
-        on.move={state.repeat(card)}
-      >
-        "Repeat"
-      </Move>
-      if card.stage == :sent {
-        <Move
-          card={card}
-          label="Acknowledged: #{card.number} by {call_sign}"
-          on.move={state.acknowledge(card)}
-        >
-          "Acknowledged"
-        </Move>
-      }
-    }
+    :sent | :acknowledged => <Move
+      card={card}
+      is_minor={true}
+      label="Repeat #{card.number} to {call_sign}"
+      on.move={state.repeat(card)}
+    >
+      "Repeat"
+    </Move>
+  }
+  if card.awaits_answer() {
+    <Move
+      card={card}
+      label="Acknowledged: #{card.number} by {call_sign}"
+      on.move={state.acknowledge(card)}
+    >
+      "Acknowledged"
+    </Move>
   }
 }
 

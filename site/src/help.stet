@@ -26,6 +26,9 @@ pub view Help() {
       <p>
         "The most urgent cards go first, and the oldest of those. Each takes its words at the station's pace, and {seconds_to_answer} seconds for the answer. One that doesn't fit waits, and shorter ones fill the gap. The first in line always goes, even if it runs over."
       </p>
+      <p>
+        "A card that gets no answer is queued again when you sign off from its station, or next go on air with it. A late acknowledgment still counts."
+      </p>
       <h3>"Keys"</h3>
       <shortcuts.Sheet commands={keys.commands}/>
       <div class="row"><button class="end" on.click={panels.close_all()}>"Close"</button></div>

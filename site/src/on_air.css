@@ -45,6 +45,7 @@ li {
   display: flex;
   flex-wrap: wrap;
   align-items: center;
+  justify-content: end;
   gap: 0.2rem 0.5rem;
   margin: 0;
   padding: 0.35rem 0;

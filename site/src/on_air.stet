@@ -1,5 +1,5 @@
 // The console during a contact. It takes the operator through the plan, a card at a time.
-import ./badges { PurposeBadge, UrgencyBadge }
+import ./badges { NoAnswerBadge, PurposeBadge, UrgencyBadge }
 import ./format
 import ./gauge { Gauge }
 import ./prompter { Prompter }
@@ -79,9 +79,7 @@ view UpNext(lane: Lane, left: Int) {
     <div class="up-next">
       <p class="row">
         <span class="eyebrow">"Up next"</span>
-        <span class="serial">"#{item.card.number}"</span>
-        <UrgencyBadge urgency={item.card.urgency}/>
-        <PurposeBadge purpose={item.card.purpose}/>
+        <Title card={item.card}/>
       </p>
       <p class="preview">{script_for(item.card, message).body}</p>
     </div>
@@ -126,6 +124,7 @@ view RunningOrder(lane: Lane, is_reading: Bool) {
         >
           "Read"
         </button>
+        if card.got_no_answer { <LateAnswer card={card}/> }
       </li>
     }
     for card in lane.at_stage(:sent) key card.number {
@@ -133,20 +132,25 @@ view RunningOrder(lane: Lane, is_reading: Bool) {
       <li class="unanswered">
         <Title card={card}/>
         <small>"no answer yet"</small>
-        <button
-          class="small"
-          aria-label="Acknowledged #{card.number} now"
-          on.click={state.acknowledge(card)}
-        >
-          "Acknowledged"
-        </button>
+        <LateAnswer card={card}/>
       </li>
     }
   </ul>
+}
+
+view LateAnswer(card: Card) {
+  <button
+    class="small"
+    aria-label="Acknowledged #{card.number} now"
+    on.click={state.acknowledge(card)}
+  >
+    "Acknowledged"
+  </button>
 }
 
 view Title(card: Card) {
   <span class="serial">"#{card.number}"</span>
   <UrgencyBadge urgency={card.urgency}/>
   <PurposeBadge purpose={card.purpose}/>
+  <NoAnswerBadge card={card}/>
 }

@@ -25,7 +25,7 @@ test "a contact goes through its plan, and leaves the rest for later" {
   expect tab.is_visible("That's all that fits in this contact.")
   expect tab.texts(css(".unanswered .serial")) == ["#5"]
   tab.click("Sign off")
-  expect lane(tab, 0) == " | #4 |  | #5 | #6 #3"
+  expect lane(tab, 0) == " | #5 #4 |  |  | #6 #3"
   expect tab.texts(css(".next h2 .call-sign")) == ["Heron"]
 }
 
@@ -71,13 +71,15 @@ test "a repeat takes time from the cards behind it" {
   expect tab.texts(css(".order .gauge p")) == ["2:00 of 2:00 filled, 2 left for later"]
 }
 
-test "signing off in the middle of a reading leaves the card sent" {
+test "signing off in the middle of a reading keeps the reading, and queues the card again" {
   tab = open_tab("/")
   tab.click("Call Heron now")
   expect tab.is_disabled("Call Otter now")
   tab.click("Read #5 now")
   tab.click("Sign off")
-  expect lane(tab, 1) == " | #2 |  | #3 #5 | #1"
+  expect lane(tab, 1) == " | #2 #3 #5 |  |  | #1"
+  open_card(tab, 5, 1)
+  expect tab.texts(css("#trail-1 small")) == ["Read 09:00, no answer", "Queued"]
 }
 
 test "a late start has less time, and the console says when it has run out" {

@@ -1,6 +1,8 @@
 // Where a message stands at each station. The brief's three rules are claimed here, in terms of
 // the record of what was read on the air.
-import ./message { Answer, Content, Message, Reading, StationId, is_last_to_its_station }
+import ./message {
+  Answer, Content, Message, Reading, StationId, is_last_to_its_station, was_requeued,
+}
 import ./urgency { Urgency }
 
 pub table Stage | label: Str {
@@ -22,7 +24,12 @@ pub data Card {
   stage: Stage,
   urgency: Urgency,
   filed_at: Moment,
+  // It's queued again because its reading got no answer.
+  got_no_answer: Bool = false,
 }
+
+// Whether the station has been read this card, and may yet acknowledge it.
+pub fn Card.awaits_answer(self) -> Bool { @stage == :sent or @got_no_answer }
 
 spec fn is_current(message: Message, station: StationId, content: Content) -> Bool {
   message.phase == :released
@@ -44,6 +51,13 @@ spec fn ends_with(message: Message, station: StationId, content: Content, answer
       and reading.content == content
       and reading.answer == answer
       and is_last_to_its_station(message, i)
+  }
+}
+
+// Whether the desk has stopped waiting for an answer to the last thing that the station was read.
+spec fn has_lapsed(message: Message, station: StationId) -> Bool {
+  any i, reading in message.readings {
+    reading.station == station and reading.has_lapsed and is_last_to_its_station(message, i)
   }
 }
 
@@ -77,10 +91,13 @@ pub fn card_for(message: Message, number: Int, station: StationId) -> Card? {
       }
   }
 
-  // A card is queued until it has been read, and is acknowledged only by an answer to itself.
+  // A card is queued until it has been read, and again once that reading lapses with no answer. It
+  // is acknowledged only by an answer to itself.
   claim if result is some(card) {
+    is_unanswered = ends_with(message, station, card.content, :awaited)
     (card.stage == :drafted) == (message.phase == :draft)
-      and (card.stage == :sent) == ends_with(message, station, card.content, :awaited)
+      and (card.stage == :sent) == (is_unanswered and not has_lapsed(message, station))
+      and card.got_no_answer == (is_unanswered and has_lapsed(message, station))
       and (card.stage == :acknowledged) == ends_with(message, station, card.content, :acknowledged)
   }
 
@@ -116,6 +133,7 @@ pub fn card_for(message: Message, number: Int, station: StationId) -> Card? {
     try message.due_to(station)
   }
 
+  last = message.last_read_to(station)
   chased = message.readings.filter(it => it.station == station and it.content != content)
 
   Card {
@@ -126,6 +144,7 @@ pub fn card_for(message: Message, number: Int, station: StationId) -> Card? {
     stage: if is_drafted { :drafted } else { stage_of(message, station) },
     urgency: urgency_of(message, chased),
     filed_at: message.filed_at,
+    got_no_answer: last is some(reading) and reading.content == content and reading.got_no_answer(),
   }
 }
 
@@ -168,6 +187,22 @@ pub proof fn a_correction_chases(before: Message, after: Message, station: Stati
     card_for(after, 1, station) is some(card)
       and card.stage == :queued
       and card.purpose == if was_sent { Purpose.correction } else { Purpose.original }
+  }
+}
+
+// A card that's queued again keeps its words, its urgency and its age, and no other card changes.
+pub proof fn only_a_sent_card_is_requeued(
+  before: Message,
+  after: Message,
+  called: StationId,
+  station: StationId,
+) {
+  require was_requeued(before, after, called)
+
+  claim card_for(after, 1, station) == match card_for(before, 1, station) {
+    some(card) if station == called and card.stage == :sent =>
+      some(Card { ..card, stage: :queued, got_no_answer: true })
+    other => other
   }
 }
 

@@ -4,7 +4,8 @@ import ./cards { card_for, is_delivered }
 import ./log { Entry }
 import ./message {
   Answer, Content, Form, Message, Reading, Refusal, StationId, continues, is_new_draft,
-  keeps_answers, was_answered, was_moved_to, was_released, was_revised, was_sent,
+  keeps_answers, takes_answer, was_answered, was_moved_to, was_released, was_requeued, was_revised,
+  was_sent,
 }
 import ./script
 import ./station { Station, is_on_the_calendar }
@@ -44,9 +45,18 @@ pub type Desk {
   // Nothing is acknowledged until the operator records that it was, and delivery rests on that.
   claim every method except [answer] { records_no_answer(old self, self) }
   // Each operation that's listed in these three says exactly what it changes.
-  claim every method except [draft, set_discarded, release, revise, cancel, send, answer] {
-    @messages == old @messages
-  }
+  claim every method except [
+    draft,
+    set_discarded,
+    release,
+    revise,
+    cancel,
+    send,
+    answer,
+    requeue_sent,
+    open_contact,
+    sign_off,
+  ] { @messages == old @messages }
   claim every method except [add_station, change_station] { @stations == old @stations }
   claim every method except [open_contact, send, answer, move_on, sign_off] {
     @contact == old @contact
@@ -96,6 +106,12 @@ pub spec fn records_no_answer(before: Desk, after: Desk) -> Bool {
 pub spec fn keeps_the_others(before: Desk, after: Desk, number: Int) -> Bool {
   after.messages.size == before.messages.size
     and every i, was in before.messages { i == number - 1 or after.messages[i] == was }
+}
+
+// The station's sent cards have been queued again, and no message has changed in any other way.
+spec fn requeues_sent(before: Desk, after: Desk, station: StationId) -> Bool {
+  after.messages.size == before.messages.size
+    and every i, was in before.messages { was_requeued(was, after.messages[i], station) }
 }
 
 // Each card that the station hasn't acknowledged is in its queue, drafts apart.
@@ -291,9 +307,10 @@ pub fn Desk.answer(
   now: Moment,
   seen: Reading? = none,
 ) {
-  spec last = old @message(number)?.last_read_to(station)
-
-  claim succeeds == (last?.content == content and (seen is none or seen == last))
+  claim succeeds
+    == (old @message(number) is some(message)
+      and takes_answer(message, station, content, answer)
+      and (seen is none or seen == message.last_read_to(station)))
   claim keeps_the_others(old self, self, number)
   claim if succeeds {
     was_answered(old @messages[number - 1], @messages[number - 1], station, answer)
@@ -332,9 +349,21 @@ pub fn Desk.next_start(self, id: StationId, now: Moment) -> Moment {
   @stations[id].schedule.next_start(now, @signed_off_at.get(id))
 }
 
+// This is done only as a contact opens or ends, so that no card is read over and over in one.
+fn Desk.requeue_sent(edit self, station: StationId, now: Moment) {
+  claim requeues_sent(old self, self, station) and queues_all_that_is_owed(self, station)
+
+  for i in 0..@messages.size {
+    if @messages[i].requeue(station) is some(content) {
+      @log.push(Entry { at: now, event: :repeat_queued, number: i + 1, station, content })
+    }
+  }
+}
+
 // A contact that's opened late has only what is left of its time. An extra call has all of it.
 pub fn Desk.open_contact(edit self, station: StationId, now: Moment) {
   claim succeeds == (station < @stations.size and old @contact is none)
+  claim if succeeds { requeues_sent(old self, self, station) }
   claim if succeeds {
     length = @stations[station].schedule.minutes * 60
     end = (old @next_start(station, now)).seconds() + length
@@ -354,6 +383,7 @@ pub fn Desk.open_contact(edit self, station: StationId, now: Moment) {
   }
 
   @log.push(Entry { at: now, event: :on_air, station })
+  @requeue_sent(station, now)
 }
 
 // Ends the reading. Its card stays sent, so the station still counts as having heard it.
@@ -365,6 +395,12 @@ pub fn Desk.move_on(edit self) {
 
 pub fn Desk.sign_off(edit self, now: Moment) {
   claim @contact is none
+  claim if old @contact is some(was) {
+    requeues_sent(old self, self, was.station)
+  } else {
+    @messages == old @messages
+  }
+
   claim if old @contact is some(was) { @signed_off_at.get(was.station) == now }
   claim every other: StationId {
     other == old @contact?.station or @signed_off_at.get(other) == old @signed_off_at.get(other)
@@ -373,4 +409,5 @@ pub fn Desk.sign_off(edit self, now: Moment) {
   contact = @contact.take() else return
   @signed_off_at[contact.station] = now
   @log.push(Entry { at: now, event: :off_air, station: contact.station })
+  @requeue_sent(contact.station, now)
 }

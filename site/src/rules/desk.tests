@@ -87,3 +87,42 @@ test "a card can be read in a contact that a damaged backup says is used up many
   desk.send(1, 0, :wording(0), noon)
   expect desk.messages[0].readings.size == 1
 }
+
+test "each card that a contact queues again is logged, once" {
+  var desk = three_stations()
+  for _ in 0..3 { queue(edit desk, "Ten tents", [0, 1]) }
+  for number in 1..=3 { desk.send(number, 0, :wording(0), noon) }
+  desk.send(2, 1, :wording(0), noon)
+  desk.answer(1, 0, :wording(0), :acknowledged, noon)
+  correct(edit desk, 3, "Two tents")
+
+  size = desk.log.size
+  desk.open_contact(0, noon)
+  desk.sign_off(noon)
+  expect events_since(desk, size) == ["on_air", "repeat_queued", "off_air"]
+  expect desk.log[size + 1]
+    == Entry { at: noon, event: :repeat_queued, number: 2, station: 0, content: :wording(0) }
+}
+
+// This was written before a reading could lapse. Alder is on the air, and hasn't answered #1.
+const earlier_desk =
+  `{"stations":[{"call_sign":"Alder","place":"Upriver","schedule":{"at":"00:00:00",`
+    + `"interval":"half_hourly","minutes":2},"pace":60,"has_stood_down":false}],"messages":[{`
+    + `"phase":"released","urgency":"routine","to":[0],"wordings":[{"from":"Clinic",`
+    + `"text":"Ten tents"}],"readings":[{"station":0,"content":{"wording":0},"urgency":"routine",`
+    + `"at":"2027-01-15T12:00:00.000Z","answer":"awaited"}],"filed_at":"2027-01-15T12:00:00.000Z"}],`
+    + `"contact":{"station":0,"opened_at":"2027-01-15T12:00:00.000Z","seconds":120,"spent":20,`
+    + `"reading":{"number":1,"content":{"wording":0},"since":"2027-01-15T12:00:00.000Z"}},"log":[`
+    + `{"at":"2027-01-15T12:00:00.000Z","event":"queued","number":1,"content":{"wording":0}},`
+    + `{"at":"2027-01-15T12:00:00.000Z","event":"on_air","station":0},`
+    + `{"at":"2027-01-15T12:00:00.000Z","event":"sent","number":1,"station":0,`
+    + `"content":{"wording":0}}],"signed_off_at":[]}`
+
+test "a desk that an earlier version saved still opens, and its sent card is queued again" {
+  var desk = json.decode<Desk>(earlier_desk)
+  expect json.encode(desk) == earlier_desk
+  expect card_for(desk.messages[0], 1, 0)?.stage == :sent
+  desk.sign_off(noon)
+  expect card_for(desk.messages[0], 1, 0)?.stage == :queued
+  expect json.try_decode<Desk>(json.encode(desk)) == desk
+}

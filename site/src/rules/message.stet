@@ -1,7 +1,8 @@
 // One message: each wording that it has had, and each time that it was read to a station.
 //
 // No queue is stored. A copy is queued for a station whenever what the station ought to have
-// differs from what it was last read. So there is no old copy that a correction could overlook.
+// differs from what it was last read, or that reading has to be repeated. So there is no old copy
+// that a correction could overlook.
 import json { Json }
 import ./urgency { Urgency }
 
@@ -32,7 +33,12 @@ pub data Reading {
   urgency: Urgency,
   at: Moment,
   answer: Answer,
+  // The desk has stopped waiting for the answer, though one may still come late.
+  has_lapsed: Bool = false,
 }
+
+// Few readings lapse, and the browser's storage is small.
+Reading is Json { omits_defaults = true }
 
 // Why something wasn't done.
 pub type Refusal =
@@ -40,6 +46,7 @@ pub type Refusal =
   | not_released
   | not_queued     // The copy has been sent already, or has been withdrawn.
   | not_last_read  // Something else has been read to the station since.
+  | too_late       // The reading has lapsed, and its card has been replaced.
 
 pub type Message {
   pub readonly phase: Phase,
@@ -63,12 +70,13 @@ pub type Message {
 pub Message is Json
 
 // Nothing that has gone on the air is ever taken back. A reading is never forgotten, and only its
-// answer may change. A released wording is never changed or made current again, and a canceled
-// message stays canceled.
+// answer and the wait for it may change. A released wording is never changed or made current again,
+// and a canceled message stays canceled.
 pub fn continues(before: Message, after: Message) -> Bool {
   keeps_readings = before.readings.size <= after.readings.size
     and every i in 0..before.readings.size {
-      after.readings[i] == (Reading { ..before.readings[i], answer: after.readings[i].answer })
+      kept = after.readings[i]
+      kept == (Reading { ..before.readings[i], answer: kept.answer, has_lapsed: kept.has_lapsed })
     }
 
   keeps_wordings = before.wordings.size <= after.wordings.size
@@ -94,6 +102,8 @@ pub spec fn is_last_to_its_station(message: Message, index: Int) -> Bool {
     message.readings[later].station != message.readings[index].station
   }
 }
+
+pub fn Reading.got_no_answer(self) -> Bool { @answer == :awaited and @has_lapsed }
 
 pub fn Form.wording(self) -> Wording { Wording { from: @from, text: @text } }
 
@@ -157,7 +167,11 @@ pub fn Message.due_to(self, station: StationId) -> Content? {
 pub fn Message.queued_for(self, station: StationId) -> Content? {
   due = try @due_to(station)
   last = @last_read_to(station) else return due
-  if last.content != due or last.answer == :needs_repeat { due } else { none }
+  if last.content != due or last.answer == :needs_repeat or last.got_no_answer() {
+    due
+  } else {
+    none
+  }
 }
 
 pub fn Message.release(edit self, now: Moment) {
@@ -217,10 +231,21 @@ pub fn Message.send(edit self, station: StationId, content: Content, now: Moment
   @readings.push(Reading { station, content, urgency: @urgency, at: now, answer: :awaited })
 }
 
+// Queues the station's copy again if it has been sent and not answered, and returns what's queued.
+pub fn Message.requeue(edit self, station: StationId) -> Content? {
+  claim was_requeued(old self, self, station)
+
+  if @queued_for(station) is not none { return none }
+  last = try @readings.find_last_where(it => it.station == station)
+  if @readings[last].answer != :awaited { return none }
+  @readings[last].has_lapsed = true
+  @readings[last].content
+}
+
 // Records a station's answer to what it was last read. An answer to one wording is never counted
-// for another.
+// for another. Once a lapsed reading's card is replaced, an answer to it can only be taken back.
 pub fn Message.answer(edit self, station: StationId, content: Content, answer: Answer) {
-  claim succeeds == (old @last_read_to(station)?.content == content)
+  claim succeeds == takes_answer(old self, station, content, answer)
   claim if succeeds { @last_read_to(station)?.answer == answer }
   claim if succeeds { was_answered(old self, self, station, answer) }
   claim @readings.size == old @readings.size
@@ -231,5 +256,9 @@ pub fn Message.answer(edit self, station: StationId, content: Content, answer: A
 
   last = @readings.find_last_where(it => it.station == station) else fail Refusal.not_last_read
   if @readings[last].content != content { fail Refusal.not_last_read }
+  if @readings[last].has_lapsed and @due_to(station) != content and answer != :awaited {
+    fail Refusal.too_late
+  }
+
   @readings[last].answer = answer
 }

@@ -48,6 +48,39 @@ pub spec fn was_sent(
     and after == (Message { ..before, readings: after.readings })
 }
 
+// Whether this is what a station that has been read the message ought to have been told last.
+pub spec fn is_due(message: Message, station: StationId, content: Content) -> Bool {
+  if message.phase == :released and message.to.has(station) {
+    content == :wording(message.wordings.size - 1)
+  } else {
+    content == :cancellation
+  }
+}
+
+// The last reading to that station lapses if its card is waiting for an answer, and no other does.
+pub spec fn was_requeued(before: Message, after: Message, station: StationId) -> Bool {
+  after == (Message { ..before, readings: after.readings })
+    and after.readings.size == before.readings.size
+    and every i, was in before.readings {
+      lapses = was.station == station
+        and is_last_to_its_station(before, i)
+        and was.answer == :awaited
+        and is_due(before, station, was.content)
+      after.readings[i] == if lapses { Reading { ..was, has_lapsed: true } } else { was }
+    }
+}
+
+pub spec fn takes_answer(
+  message: Message,
+  station: StationId,
+  content: Content,
+  answer: Answer,
+) -> Bool {
+  message.last_read_to(station) is some(last)
+    and last.content == content
+    and (not last.has_lapsed or is_due(message, station, content) or answer == :awaited)
+}
+
 // The answer goes on the last reading to that station, and on no other.
 pub spec fn was_answered(
   before: Message,
