@@ -36,3 +36,34 @@ test "a station that was read the earlier words from paper is chased" {
   expect tab.texts(css("#trail-2 li *"))
     == ["Wording 1", "Read 09:00, no answer", "Wording 2", "Correction queued"]
 }
+
+// The operator knows only the words on the paper, and takes every offer that the page makes.
+// Kestrel had acknowledged the first wording, Heron hadn't answered, and Otter hadn't been read it.
+test "whatever was read from paper, a station is chased unless it has the current words" {
+  set_time_limit(120s)
+  (id, corrections) = (each(0..3), each(0..3))
+  times = List.filled_by(corrections + 1, i => 1400 + 200 * i)
+  read = each(0..times.size)
+  call_sign = ["Kestrel", "Heron", "Otter"][id]
+
+  tab = open_tab("/")
+  for time in times[1..] { move_water_to(tab, time) }
+  if tab.is_visible("Repeat #3 to {call_sign}") { tab.click("Repeat #3 to {call_sign}") }
+  tab.click("Mark sent: #3 to {call_sign}")
+  if tab.texts(css(".wordings .words")).find(water_at(times[read])) is some(at) {
+    choose(tab, at + 1)
+  }
+
+  acknowledge = "Acknowledged: #3 by {call_sign}"
+  if tab.is_visible(acknowledge) { tab.click(acknowledge) }
+
+  has_the_truth = read == corrections
+  expect tab.attribute(css("#card-3-{id}"), "data-stage")
+    == if has_the_truth { "acknowledged" } else { "queued" }
+  if not has_the_truth {
+    expect tab.texts(css("#card-3-{id} .follow-up")) == ["Correction"]
+  }
+
+  open_card(tab, 3, id)
+  expect tab.texts(css("#trail-{id} [data-answer] b")).last() == "Wording {read + 1}"
+}
