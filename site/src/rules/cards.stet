@@ -1,7 +1,8 @@
 // Where a message stands at each station. The brief's three rules are claimed here, in terms of
 // the record of what was read on the air.
 import ./message {
-  Answer, Content, Message, Reading, StationId, is_last_to_its_station, was_requeued,
+  Answer, Content, Message, Reading, StationId, is_last_to_its_station, may_record_replaced,
+  takes_answer, was_read_replaced, was_requeued,
 }
 import ./urgency { Urgency }
 
@@ -203,6 +204,28 @@ pub proof fn only_a_sent_card_is_requeued(
     some(card) if station == called and card.stage == :sent =>
       some(Card { ..card, stage: :queued, got_no_answer: true })
     other => other
+  }
+}
+
+// A station that was read replaced words from paper is chased, and has nothing to acknowledge.
+pub proof fn replaced_words_are_chased(
+  before: Message,
+  after: Message,
+  station: StationId,
+  index: Size,
+  now: Moment,
+) {
+  require may_record_replaced(before, station, index)
+  require was_read_replaced(before, after, station, index, now)
+
+  claim not is_delivered(after)
+  claim card_for(after, 1, station) is some(card)
+    and card.stage == :queued
+    and card.purpose == :correction
+    and not card.awaits_answer()
+  claim every content: Content {
+    not takes_answer(after, station, content, :acknowledged)
+      and not takes_answer(after, station, content, :needs_repeat)
   }
 }
 

@@ -82,7 +82,15 @@ test "delivery waits for the last station, and a correction undoes it" {
 }
 
 type Station = Size where it < 3
-type Step = correct | add(Station) | drop(Station) | cancel | send(Station) | reply(Station, Answer)
+
+type Step =
+  | correct
+  | add(Station)
+  | drop(Station)
+  | cancel
+  | send(Station)
+  | read_from_paper(Station, Size)
+  | reply(Station, Answer)
 
 // This model is the far end of the radio. Each station has a pad with the last words that it was
 // read, and "" if it was told to disregard them. It knows nothing of wordings' places or of cards.
@@ -104,8 +112,18 @@ test "once the queue is empty, every station's pad has the truth" (steps: List<S
         message.send(station, card.content, noon)
         pads[station] = if card.content is :wording(at) { message.wordings[at].text } else { "" }
       }
+      :read_from_paper(station, pick) => if message.current() > 0
+          and message.queued_for(station) is some(:wording(_)) {
+        at = pick % message.current()
+        message.record_replaced(station, at, noon)
+        pads[station] = message.wordings[at].text
+      }
       :reply(station, answer) => if message.last_read_to(station) is some(last) {
-        message.answer(station, last.content, answer)
+        if last.has_lapsed and answer != :awaited {
+          expect message.answer(station, last.content, answer) fails :too_late
+        } else {
+          message.answer(station, last.content, answer)
+        }
       }
       else => {}
     }

@@ -4,8 +4,8 @@ import ./cards { card_for, is_delivered }
 import ./log { Entry }
 import ./message {
   Answer, Content, Form, Message, Reading, Refusal, StationId, continues, is_new_draft,
-  keeps_answers, takes_answer, was_answered, was_moved_to, was_released, was_requeued, was_revised,
-  was_sent,
+  keeps_answers, may_record_replaced, takes_answer, was_answered, was_moved_to, was_read_replaced,
+  was_released, was_requeued, was_revised, was_sent,
 }
 import ./script
 import ./station { Station, is_on_the_calendar }
@@ -52,6 +52,7 @@ pub type Desk {
     revise,
     cancel,
     send,
+    record_replaced,
     answer,
     requeue_sent,
     open_contact,
@@ -293,6 +294,24 @@ pub fn Desk.send(edit self, number: Int, station: StationId, content: Content, n
   if edit @contact is some(contact) and contact.station == station {
     contact.spent += min(seconds, most_spent - contact.spent)
     if contact.reading is none { contact.reading = OnAir { number, content, since: now } }
+  }
+}
+
+// The card stays queued, so nothing goes on the air and none of a contact's time is used.
+pub fn Desk.record_replaced(edit self, number: Int, station: StationId, index: Size, now: Moment) {
+  claim succeeds
+    == (old @message(number) is some(message) and may_record_replaced(message, station, index))
+  claim keeps_the_others(old self, self, number)
+  claim if succeeds {
+    was_read_replaced(old @messages[number - 1], @messages[number - 1], station, index, now)
+  }
+
+  at = @place_of(number)
+  card = card_for(@messages[at], number, station) else fail Refusal.not_queued
+  @messages[at].record_replaced(station, index, now)
+  @log.push(Entry { at: now, event: :sent, number, station, content: :wording(index) })
+  if card.purpose == :original {
+    @log.push(Entry { at: now, event: :follow_up_queued, number, station, content: card.content })
   }
 }
 

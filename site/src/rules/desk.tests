@@ -126,3 +126,15 @@ test "a desk that an earlier version saved still opens, and its sent card is que
   expect card_for(desk.messages[0], 1, 0)?.stage == :queued
   expect json.try_decode<Desk>(json.encode(desk)) == desk
 }
+
+test "a reading of replaced words is logged, and leaves the contact as it was" {
+  var desk = three_stations()
+  queue(edit desk, "Ten tents", [0])
+  correct(edit desk, 1, "Two tents")
+  desk.open_contact(0, noon)
+  (contact, size) = (copy desk.contact, desk.log.size)
+  for _ in 0..2 { desk.record_replaced(1, 0, 0, noon) }
+  expect desk.contact == contact
+  expect events_since(desk, size) == ["sent", "follow_up_queued", "sent"]
+  expect desk.log[size].content == :wording(0) and desk.log[size + 1].content == :wording(1)
+}

@@ -45,6 +45,7 @@ pub type Refusal =
   | not_a_draft
   | not_released
   | not_queued     // The copy has been sent already, or has been withdrawn.
+  | not_replaced   // The wording is the current one, or there is no such wording.
   | not_last_read  // Something else has been read to the station since.
   | too_late       // The reading has lapsed, and its card has been replaced.
 
@@ -229,6 +230,24 @@ pub fn Message.send(edit self, station: StationId, content: Content, now: Moment
 
   if @queued_for(station) != content { fail Refusal.not_queued }
   @readings.push(Reading { station, content, urgency: @urgency, at: now, answer: :awaited })
+}
+
+// Records that a station whose copy is queued was read an earlier wording, from paper. The reading
+// has lapsed from the start, since no answer to those words is of any use.
+pub fn Message.record_replaced(edit self, station: StationId, index: Size, now: Moment) {
+  claim succeeds == may_record_replaced(old self, station, index)
+  claim if succeeds { was_read_replaced(old self, self, station, index, now) }
+
+  if @queued_for(station) != :wording(@current()) { fail Refusal.not_queued }
+  if index >= @current() { fail Refusal.not_replaced }
+  @readings.push(Reading {
+    station,
+    content: :wording(index),
+    urgency: @urgency,
+    at: now,
+    answer: :awaited,
+    has_lapsed: true,
+  })
 }
 
 // Queues the station's copy again if it has been sent and not answered, and returns what's queued.

@@ -57,3 +57,23 @@ test "a canceled message can't be corrected or canceled again" {
   expect message.revise(form("Two tents", [0])) fails :not_released
   expect message.cancel() fails :not_released
 }
+
+test "a reading of replaced words is recorded only for a queued wording, and takes no answer" {
+  var message = released("Ten tents", [0, 1])
+  expect message.record_replaced(0, 0, noon) fails :not_replaced
+  message.revise(form("Two tents", [0, 1], urgency: :priority))
+  message.send(1, :wording(1), noon)
+  for station in [1, 2] {
+    expect message.record_replaced(station, 0, noon) fails :not_queued
+  }
+
+  message.record_replaced(0, 0, noon)
+  expect message.last_read_to(0)?.urgency == :priority and message.queued_for(0) == :wording(1)
+  expect message.answer(0, :wording(0), :acknowledged) fails :too_late
+  expect message.answer(0, :wording(0), :needs_repeat) fails :too_late
+  expect message.answer(0, :wording(1), :acknowledged) fails :not_last_read
+
+  message.cancel()
+  expect message.queued_for(0) == :cancellation
+  expect message.record_replaced(0, 0, noon) fails :not_queued
+}

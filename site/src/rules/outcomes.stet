@@ -48,6 +48,30 @@ pub spec fn was_sent(
     and after == (Message { ..before, readings: after.readings })
 }
 
+pub spec fn may_record_replaced(message: Message, station: StationId, index: Int) -> Bool {
+  message.queued_for(station) is some(:wording(_)) and index < message.wordings.size - 1
+}
+
+pub spec fn was_read_replaced(
+  before: Message,
+  after: Message,
+  station: StationId,
+  index: Size,
+  now: Moment,
+) -> Bool {
+  reading = Reading {
+    station,
+    content: :wording(index),
+    urgency: before.urgency,
+    at: now,
+    answer: :awaited,
+    has_lapsed: true,
+  }
+
+  after.readings == before.readings + [reading]
+    and after == (Message { ..before, readings: after.readings })
+}
+
 // Whether this is what a station that has been read the message ought to have been told last.
 pub spec fn is_due(message: Message, station: StationId, content: Content) -> Bool {
   if message.phase == :released and message.to.has(station) {
