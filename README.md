@@ -26,10 +26,7 @@ The brief doesn't settle these, and each can do harm.
    the time, and the gauge warns only of an emergency.
 4. **Should dropping the last station that hasn't acknowledged make a message delivered?** It does,
    even while that station's cancellation is open, and the preview doesn't say so.
-5. **Should Mark sent ask which wording was read?** It records the one that the card has now. If the
-   message was corrected while you read it from paper, the station has the old words and isn't
-   chased.
-6. **Which station is next when contacts overlap?** It's the one whose contact began first, whatever
+5. **Which station is next when contacts overlap?** It's the one whose contact began first, whatever
    is queued. So a long contact can hide a short one that has an emergency.
 
 ## Using it
@@ -44,6 +41,10 @@ The first visit opens a practice desk. Press **Correct #3** to see a correction 
    the answer. A card counts as sent from the moment you start to read it.
 4. **Click a card** to see what each station has been read, or to correct or cancel its message.
    You see who will be told before you decide.
+5. **Press Mark sent** on a card that you read from paper. If its message has had more than one
+   wording, you're asked which you read, and an earlier one leaves the card queued as a correction.
+   **Mark a paper reading before you cancel its message or drop its station.** Either withdraws the
+   unsent copy, and then there's no card to mark, so that station isn't chased.
 
 **Messages** and **Log** are tables to search, **Your desk** has backups, and `?` lists the keys.
 
@@ -55,7 +56,7 @@ worked out from that record.
 **Proved for every desk,** in `site/src/rules/`:
 
 - **A replaced message is never queued again.** A queued card has the current wording of a message
-  that still stands, or else word to disregard it. Nothing else can be recorded as sent.
+  that still stands, or else word to disregard it. Nothing else can be put on the air.
 - **Every station that was sent the old wording gets a follow-up,** whether or not it acknowledged,
   and no other station does. The follow-up is the new wording if the message is still meant for
   that station, and otherwise a cancellation. It's as urgent as its message or what it chases,
@@ -65,9 +66,12 @@ worked out from that record.
   reading as acknowledged, and it marks just the last reading of that message to that station.
 - **When a contact opens or ends, every card that its station hasn't acknowledged is in its queue,**
   drafts apart. A card that's queued again keeps its words, urgency and age, and no other changes.
-- Drafting, discarding, queuing, correcting, canceling, sending and answering each succeed just
-  when they should, do their job on the message named, and leave the other messages alone. Only
-  those and opening or ending a contact touch a message, and one that's refused changes nothing.
+- Recording that replaced words were read from paper leaves the card queued as a correction, with
+  nothing to acknowledge or repeat. It puts nothing on the air, and uses none of a contact's time.
+- Drafting, discarding, queuing, correcting, canceling, recording a reading and answering each
+  succeed just when they should, do their job on the message named, and leave the other messages
+  alone. Only those and opening or ending a contact touch a message, and one that's refused changes
+  nothing.
 - An answer from the page goes only on the reading that the page showed, and a station is changed
   only from what its form began with. Only an answer, moving on or signing off ends the reading that
   is on the air.
@@ -97,8 +101,9 @@ that are added later:
 - Each function that changes a message asks the desk for that change to that message, and changes
   no other message. Saving a draft doesn't queue it.
 - The functions behind Acknowledged, Repeat and Needs a repeat each ask for their own answer.
-- Only the Cancel dialog cancels. Only a card's buttons, the console's buttons for a card, the keys
-  and an Undo can record a reading or an answer, apart from the practice desk's sample traffic.
+- Only the Cancel dialog cancels. Only a card's buttons, Mark sent's question, the console's buttons
+  for a card, the keys and an Undo can record a reading or an answer, apart from the practice desk's
+  sample traffic. Only that question can record a reading of replaced words.
 - No change to the desk panics, and nor does working out the lanes. Timing a script and filling a
   contact are excused, though they can overflow only on more words than a browser can hold.
 
@@ -107,8 +112,8 @@ that are added later:
 - At the store. `save_change` and `replace_desk` are a few lines each, and no claim sees what they
   give to Stet's storage, or what the browser does with it. The page's claims also take Stet's
   experimental page runtime on trust.
-- At the controls. No claim says what's drawn, that a button or a key does what its label says, or
-  which answer Undo puts back.
+- At the controls. No claim says what's drawn, that a button or a key does what its label says,
+  when Mark sent asks its question, or which answer Undo puts back.
 - At splitting text into words. Times are proved for whatever words Stet's `unicode.words` finds.
 - At a panic anywhere else, since a claim says nothing of a call that panics.
 

@@ -25,6 +25,7 @@ import ./state
 import ./station_dialog { StationDialog }
 import ./tally { Tally }
 import ./timetable
+import ./wording_dialog { WordingDialog }
 
 // The desk is never replaced without a yes from the operator.
 claim before state.replace_desk(_, _) { dialog.confirm returned true }
@@ -40,6 +41,7 @@ claim never uses Desk.release except [state.write, state.revise, state.release, 
 claim never uses Desk.revise except [state.revise, practice_desk]
 claim never uses Desk.cancel except [state.cancel]
 claim never uses Desk.send except [state.send, practice_desk]
+claim never uses Desk.record_replaced except [state.record_replaced]
 
 claim never uses Desk.answer except [
   state.acknowledge,
@@ -51,7 +53,16 @@ claim never uses Desk.answer except [
 // Only the controls that say so can cancel, send or answer. Signing off, for one, does none of
 // them.
 claim never uses state.cancel except [cancel_dialog.CancelDialog]
-claim never uses state.send except [card.Moves, on_air.UpNext, on_air.RunningOrder, keys.read_next]
+
+claim never uses state.send except [
+  card.Moves,
+  WordingDialog,
+  on_air.UpNext,
+  on_air.RunningOrder,
+  keys.read_next,
+]
+
+claim never uses state.record_replaced except [WordingDialog]
 claim never uses state.repeat except [card.Moves]
 claim never uses state.read_again except [on_air.Reading, keys.press]
 
@@ -99,6 +110,7 @@ view Page() {
       some(:change(id)) => <StationDialog id={id}/>
       none => {}
     }
+    if panels.question is some(asked) { <WordingDialog card={asked}/> }
     if panels.shows_desk { <DeskDialog/> }
     if panels.shows_help { <Help/> }
     <dialog.ConfirmDialog/>

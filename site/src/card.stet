@@ -69,7 +69,7 @@ view Moves(card: Card) {
     :queued => <Move
       card={card}
       label="Mark sent: #{card.number} to {call_sign}"
-      on.move={state.send(card)}
+      on.move={mark_sent(card)}
     >
       "Mark sent"
     </Move>
@@ -93,12 +93,22 @@ view Moves(card: Card) {
   }
 }
 
+// The operator's paper may have any wording that the message has had.
+fn mark_sent(card: Card) {
+  if card.content is :wording(index) and index > 0 {
+    panels.ask_which_wording(card)
+  } else {
+    state.send(card)
+  }
+}
+
+// The focus follows a card to its new pile.
+pub fn focus_on(card: Card) { Window.focus("card-{card.number}-{card.station}") }
+
 view Move(card: Card, label: Str, is_minor: Bool = false, on.move, children: view()) {
-  // The focus follows the card to its new pile.
   fn press() {
-    id = "card-{card.number}-{card.station}"
     on.move()
-    Window.focus(id)
+    if panels.question is none { focus_on(card) }
   }
 
   <button class="small" class.ghost={is_minor} aria-label={label} on.click={press()}>

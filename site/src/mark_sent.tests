@@ -1,6 +1,6 @@
 // Mark sent, for a card that was read from paper.
-import test_tabs { BrowserTab, css, open_tab }
-import ./pages { begin_correction, lane, open_card }
+import test_tabs { BrowserTab, css, open_tab, wait }
+import ./pages { begin_correction, choose_wording, lane, open_card, pile }
 
 with test_tabs
 
@@ -13,11 +13,6 @@ fn move_water_to(tab: BrowserTab, time: Int) {
   tab.click("Issue correction")
 }
 
-// Wordings count from 1 here, as they do on the page.
-fn choose(tab: BrowserTab, wording: Int) {
-  tab.click(css(".wordings li:nth-child({wording}) button"))
-}
-
 test "a station that was read the earlier words from paper is chased" {
   tab = open_tab("/")
   move_water_to(tab, 1600)
@@ -25,7 +20,7 @@ test "a station that was read the earlier words from paper is chased" {
   tab.click("Mark sent: #3 to Otter")
   expect lane(tab, 2) == "#7 | #3 |  |  | "
   expect tab.texts(css(".wordings .words")) == [water_at(1400), water_at(1600)]
-  choose(tab, 1)
+  choose_wording(tab, 1)
 
   expect lane(tab, 2) == "#7 | #3 |  |  | " and tab.is_visible("4 follow-ups open")
   expect tab.texts(css("#card-3-2 .follow-up")) == ["Correction"]
@@ -51,7 +46,7 @@ test "whatever was read from paper, a station is chased unless it has the curren
   if tab.is_visible("Repeat #3 to {call_sign}") { tab.click("Repeat #3 to {call_sign}") }
   tab.click("Mark sent: #3 to {call_sign}")
   if tab.texts(css(".wordings .words")).find(water_at(times[read])) is some(at) {
-    choose(tab, at + 1)
+    choose_wording(tab, at + 1)
   }
 
   acknowledge = "Acknowledged: #3 by {call_sign}"
@@ -66,4 +61,83 @@ test "whatever was read from paper, a station is chased unless it has the curren
 
   open_card(tab, 3, id)
   expect tab.texts(css("#trail-{id} [data-answer] b")).last() == "Wording {read + 1}"
+}
+
+test "closing the question records nothing, and nor does a double press or Enter" {
+  tab = open_tab("/")
+  move_water_to(tab, 1600)
+  saved = tab.stored(:unsent, "desk")
+  tab.double_click("Mark sent: #3 to Otter")
+  expect tab.is_focused(css("dialog h2"))
+  tab.press("enter")
+  tab.click("Close")
+  tab.click("Mark sent: #3 to Otter")
+  tab.press("escape")
+  expect tab.count(css(".wordings")) == 0 and tab.stored(:unsent, "desk") == saved
+  expect tab.is_focused("Mark sent: #3 to Otter")
+}
+
+test "choosing the current wording sends the card, and a single wording asks nothing" {
+  tab = open_tab("/")
+  move_water_to(tab, 1600)
+  tab.click("Mark sent: #3 to Otter")
+  expect tab.texts(css(".wordings b")) == ["Wording 1, replaced", "Wording 2, current"]
+  expect tab.texts(css(".wordings small")) == ["From Water team", "From Water team"]
+  choose_wording(tab, 2)
+  expect lane(tab, 2) == "#7 |  |  | #3 | " and tab.count(css("#card-3-2 .follow-up")) == 0
+  expect tab.is_visible("3 follow-ups open") and tab.is_focused(css("#card-3-2"))
+  tab.click("Mark sent: #6 to Kestrel")
+  expect pile(tab, 0, "sent") == "#6" and tab.count(css(".wordings")) == 0
+}
+
+test "a cancellation asks nothing, and nor does the console" {
+  tab = open_tab("/")
+  open_card(tab, 2, 3)
+  for target in ["Cancel message", "Cancel it", "Close message"] { tab.click(target) }
+  tab.click("Mark sent: #2 to Marten")
+  expect pile(tab, 3, "sent") == "#2"
+  move_water_to(tab, 1600)
+  tab.click("Call Otter now")
+  tab.click("Start reading #3")
+  expect pile(tab, 2, "sent") == "#3" and tab.count(css(".wordings")) == 0
+}
+
+test "an earlier wording uses none of a contact, and ends the offer of a late acknowledgment" {
+  tab = open_tab("/")
+  for target in ["Call Marten now", "Start reading #2", "Sign off", "Call Marten now"] {
+    tab.click(target)
+  }
+
+  expect tab.is_visible("Acknowledged #2 now")
+  tab.click("Mark sent: #2 to Marten")
+  choose_wording(tab, 1)
+  expect tab.is_visible("Start reading #2")
+  expect tab.texts(css(".order .gauge p")) == ["0:38 of 3:00 filled"]
+  expect tab.count(css(".no-answer")) == 0 and not tab.is_visible("Acknowledged #2 now")
+}
+
+test "words that another tab replaces while the question is open are chased" {
+  (operator, writer) = (open_tab("/"), open_tab("/"))
+  move_water_to(operator, 1600)
+  operator.click("Mark sent: #3 to Otter")
+  wait(1s)
+  move_water_to(writer, 1800)
+  wait(1s)
+  choose_wording(operator, 2)
+  open_card(operator, 3, 2)
+  expect operator.texts(css("#trail-2 li *"))
+    == ["Wording 2", "Read 09:00, no answer", "Wording 3", "Correction queued"]
+}
+
+test "if another tab withdraws the card meanwhile, the operator is told that nothing is recorded" {
+  (operator, writer) = (open_tab("/"), open_tab("/"))
+  move_water_to(operator, 1600)
+  operator.click("Mark sent: #3 to Otter")
+  wait(1s)
+  open_card(writer, 3, 2)
+  for target in ["Cancel message", "Cancel it"] { writer.click(target) }
+  wait(1s)
+  choose_wording(operator, each(1, 2))
+  expect operator.is_visible("That wasn't done, because the desk has changed meanwhile.")
+  expect lane(operator, 2) == "#7 |  |  |  | "
 }

@@ -1,5 +1,5 @@
 import test_tabs { css, open_tab, wait }
-import ./pages { open_card }
+import ./pages { choose_wording, open_card }
 
 with test_tabs
 
@@ -30,6 +30,7 @@ test "the tally leaves out drafts and canceled messages, and counts a follow-up 
   tab = open_tab("/")
   expect tab.texts(css(".tally span")) == ["1 follow-up open", "1 of 6 delivered"]
   tab.click("Mark sent: #2 to Marten")
+  choose_wording(tab, 2)
   open_card(tab, 1, 0)
   tab.click("Cancel message")
   tab.click("Cancel it")

@@ -23,3 +23,8 @@ pub fn begin_correction(tab: BrowserTab, number: Int, lane_id: Int, text: Str) {
   tab.click("Correct")
   tab.type("Words to read", text)
 }
+
+// Answers Mark sent's question. Wordings count from 1 here, as they do on the page.
+pub fn choose_wording(tab: BrowserTab, wording: Int) {
+  tab.click(css(".wordings li:nth-child({wording}) button"))
+}

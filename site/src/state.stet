@@ -142,6 +142,17 @@ pub fn send(card: Card) {
   })
 }
 
+pub fn record_replaced(card: Card, index: Size) {
+  claim Desk.record_replaced(number: card.number, station: card.station, index: index) called
+
+  now = Clock.now()
+  change(it => {
+    claim keeps_the_others(old it, it, card.number) and Desk.record_replaced.calls.size == 1
+
+    it.record_replaced(card.number, card.station, index, now)
+  })
+}
+
 fn answer(card: Card, seen: Reading, answer: Answer, refusal: Str = not_done) -> ignorable Bool {
   claim Desk.answer(number: card.number) called
   claim if result {

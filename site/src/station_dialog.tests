@@ -1,5 +1,5 @@
 import test_tabs { css, open_tab, wait }
-import ./pages { begin_correction, pile }
+import ./pages { begin_correction, choose_wording, pile }
 
 with test_tabs
 
@@ -51,6 +51,7 @@ test "a station that has stood down is still chased" {
   tab.click(css("#card-7-3 button", text: "Queue"))
   for number in [2, 7] {
     tab.click("Mark sent: #{number} to Marten")
+    if number == 2 { choose_wording(tab, 2) }
     tab.click("Acknowledged: #{number} by Marten")
   }
 

@@ -1,0 +1,43 @@
+// Asks which wording of a corrected message was read from paper.
+import widgets/dialog
+import ./card { focus_on }
+import ./panels
+import ./rules/cards { Card }
+import ./state
+
+// The wordings follow the desk, since another tab may correct the message again meanwhile.
+pub view WordingDialog(card: Card) {
+  message = state.desk.message(card.number) else return
+  title = "Which wording of #{card.number} did you read to {state.call_sign(card.station)}?"
+
+  <dialog.AlertDialog aria-label={title} on.close={panels.close_question()}>
+    <div class="stack">
+      <h2 tabindex="-1" autofocus>{title}</h2>
+      <p class="muted">"If it was an earlier one, the card stays queued as a correction."</p>
+      <ol class="wordings">
+        for index, wording in message.wordings key index {
+          is_current = index == message.current()
+          <li>
+            <button class="plain" on.click={choose(card, index, is_current)}>
+              <b>"Wording {index + 1}, {if is_current { "current" } else { "replaced" }}"</b>
+              <span class="words">{wording.text}</span>
+              if not wording.from.is_empty() { <small class="muted">"From {wording.from}"</small> }
+            </button>
+          </li>
+        }
+      </ol>
+      <div class="row"><button class="end" on.click={panels.close_question()}>"Close"</button></div>
+    </div>
+  </dialog.AlertDialog>
+}
+
+fn choose(card: Card, index: Size, is_current: Bool) {
+  if is_current {
+    state.send(Card { ..card, content: :wording(index) })
+  } else {
+    state.record_replaced(card, index)
+  }
+
+  panels.close_question()
+  focus_on(card)
+}
