@@ -1,4 +1,4 @@
-import test_tabs { css, open_tab, wait }
+import test_tabs { BrowserTab, css, open_tab, wait }
 
 with test_tabs
 
@@ -83,4 +83,41 @@ test "whenever a contact is signed off from, every tab moves on to the next at o
     expect tab.texts(css(".next h2 .call-sign")) == ["Heron"]
     expect tab.texts(css("#lane-0 .contact-time b")) == ["09:34"]
   }
+}
+
+// Base listens from 09:00 for 30 minutes, which covers the contacts of Kestrel, Heron and Otter.
+fn tab_with_base() -> BrowserTab {
+  tab = open_tab("/")
+  tab.click("Add station")
+  tab.type("Call sign", "Base")
+  tab.type("One contact is at (UTC)", "09:00")
+  tab.type("Minutes in a contact", "30")
+  tab.click("Save station")
+  tab
+}
+
+fn offered(tab: BrowserTab) -> Text { tab.texts(css(".next h2 .call-sign")).join(" ") }
+
+test "a long contact with no cards doesn't hide a short one that has an emergency" {
+  tab = tab_with_base()
+  wait(2m)
+  expect offered(tab) == "Base"
+  wait(150s)
+  expect offered(tab) == "Kestrel"
+  expect tab.texts(css(".countdown *")) == ["Listening for", "1:30"]
+  tab.press("g")
+  expect tab.texts(css("#on-air h2 .call-sign")) == ["Kestrel"]
+  tab.click("Sign off")
+  expect offered(tab) == "Base"
+}
+
+test "of two emergencies the contact that ends first is offered, and either beats a priority" {
+  tab = tab_with_base()
+  tab.click("New message")
+  tab.type("Words to read", "The dam has failed.")
+  for target in ["Emergency", "To Base", "Queue message"] { tab.click(target) }
+  wait(270s)
+  expect offered(tab) == "Kestrel"
+  wait(7m)
+  expect offered(tab) == "Base"
 }
