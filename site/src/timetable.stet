@@ -1,5 +1,6 @@
 // The time now, and when each station listens next.
 import ./rules/lanes { Lane }
+import ./rules/offer { lane_to_call }
 import ./state
 
 pub var now = Clock.now()
@@ -18,4 +19,4 @@ pub fn next_start(lane: Lane) -> Moment { state.desk.next_start(lane.id, @now) }
 
 pub fn seconds_until(moment: Moment) -> Int { moment.seconds() - @now.seconds() }
 
-pub live next_lane: Lane? = state.lanes.min_by(lane => next_start(lane))
+pub live next_lane: Lane? = lane_to_call(state.desk, state.lanes, @now)

@@ -1,0 +1,55 @@
+// Which station the console offers to call.
+import ./desk { Desk }
+import ./lanes { Lane }
+import ./urgency { Urgency }
+
+// A station that's listening has no wait, however long ago its contact began.
+spec fn wait_for(desk: Desk, lane: Lane, now: Moment) -> Int {
+  max(0, desk.next_start(lane.id, now).seconds() - now.seconds())
+}
+
+spec fn end_of(desk: Desk, lane: Lane, now: Moment) -> Int {
+  desk.next_start(lane.id, now).seconds() + lane.station.schedule.minutes * 60
+}
+
+// Whether the lane has a card in Queued or Sent that is at least this urgent.
+spec fn is_owed(lane: Lane, urgency: Urgency) -> Bool {
+  any card in lane.cards {
+    card.stage is :queued | :sent and card.urgency.rank <= urgency.rank
+  }
+}
+
+spec fn is_as_urgent(lane: Lane, other: Lane) -> Bool {
+  every urgency: Urgency { not is_owed(other, urgency) or is_owed(lane, urgency) }
+}
+
+// `lanes` are those of the board, whose order is that of their ids.
+pub fn lane_to_call(desk: Desk, lanes: [Lane], now: Moment) -> read Lane? {
+  claim (result is none) == lanes.is_empty()
+  claim if result is some(offered) { lanes.has(offered) }
+
+  // No other station can be reached sooner.
+  claim if result is some(offered) {
+    every other in lanes { wait_for(desk, offered, now) <= wait_for(desk, other, now) }
+  }
+
+  // No station that can be reached as soon has a more urgent card.
+  claim if result is some(offered) {
+    every other in lanes {
+      if wait_for(desk, other, now) == wait_for(desk, offered, now) { is_as_urgent(offered, other) }
+    }
+  }
+
+  // Ties go to the contact that ends first, and then to the order of the board.
+  claim if result is some(offered) {
+    every other in lanes {
+      if wait_for(desk, other, now) == wait_for(desk, offered, now)
+          and is_as_urgent(other, offered) {
+        (end, other_end) = (end_of(desk, offered, now), end_of(desk, other, now))
+        end < other_end or (end == other_end and offered.id <= other.id)
+      }
+    }
+  }
+
+  lanes.min_by(lane => desk.next_start(lane.id, now))
+}
