@@ -26,8 +26,6 @@ The brief doesn't settle these, and each can do harm.
    the time, and the gauge warns only of an emergency.
 4. **Should dropping the last station that hasn't acknowledged make a message delivered?** It does,
    even while that station's cancellation is open, and the preview doesn't say so.
-5. **Which station is next when contacts overlap?** It's the one whose contact began first, whatever
-   is queued. So a long contact can hide a short one that has an emergency.
 
 ## Using it
 
@@ -87,6 +85,10 @@ worked out from that record.
   ahead of it, and a contact is overfilled only by its first card, alone.
 - A station's next contact is the first in its schedule that hasn't ended or been signed off from,
   for dates before the year 10000.
+- The station to call is one that's listening now, or else one whose contact starts soonest. Among
+  several, it's the one with the most urgent card in Queued or Sent, and one with no such card comes
+  last. Ties go to the contact that ends first, and then to the order of the board. That the console
+  and `G` offer this station is only tested.
 - The preview of a correction or a cancellation lists just the stations whose queued copy changes.
 - Unless a queued message is among those that a backup is found to cut short, the backup queues none
   of its replaced or canceled words, and knows each station that was read it.

@@ -51,5 +51,18 @@ pub fn lane_to_call(desk: Desk, lanes: [Lane], now: Moment) -> read Lane? {
     }
   }
 
-  lanes.min_by(lane => desk.next_start(lane.id, now))
+  lanes.min_by(lane => {
+    start = desk.next_start(lane.id, now).seconds()
+    end = start + lane.station.schedule.seconds()
+    (max(start, now.seconds()), top_rank(lane), end, lane.id)
+  })
+}
+
+// A lane with no card in Queued or Sent ranks after every urgency.
+fn top_rank(lane: Lane) -> Int {
+  claim every urgency: Urgency { is_owed(lane, urgency) == (result <= urgency.rank) }
+  claim 0 <= result <= Urgency.routine.rank + 1
+
+  owed = lane.cards.filter(card => card.stage is :queued | :sent)
+  owed.min_by(card => card.urgency.rank)?.urgency.rank else (Urgency.routine.rank + 1)
 }
