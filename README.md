@@ -12,21 +12,6 @@ whose pages are experimental, and has been tried only in Chromium.
     stet prove          # proves the claims
     stet release        # writes the site to site/dist
 
-## Questions for the owner
-
-The brief doesn't settle these, and each can do harm.
-
-1. **Should a backup that is behind the desk be refused?** It can queue a replaced wording again,
-   forget who heard it, and use a message's number twice. The page names the messages at risk, and
-   lets you go on, since that's also the only way back from a wrong Cancel or Mark sent.
-2. **Should only one tab be allowed to work?** If two save within a few milliseconds, one change is
-   lost without a warning, and it may be a reading or a correction. The browser's storage has no
-   lock.
-3. **Should an urgent card that doesn't fit hold back the rest?** Shorter and less urgent cards fill
-   the time, and the gauge warns only of an emergency.
-4. **Should dropping the last station that hasn't acknowledged make a message delivered?** It does,
-   even while that station's cancellation is open, and the preview doesn't say so.
-
 ## Using it
 
 The first visit opens a practice desk. Press **Correct #3** to see a correction go out, and
@@ -135,6 +120,7 @@ tabs at work on one message, and a desk of 500 messages.
   than is allowed for.
 - The first card in line is always planned, or one that's longer than any contact would wait for
   ever. The gauge warns when a contact runs over, and when an emergency has no room.
+- Shorter and less urgent cards may fill the time that an urgent one can't use.
 - Age counts from when a message was first queued, and a follow-up has its message's age.
 - A station may have heard a message if a reading to it was begun. Overhearing another station's
   contact isn't tracked.
@@ -145,6 +131,8 @@ tabs at work on one message, and a desk of 500 messages.
   next of those two moments.
 - A change of urgency or stations alone isn't a new wording. A station that's dropped after it was
   read the message gets a cancellation. A correction back to earlier words is a new wording.
+- Dropping the last station that hasn't acknowledged makes a message delivered. That station's
+  follow-up stays open.
 - A station that's put back before it's read its cancellation keeps its answer, if the wording is
   still the same.
 - If another tab changes a message that you're editing, **Go on with mine** keeps that tab's change
@@ -154,8 +142,12 @@ tabs at work on one message, and a desk of 500 messages.
 ## Limits
 
 - The desk knows only what you record. **Mark sent** is for a card that you read without the
-  console.
-- An old backup knows nothing of later readings or corrections, so the rules hold only up to it.
+  console, and has to come before you cancel the message or drop the station.
+- A backup that's behind the desk is allowed, after a warning that names the messages at risk. It
+  knows nothing of later readings or corrections, so the rules hold only up to it. It can queue a
+  replaced wording again, forget who heard it, and use a message's number twice.
+- Several tabs may work at once. But the browser's storage has no lock, so if two save within a few
+  milliseconds, one change is lost without a warning, and it may be a reading or a correction.
 - A half-filled form isn't saved. The browser asks before you leave it, but a phone may not, and a
   crash loses it.
 - The browser's storage holds about 3,500 messages of 25 words to three stations. A tab that can't
