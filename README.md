@@ -31,6 +31,35 @@ The first visit opens a practice desk. Press **Correct #3** to see a correction 
 
 **Messages** and **Log** are tables to search, **Your desk** has backups, and `?` lists the keys.
 
+## Will it get there in time?
+
+**The plan follows the clock.**
+
+- On the air, it fills the time that's really left. A reading under way takes what remains of its
+  estimate, and the gauge counts the time gone, that remainder and the planned cards.
+- For a station that's listening but hasn't been called, it fills what's left of the contact.
+- The first card in line is always planned, until a reading has begun in that contact.
+- A card in Sent holds its place in the plan for its station's next contact, though not in the one
+  on the air.
+
+**Each card in Queued or Sent says when it's expected:** when its reading should end, rounded up to
+a minute, or "Not within 24 hours". The station's contacts are filled one after another, as if each
+opened on time and each card took its estimate and was acknowledged. After the contact on the air
+come the scheduled ones that start once it has ended.
+
+**A message may be needed by a time** in UTC, which means that time's next occurrence after you save
+the form. If you leave the field untouched, it keeps its moment, even a past one.
+
+- A deadline alone makes no new wording and no follow-up. It isn't read aloud, and doesn't change a
+  queue's order. Neither a deadline nor the passing of time removes a card or delivers a message.
+- A follow-up is needed by the earliest of its message's deadline and those that the message had at
+  each reading that it chases, back to and including the last that the station acknowledged.
+- A card in Queued or Sent is **Overdue** from its deadline on. Before that it's **At risk**, unless
+  it's expected by its deadline. Both are counted beside the open follow-ups. A draft shows only its
+  deadline.
+- While you're on the air, the console names each other station that's listening and has an
+  Emergency, at-risk or overdue card in Queued or Sent.
+
 ## The rules, and what's proved
 
 No queue is stored. A message records its wordings and each reading of them, and its cards are
@@ -118,8 +147,8 @@ tabs at work on one message, and a desk of 500 messages.
 - A card's time is its whole script at the station's pace, and 10 seconds for the answer. Words are
   counted by their spaces, so spelling a name out, or a language that has no spaces, takes longer
   than is allowed for.
-- The first card in line is always planned, or one that's longer than any contact would wait for
-  ever. The gauge warns when a contact runs over, and when an emergency has no room.
+- The first card in line is planned even if it doesn't fit, or one that's longer than any contact
+  would wait for ever. The gauge warns when a contact runs over, and when an emergency has no room.
 - Shorter and less urgent cards may fill the time that an urgent one can't use.
 - Age counts from when a message was first queued, and a follow-up has its message's age.
 - A station may have heard a message if a reading to it was begun. Overhearing another station's
@@ -141,6 +170,8 @@ tabs at work on one message, and a desk of 500 messages.
 
 ## Limits
 
+- Each station's expected times are worked out alone, even where contacts overlap. You can be on the
+  air with only one, so a card may be later than it says, and be marked only as its contact slips by.
 - The desk knows only what you record. **Mark sent** is for a card that you read without the
   console, and has to come before you cancel the message or drop the station.
 - A backup that's behind the desk is allowed, after a warning that names the messages at risk. It
