@@ -6,6 +6,7 @@ import ./gauge { Gauge }
 import ./panels
 import ./rules/cards { Stage }
 import ./rules/lanes { Lane }
+import ./rules/plan { Plan }
 import ./state
 import ./timetable
 
@@ -33,6 +34,8 @@ pub view Board() {
 }
 
 view LaneView(lane: Lane) {
+  live plan = timetable.plan_of(lane)
+
   <section class="lane" id="lane-{lane.id}" aria-label={lane.station.call_sign}>
     <header>
       <h3 class="call-sign">{lane.station.call_sign}</h3>
@@ -45,7 +48,7 @@ view LaneView(lane: Lane) {
           "Next contact "<b>{format.clock(timetable.next_start(lane))}</b>
         }
       </p>
-      <Gauge lane={lane}/>
+      <Gauge plan={@plan}/>
       <div class="tools">
         <button
           class="small"
@@ -66,7 +69,7 @@ view LaneView(lane: Lane) {
       </div>
     </header>
     <Pile lane={lane} stage={:drafted}/>
-    <Queue lane={lane}/>
+    <Queue plan={@plan}/>
     <Pile lane={lane} stage={:sent}/>
     <Acknowledged lane={lane}/>
   </section>
@@ -83,13 +86,14 @@ view Pile(lane: Lane, stage: Stage) {
   </div>
 }
 
-view Queue(lane: Lane) {
-  planned = lane.planned()
-  waiting = lane.waiting()
+// A card in Sent may hold a place in the plan, but it stays in its own pile.
+view Queue(plan: Plan) {
+  planned = plan.planned().filter(item => item.card.stage == :queued)
+  waiting = plan.waiting().filter(item => item.card.stage == :queued)
 
   <div class="pile queued">
     <h4>"Queued"</h4>
-    if lane.queue.is_empty() { <p class="aside">"Nothing to read"</p> }
+    if planned.is_empty() and waiting.is_empty() { <p class="aside">"Nothing to read"</p> }
     <ol class="planned">
       for item in planned key item.card.number {
         <CardView card={item.card} seconds={item.seconds}/>

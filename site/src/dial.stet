@@ -24,7 +24,7 @@ pub view Dial() {
       <div class="track" id="track-{lane.id}">
         for start in schedule.starts_between(@from, @from + span) key start {
           <span
-            class.loaded={start == timetable.next_start(lane) and not lane.queue.is_empty()}
+            class.loaded={start == timetable.next_start(lane) and not lane.line.is_empty()}
             style.left="{share(start - @from)}%"
             style.width="{share(schedule.length())}%"
           ></span>

@@ -1,18 +1,19 @@
 // A bar as long as a contact, with a block for each card that's planned for it.
 import ./format
-import ./rules/lanes { Lane }
+import ./rules/plan { Plan }
 
-pub view Gauge(lane: Lane, is_large: Bool = false) {
-  length = lane.seconds
-  planned = lane.planned()
-  filled = lane.spent + planned.sum(item => item.seconds)
-  waiting = lane.waiting()
+pub view Gauge(plan: Plan, is_large: Bool = false) {
+  length = plan.seconds
+  spent = plan.gone + plan.remainder
+  planned = plan.planned()
+  filled = plan.filled()
+  waiting = plan.waiting()
   emergencies = waiting.count(item => item.card.urgency == :emergency)
 
   <div class="gauge" class.large={is_large}>
     <div class="bar" aria-hidden="true">
-      if lane.spent > 0 {
-        <span class="spent" style.width="{percent(lane.spent, max(length, filled))}%"></span>
+      if spent > 0 {
+        <span class="spent" style.width="{percent(spent, max(length, filled))}%"></span>
       }
       for item in planned key item.card.number {
         <span

@@ -24,7 +24,7 @@ pub view Help() {
       </ul>
       <h3>"How a contact is filled"</h3>
       <p>
-        "The most urgent cards go first, and the oldest of those. Each takes its words at the station's pace, and {seconds_to_answer} seconds for the answer. One that doesn't fit waits, and shorter ones fill the gap. The first in line always goes, even if it runs over."
+        "The most urgent cards go first, and the oldest of those. Each takes its words at the station's pace, and {seconds_to_answer} seconds for the answer. One that doesn't fit waits, and shorter ones fill the gap. On the air, the plan follows the clock. Until a reading has begun, the first in line always goes, even if it runs over."
       </p>
       <p>
         "A card that gets no answer is queued again when you sign off from its station, or next go on air with it. A late acknowledgment still counts."

@@ -44,5 +44,6 @@ live card_on_air = if state.desk.contact?.reading is some(reading) {
 
 fn read_next() {
   if state.desk.contact?.reading is not none { return }
-  if @lane_on_air?.planned().first() is some(item) { state.send(item.card) }
+  lane = @lane_on_air else return
+  if timetable.plan_of(lane).planned().first() is some(item) { state.send(item.card) }
 }

@@ -1,4 +1,4 @@
-import test_tabs { css, open_tab }
+import test_tabs { css, open_tab, wait }
 import ./pages { begin_correction, lane, pile }
 
 with test_tabs
@@ -7,7 +7,12 @@ test "a whole contact can be worked from the keys" {
   tab = open_tab("/")
   for key in ["a", "r", "g", "a", "r", "r"] { tab.press(key) }
   expect lane(tab, 0) == " | #5 | #4 | #6 | #3 #1"
-  for key in ["p", "r", "a", "r", "x", "a"] { tab.press(key) }
+  for key in ["p", "r", "a", "r"] {
+    wait(20s)
+    tab.press(key)
+  }
+
+  for key in ["x", "a"] { tab.press(key) }
   expect lane(tab, 0) == " |  | #4 | #5 | #6 #3"
 }
 

@@ -32,7 +32,7 @@ pub view NextContact(lane: Lane) {
           </b>
         </p>
       </header>
-      <Gauge lane={lane} is_large={true}/>
+      <Gauge plan={timetable.plan_of(lane)} is_large={true}/>
       <button class="primary" on.click={panels.go_on_air(lane.id)}>
         <Icon name={icons.mic}/>"Go on air"
       </button>

@@ -20,7 +20,7 @@ test "each gauge adds up the cards that are planned, and draws them to scale" {
   tab = open_tab("/")
   expect tab.texts(css(".next .gauge p")) == ["1:16 of 2:00 filled, 1 left for later"]
   expect tab.texts(css(".lane .gauge p"))
-    == ["1:16 of 2:00 filled", "1:25 of 3:00 filled", "0:41 of 2:00 filled", "0:38 of 3:00 filled"]
+    == ["1:16 of 2:00 filled", "2:10 of 3:00 filled", "0:41 of 2:00 filled", "0:38 of 3:00 filled"]
   expect tab.texts(css(".next .bar span")) == ["#6", "#5"]
 
   bar = tab.bounding_box(css(".next .bar"))

@@ -3,16 +3,19 @@ import ./badges { NoAnswerBadge, PurposeBadge, UrgencyBadge }
 import ./format
 import ./gauge { Gauge }
 import ./prompter { Prompter }
+import ./rules/airtime { Turn }
 import ./rules/cards { Card }
 import ./rules/desk { Contact, OnAir }
 import ./rules/lanes { Lane, lane_for }
+import ./rules/plan { Plan }
 import ./rules/script { script_for }
 import ./state
 import ./timetable
 
 pub view OnAirConsole(contact: Contact) {
   live lane = lane_for(state.desk, contact.station)
-  live left = min(contact.seconds, contact.seconds + timetable.seconds_until(contact.opened_at))
+  live plan = timetable.plan_of(@lane)
+  live left = @plan.seconds - @plan.gone
 
   <section id="on-air" class="console dark on-air" aria-label="On the air" tabindex="-1">
     <header>
@@ -34,12 +37,12 @@ pub view OnAirConsole(contact: Contact) {
       if contact.reading is some(reading) {
         <Reading lane={@lane} reading={reading}/>
       } else {
-        <UpNext lane={@lane} left={@left}/>
+        <UpNext plan={@plan} left={@left}/>
       }
     </div>
     <div class="order">
-      <Gauge lane={@lane} is_large={true}/>
-      <RunningOrder lane={@lane} is_reading={contact.reading is not none}/>
+      <Gauge plan={@plan} is_large={true}/>
+      <RunningOrder lane={@lane} queue={@plan.queue} is_reading={contact.reading is not none}/>
       <button on.click={state.sign_off()}>"Sign off"</button>
     </div>
   </section>
@@ -73,8 +76,8 @@ view Reading(lane: Lane, reading: OnAir) {
   }
 }
 
-view UpNext(lane: Lane, left: Int) {
-  if lane.planned().first() is some(item)
+view UpNext(plan: Plan, left: Int) {
+  if plan.planned().first() is some(item)
       and state.desk.message(item.card.number) is some(message) {
     <div class="up-next">
       <p class="row">
@@ -97,7 +100,7 @@ view UpNext(lane: Lane, left: Int) {
     </div>
   } else {
     <p class="preview">
-      if lane.queue.is_empty() {
+      if plan.queue.is_empty() {
         "Nothing is left to read."
       } else {
         "That's all that fits in this contact."
@@ -107,9 +110,9 @@ view UpNext(lane: Lane, left: Int) {
 }
 
 // The rest of the queue, which may be read out of turn, and the cards that still need an answer.
-view RunningOrder(lane: Lane, is_reading: Bool) {
+view RunningOrder(lane: Lane, queue: [Turn], is_reading: Bool) {
   <ul aria-label="Running order">
-    for turn in lane.queue key turn.item.card.number {
+    for turn in queue key turn.item.card.number {
       card = turn.item.card
       <li class.later={not turn.is_planned}>
         <Title card={card}/>

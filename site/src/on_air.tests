@@ -19,8 +19,10 @@ test "a contact goes through its plan, and leaves the rest for later" {
     "Over.",
   ]
 
+  wait(40s)
   tab.click("They acknowledged")
   tab.click("Start reading #5")
+  wait(36s)
   tab.click("No answer")
   expect tab.is_visible("That's all that fits in this contact.")
   expect tab.texts(css(".unanswered .serial")) == ["#5"]
@@ -64,6 +66,7 @@ test "a repeat takes time from the cards behind it" {
   tab.click("Go on air")
   for _ in 0..2 {
     tab.click("Start reading #6")
+    wait(40s)
     tab.click("Needs a repeat")
   }
 
@@ -122,6 +125,7 @@ test "marking another card sent doesn't change the card that is being read" {
   tab.click("Start reading #6")
   tab.click("Mark sent: #5 to Kestrel")
   expect tab.texts(css(".prompter p"))[0] == "Message 6, emergency, from Air desk, 16 words."
+  wait(76s)
   tab.press("a")
   expect lane(tab, 0) == " |  | #4 | #5 | #6 #3"
 }

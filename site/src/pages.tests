@@ -1,5 +1,6 @@
 // What the page tests share. They work on the practice desk, which is in rules/example.stet.
-import test_tabs { BrowserTab, css }
+import test_tabs { BrowserTab, css, wait }
+import time
 
 // The numbers on the cards in one pile of one lane, in order.
 pub fn pile(tab: BrowserTab, lane: Int, name: Str) -> Text {
@@ -27,4 +28,16 @@ pub fn begin_correction(tab: BrowserTab, number: Int, lane_id: Int, text: Str) {
 // Answers Mark sent's question. Wordings count from 1 here, as they do on the page.
 pub fn choose_wording(tab: BrowserTab, wording: Int) {
   tab.click(css(".wordings li:nth-child({wording}) button"))
+}
+
+// Waits until a time of the day on which the tests begin, such as "09:04:20". Their clock runs
+// a fraction of a millisecond after each second, as the page's ticks do.
+pub fn wait_until(clock: Str) {
+  of_day = time.TimeOfDay.parse(clock) else panic("it isn't a time")
+  now = Clock.now()
+  wait(time.date(now).at(of_day) - now.round_down(1s))
+}
+
+pub fn gauge(tab: BrowserTab, lane_id: Int) -> Text {
+  tab.texts(css("#lane-{lane_id} .gauge p"))[0]
 }

@@ -1,6 +1,7 @@
 // The time now, and when each station listens next.
 import ./rules/lanes { Lane }
 import ./rules/offer { lane_to_call }
+import ./rules/plan { Plan, plan_for }
 import ./state
 
 pub var now = Clock.now()
@@ -16,6 +17,8 @@ task keep_time {
 }
 
 pub fn next_start(lane: Lane) -> Moment { state.desk.next_start(lane.id, @now) }
+
+pub fn plan_of(lane: Lane) -> Plan { plan_for(state.desk, lane, @now) }
 
 pub fn seconds_until(moment: Moment) -> Int { moment.seconds() - @now.seconds() }
 

@@ -1,7 +1,7 @@
 // Fills a contact from a station's queue, by urgency and then by age.
 import ./cards { Card }
 
-// A queued card, and the seconds that it takes to read.
+// A card in Queued or Sent, and the seconds that it takes to read.
 pub data Item { card: Card, seconds: Int } where seconds > 0
 
 // A place in the queue. `is_planned` says whether it's to be read in this contact.
@@ -21,42 +21,39 @@ pub fn in_order(items: [Item]) -> List<Item> {
   items.sorted_by(item => (item.card.urgency.rank, item.card.filed_at, item.card.number))
 }
 
-spec fn planned_seconds(turns: [Turn]) -> Int {
+pub spec fn planned_seconds(turns: [Turn]) -> Int {
   turns.sum(turn => if turn.is_planned { turn.item.seconds } else { 0 })
 }
 
 // Only the cards ahead of a card can keep it out, so it never gives way to a less urgent one.
-pub spec fn takes_all_that_fit(turns: [Turn], length: Int, spent: Int) -> Bool {
+pub spec fn takes_all_that_fit(turns: [Turn], left: Int, taken: Int, has_begun: Bool) -> Bool {
   every i, turn in turns {
-    before = spent + planned_seconds(turns[..i])
-    turn.is_planned == (before == 0 or before + turn.item.seconds <= length)
+    before = taken + planned_seconds(turns[..i])
+    turn.is_planned == ((i == 0 and not has_begun) or before + turn.item.seconds <= left)
   }
 }
 
-// No contact is overfilled, except by a single card that is longer than all of it.
-pub spec fn is_not_overfilled(turns: [Turn], length: Int, spent: Int) -> Bool {
+// No contact is overfilled, except by its first card alone, before any reading has begun.
+pub spec fn is_not_overfilled(turns: [Turn], left: Int, taken: Int, has_begun: Bool) -> Bool {
   planned_seconds(turns) == 0
-    or spent + planned_seconds(turns) <= length
-    or (spent == 0 and turns.first()?.item.seconds == planned_seconds(turns))
+    or taken + planned_seconds(turns) <= left
+    or (not has_begun and turns.first()?.item.seconds == planned_seconds(turns))
 }
 
-// Plans a contact of `length` seconds, of which `spent` have gone. A card that doesn't fit is
-// passed over for shorter ones behind it. But a contact always takes its first card, or one that's
-// longer than any contact would wait for ever.
-pub fn fill(queue: [Item], length: Int, spent: Int) -> List<Turn> {
-  require spent >= 0
-
+// Plans the seconds that are `left` of a contact, of which some are `taken` by a reading under way.
+// A card that doesn't fit is passed over for shorter ones behind it. But until a reading has begun,
+// a contact takes its first card, or one that's longer than any contact would wait for ever.
+pub fn fill(queue: [Item], left: Int, taken: Int = 0, has_begun: Bool = false) -> List<Turn> {
   claim result.size == queue.size and every i, turn in result { turn.item == queue[i] }
-  claim takes_all_that_fit(result, length, spent)
-  claim is_not_overfilled(result, length, spent)
+  claim takes_all_that_fit(result, left, taken, has_begun)
+  claim is_not_overfilled(result, left, taken, has_begun)
 
-  var turns = List<Turn>(), used = spent
+  var turns = List<Turn>(), used = taken
   for at, item in queue {
-    invariant turns.size == at and used == spent + planned_seconds(turns) and used >= spent
-    invariant used == spent or used <= length or (spent == 0 and used == queue[0].seconds)
-    invariant used > 0 or at == 0
+    invariant turns.size == at and used == taken + planned_seconds(turns)
+    invariant used == taken or used <= left or (not has_begun and used == taken + queue[0].seconds)
 
-    is_planned = used == 0 or used + item.seconds <= length
+    is_planned = (at == 0 and not has_begun) or used + item.seconds <= left
     if is_planned { used += item.seconds }
     turns.push(Turn { item, is_planned })
   }

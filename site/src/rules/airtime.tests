@@ -15,8 +15,10 @@ fn item(number: Int, seconds: Int, urgency: Urgency = :routine, age: Duration = 
   Item { card, seconds }
 }
 
-fn planned(queue: [Item], length: Int, spent: Int = 0) -> List<Int> {
-  fill(in_order(queue), length, spent).filter(it => it.is_planned).map(it => it.item.card.number)
+fn planned(queue: [Item], left: Int, has_begun: Bool = false) -> List<Int> {
+  fill(in_order(queue), left, has_begun: has_begun)
+    .filter(it => it.is_planned)
+    .map(it => it.item.card.number)
 }
 
 expect planned([], 60).is_empty()
@@ -42,5 +44,6 @@ test "a short card fills the gap that a long one leaves, to the last second" {
 test "a card that is longer than the contact goes alone, once it is first in line" {
   queue = [item(1, 90, urgency: :emergency), item(2, 10)]
   expect planned(queue, 60) == [1]
-  expect planned(queue, 60, spent: 20) == [2]
+  expect planned(queue, 40, has_begun: true) == [2]
+  expect planned(queue, -5) == [1] and planned(queue, -5, has_begun: true).is_empty()
 }

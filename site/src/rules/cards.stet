@@ -29,6 +29,9 @@ pub data Card {
   got_no_answer: Bool = false,
 }
 
+// Whether the card is in Queued or Sent.
+pub fn Card.is_owed(self) -> Bool { @stage is :queued | :sent }
+
 // Whether the station has been read this card, and may yet acknowledge it.
 pub fn Card.awaits_answer(self) -> Bool { @stage == :sent or @got_no_answer }
 

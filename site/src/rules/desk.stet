@@ -14,7 +14,7 @@ import ./station { Station, is_on_the_calendar }
 pub type Stale = unknown | changed_elsewhere
 
 // The operator is on the air with one station. The contact is `seconds` long, of which the cards
-// that have been read were expected to take `spent`.
+// that have been read were expected to take `spent`. That is 0 until a reading has begun.
 pub data Contact {
   station: StationId,
   opened_at: Moment,

@@ -1,21 +1,14 @@
-// The board: a lane of cards for each station, with its next contact filled.
-import ./airtime { Item, Turn }
+// The board: a lane of cards for each station.
+import ./airtime { Item }
 import ./cards { Card, Stage, card_for }
 import ./desk { Desk, OnAir }
 import ./message { StationId }
 import ./script
 import ./station { Station }
 
-// `queue` has the queued cards again, in the order in which they are to be read. It fills a
-// contact of `seconds`, of which some are `spent` if the station is on the air.
-pub data Lane {
-  key id: StationId,
-  station: Station,
-  cards: List<Card>,
-  queue: List<Turn>,
-  seconds: Int,
-  spent: Int,
-}
+// `line` has the cards in Queued and Sent again, timed, in the order in which they are to be read.
+// Nothing here depends on the clock, so a lane is worked out only when the desk changes.
+pub data Lane { key id: StationId, station: Station, cards: List<Card>, line: List<Item> }
 
 pub fn cards_at(desk: Desk, station: StationId) -> List<Card> {
   // A lane has each card that a message has for its station, and no other.
@@ -45,52 +38,33 @@ pub fn lane_for(desk: Desk, id: StationId) -> Lane {
   claim result.id == id and result.station == desk.stations[id]
   claim result.cards == cards_at(desk, id)
 
-  // The queue has the lane's queued cards, and nothing else.
-  claim result.queue.size == result.cards.count(card => card.stage == :queued)
-  claim every turn in result.queue {
-    turn.item.card.stage == :queued and result.cards.has(turn.item.card)
+  // The line has the lane's cards in Queued and Sent, and nothing else.
+  claim result.line.size == result.cards.count(card => card.stage is :queued | :sent)
+  claim every item in result.line {
+    item.card.stage is :queued | :sent and result.cards.has(item.card)
   }
 
   claim every card in result.cards {
-    if card.stage == :queued { result.queue.any(turn => turn.item.card == card) }
+    if card.stage is :queued | :sent { result.line.any(item => item.card == card) }
   }
 
   // It is in order of urgency, and then of age.
-  claim every later in 0..result.queue.size {
+  claim every later in 0..result.line.size {
     every earlier in 0..later {
-      airtime.may_precede(result.queue[earlier].item.card, result.queue[later].item.card)
+      airtime.may_precede(result.line[earlier].card, result.line[later].card)
     }
   }
 
   // Each card is timed by its own script, at this station's pace.
-  claim every turn in result.queue {
-    card = turn.item.card
-    desk.message(card.number) is some(message)
-      and turn.item.seconds == script.seconds_for(card, message, desk.stations[id].pace)
+  claim every item in result.line {
+    desk.message(item.card.number) is some(message)
+      and item.seconds == script.seconds_for(item.card, message, desk.stations[id].pace)
   }
 
-  // It fills the contact that's on the air, or else one as long as the station's schedule says.
-  claim if desk.contact is some(contact) and contact.station == id {
-    result.seconds == contact.seconds and result.spent == contact.spent
-  } else {
-    result.seconds == desk.stations[id].schedule.minutes * 60 and result.spent == 0
-  }
-
-  claim airtime.takes_all_that_fit(result.queue, result.seconds, result.spent)
-  claim airtime.is_not_overfilled(result.queue, result.seconds, result.spent)
-
-  station = desk.stations[id]
   cards = cards_at(desk, id)
-  queued = cards.filter(card => card.stage == :queued)
-  items = queued.map(card => timed(desk, card))
-  (seconds, spent) = match desk.contact {
-    some(contact) if contact.station == id => (Int(contact.seconds), Int(contact.spent))
-    else => (station.schedule.seconds(), 0)
-  }
+  items = cards.filter(card => card.is_owed()).map(card => timed(desk, card))
 
-  queue = airtime.fill(airtime.in_order(items), seconds, spent)
-
-  Lane { id, station, cards, queue, seconds, spent }
+  Lane { id, station: desk.stations[id], cards, line: airtime.in_order(items) }
 }
 
 pub fn Lane.at_stage(self, stage: Stage) -> List<Card> {
@@ -99,18 +73,6 @@ pub fn Lane.at_stage(self, stage: Stage) -> List<Card> {
   }
 
   @cards.filter(card => card.stage == stage)
-}
-
-pub fn Lane.planned(self) -> List<Item> {
-  claim result == @queue.flat_map(turn => if turn.is_planned { [turn.item] } else { [] })
-
-  @queue.filter(turn => turn.is_planned).map(turn => turn.item)
-}
-
-pub fn Lane.waiting(self) -> List<Item> {
-  claim result == @queue.flat_map(turn => if turn.is_planned { [] } else { [turn.item] })
-
-  @queue.filter(turn => not turn.is_planned).map(turn => turn.item)
 }
 
 // It's none if the message has been corrected or canceled since the reading began.
@@ -133,7 +95,7 @@ pub fn Lane.is_shown(self) -> Bool {
 }
 
 pub fn lanes_of(desk: Desk) -> List<Lane> {
-  claim never panics except [script.reading_seconds, airtime.fill]
+  claim never panics except [script.reading_seconds]
 
   // No card is out of sight until it has been acknowledged.
   claim every id in 0..desk.stations.size {

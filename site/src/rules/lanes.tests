@@ -1,9 +1,11 @@
 import json
 import ./cards { is_delivered }
 import ./helpers { correct, form, noon, queue, three_stations }
+import ./plan { plan_for }
 
 fn queue_at(desk: Desk, id: StationId) -> List<(Int, Int, Bool)> {
-  lane_for(desk, id).queue.map(turn => (turn.item.card.number, turn.item.seconds, turn.is_planned))
+  plan_for(desk, lane_for(desk, id), noon).queue
+    .map(turn => (turn.item.card.number, turn.item.seconds, turn.is_planned))
 }
 
 test "a lane's queue is timed at its own station's pace" {
@@ -91,7 +93,7 @@ fn first_number(text: Str) -> Int {
 // Reads out the first card of the plan, if there is one, in a contact of its own.
 fn call(edit desk: Desk, edit pad: Pad, id: StationId, reply: Reply) {
   desk.open_contact(id, noon)
-  if lane_for(desk, id).planned().first() is some(item) {
+  if plan_for(desk, lane_for(desk, id), noon).planned().first() is some(item) {
     card = item.card
     desk.send(card.number, id, card.content, noon)
     said = script.script_for(card, desk.messages[card.number - 1])
@@ -160,7 +162,7 @@ test "stations that only listen end up with the truth about every message" (step
   desk = json.decode<Desk>(json.encode(desk))
   for id in 0..3 {
     for _ in truths { call(edit desk, edit pads[id], id, :acknowledges) }
-    expect lane_for(desk, id).queue.is_empty()
+    expect lane_for(desk, id).line.is_empty()
     for at, truth in truths {
       is_meant = truth.to.has(id) and not truth.is_canceled
       expect pads[id].notes.get(first + at)?.text == if is_meant { some(truth.text) } else { none }
