@@ -41,7 +41,7 @@ pub fn Schedule.length(self) -> Duration { 1m * @minutes }
 pub spec fn is_on_the_calendar(moment: Moment) -> Bool { moment.seconds().abs() < 253_402_300_800 }
 
 // Whether a contact begins at this second.
-spec fn Schedule.begins_at(self, second: Int) -> Bool {
+pub spec fn Schedule.begins_at(self, second: Int) -> Bool {
   (second - @at.hour * 3600 - @at.minute * 60).floor_mod(@interval.minutes * 60) == 0
 }
 
@@ -68,6 +68,13 @@ pub fn Schedule.start_after(self, moment: Moment) -> Moment {
   offset = @at.hour * 3600 + @at.minute * 60
   since_last = (moment.seconds() - offset).floor_mod(period)
   Moment.from_seconds(moment.seconds()) + 1s * (period - since_last)
+}
+
+// Returns the second at which the first contact begins, from this one on.
+pub fn Schedule.start_from(self, second: Int) -> Int {
+  claim @begins_at(result) and 0 <= result - second < @interval.minutes * 60
+
+  second + (@at.hour * 3600 + @at.minute * 60 - second).floor_mod(@interval.minutes * 60)
 }
 
 // Returns the start of the contact that is under way, or else of the next one. A contact is over

@@ -1,0 +1,81 @@
+// When each card should have been read, if every contact opens on time and every card takes its
+// estimate and is acknowledged. Each station is worked out alone. Times here are whole seconds.
+import ./airtime { Item }
+import ./cards { Card }
+import ./desk { Desk }
+import ./lanes { Lane }
+import ./plan { Plan, plan_for }
+import ./station { Schedule }
+
+const seconds_ahead = 24 * 60 * 60
+
+// A card in Queued or Sent. It has no `expected` time if that would be over 24 hours away.
+pub data Outlook { card: Card, expected: Moment? }
+
+// A reading that should end at `end`, in the contact that opens at `start`.
+data Booking { start: Int, end: Int }
+
+// Books the cards, in their order, into the contacts that open from `free_at` to `until`. Giving
+// each card the first contact with room comes to the same as filling one contact after another,
+// and is quick enough to do every second.
+fn book(items: [Item], schedule: Schedule, free_at: Int, until: Int) -> List<Booking?> {
+  length = schedule.seconds()
+  var bookings = List<Booking?>(), next = schedule.start_from(free_at)
+  var contacts = List<Booking>()  // This has the last reading in each contact so far.
+  for item in items {
+    if contacts.find_where(last => last.end + item.seconds <= last.start + length) is some(at) {
+      contacts[at].end += item.seconds
+      bookings.push(contacts[at])
+    } else if next <= until {
+      first = Booking { start: next, end: next + item.seconds }
+      contacts.push(first)
+      bookings.push(first)
+      next = schedule.start_from(max(next + length, first.end))
+    } else {
+      bookings.push(none)
+    }
+  }
+
+  bookings
+}
+
+// Returns when each card's reading should end, by its number. Those in the plan come first.
+fn reading_ends(lane: Lane, plan: Plan, until: Int) -> Map<Int, Int> {
+  var ends = Map<Int, Int>(), at = plan.from.seconds() + plan.remainder
+  if plan.being_read is some(card) { ends[card.number] = at }
+  for item in plan.planned() {
+    at += item.seconds
+    ends[item.card.number] = at
+  }
+
+  later = lane.line.filter(item => not ends.has(item.card.number))
+  free_at = max(at, plan.from.seconds() + plan.seconds - plan.gone)
+  for i, booking in book(later, lane.station.schedule, free_at, until) {
+    if booking is some(booked) { ends[later[i].card.number] = booked.end }
+  }
+
+  ends
+}
+
+fn expected_by(end: Int, now: Moment) -> Moment? {
+  // It's the first whole minute by which the reading has ended, unless that is over 24 hours away.
+  claim if result is some(at) {
+    at.ms() % 60_000 == 0
+      and 0 <= at.seconds() - end < 60
+      and at.seconds() <= now.seconds() + 86_400
+  }
+
+  minute = end.ceil_div(60) * 60
+  if minute > now.seconds() + seconds_ahead { none } else { Moment.checked_from_seconds(minute) }
+}
+
+pub fn outlooks_for(desk: Desk, lane: Lane, now: Moment) -> List<Outlook> {
+  claim result.size == lane.line.size
+  claim every i, outlook in result { outlook.card == lane.line[i].card }
+
+  ends = reading_ends(lane, plan_for(desk, lane, now), now.seconds() + seconds_ahead)
+  lane.line.map(item => {
+    expected = if ends.get(item.card.number) is some(end) { expected_by(end, now) } else { none }
+    Outlook { card: item.card, expected }
+  })
+}
