@@ -6,6 +6,7 @@ import ./panels
 import ./rules/cards { Card }
 import ./rules/script { script_for }
 import ./state
+import ./timing { Timing }
 
 // `seconds` is the reading time of a card that's queued.
 pub view CardView(card: Card, seconds: Int? = none) {
@@ -37,6 +38,7 @@ pub view CardView(card: Card, seconds: Int? = none) {
       }
     </header>
     <p class="text">{script_for(card, message).body}</p>
+    <Timing card={card}/>
     <footer>
       if not is_read {
         <small>

@@ -29,6 +29,10 @@ pub view Help() {
       <p>
         "A card that gets no answer is queued again when you sign off from its station, or next go on air with it. A late acknowledgment still counts."
       </p>
+      <h3>"Will it get there in time?"</h3>
+      <p>
+        "Each card in Queued or Sent says when its reading should end, if contacts open on time and every card is acknowledged. Each station is worked out alone, even where contacts overlap."
+      </p>
       <h3>"Keys"</h3>
       <shortcuts.Sheet commands={keys.commands}/>
       <div class="row"><button class="end" on.click={panels.close_all()}>"Close"</button></div>

@@ -12,6 +12,7 @@ import ./rules/message { Content, Message, Reading, StationId }
 import ./rules/progress { progress_of }
 import ./rules/script { word_count }
 import ./state
+import ./timing { Timing }
 
 pub view MessageSheet(number: Int) {
   message = state.desk.message(number) else return
@@ -108,6 +109,7 @@ view Trail(number: Int, message: Message, id: StationId, call_sign: Str) {
         </li>
       }
     </ol>
+    <Timing card={card}/>
   </li>
 }
 

@@ -52,6 +52,7 @@ li {
   border-top: 1px solid #ffffff14;
 }
 
+.stage .row > :global(.timing), li > :global(.timing) { flex-basis: 100% }
 li small { margin-inline-start: auto; color: var(--muted-foreground) }
 
 @media (width < 900px) {

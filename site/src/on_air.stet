@@ -11,6 +11,7 @@ import ./rules/plan { Plan }
 import ./rules/script { script_for }
 import ./state
 import ./timetable
+import ./timing { Timing }
 
 pub view OnAirConsole(contact: Contact) {
   live lane = lane_for(state.desk, contact.station)
@@ -57,6 +58,7 @@ view Reading(lane: Lane, reading: OnAir) {
       since={reading.since}
     />
     <div class="row">
+      <Timing card={card}/>
       <button class="primary" aria-keyshortcuts="A" on.click={state.acknowledge(card)}>
         "They acknowledged"
       </button>
@@ -84,6 +86,7 @@ view UpNext(plan: Plan, left: Int) {
         <span class="eyebrow">"Up next"</span>
         <Title card={item.card}/>
       </p>
+      <Timing card={item.card}/>
       <p class="preview">{script_for(item.card, message).body}</p>
     </div>
     <div class="row">
@@ -128,6 +131,7 @@ view RunningOrder(lane: Lane, queue: [Turn], is_reading: Bool) {
           "Read"
         </button>
         if card.got_no_answer { <LateAnswer card={card}/> }
+        <Timing card={card}/>
       </li>
     }
     for card in lane.at_stage(:sent) key card.number {
@@ -136,6 +140,7 @@ view RunningOrder(lane: Lane, queue: [Turn], is_reading: Bool) {
         <Title card={card}/>
         <small>"no answer yet"</small>
         <LateAnswer card={card}/>
+        <Timing card={card}/>
       </li>
     }
   </ul>

@@ -41,3 +41,11 @@ pub fn wait_until(clock: Str) {
 pub fn gauge(tab: BrowserTab, lane_id: Int) -> Text {
   tab.texts(css("#lane-{lane_id} .gauge p"))[0]
 }
+
+// When each of these cards in one lane is expected, as in "09:05 09:06".
+pub fn expected(tab: BrowserTab, lane_id: Int, numbers: [Int]) -> Text {
+  numbers
+    .flat_map(number => tab.texts(css("#card-{number}-{lane_id} .expected")))
+    .map(text => text.replace("Expected by ", ""))
+    .join(" ")
+}

@@ -1,10 +1,14 @@
-// The time now, and when each station listens next.
+// The time now, when each station listens next, and when it should have each card.
+import time
+import ./rules/cards { Card }
+import ./rules/forecast { Outlook, outlooks_for }
 import ./rules/lanes { Lane }
 import ./rules/offer { lane_to_call }
 import ./rules/plan { Plan, plan_for }
 import ./state
 
 pub var now = Clock.now()
+pub live today = time.date(@now)
 
 task keep_time {
   // A sign-off that is later than `now` would be ignored until the next tick.
@@ -23,3 +27,10 @@ pub fn plan_of(lane: Lane) -> Plan { plan_for(state.desk, lane, @now) }
 pub fn seconds_until(moment: Moment) -> Int { moment.seconds() - @now.seconds() }
 
 pub live next_lane: Lane? = lane_to_call(state.desk, state.lanes, @now)
+
+pub live outlooks = state.lanes.flat_map(lane => outlooks_for(state.desk, lane, @now))
+
+live outlooks_by_card = Map.of(@outlooks, it => ((it.card.number, it.card.station), it))
+
+// It's none unless the card is in Queued or Sent.
+pub fn outlook_for(card: Card) -> Outlook? { @outlooks_by_card.get((card.number, card.station)) }
