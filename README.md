@@ -158,6 +158,9 @@ tabs at work on one message, and a desk of 500 messages.
   acknowledge it without a second reading, from the board or the console, until it's replaced.
 - A card that comes back to Sent, by an Undo or because its station is put back, waits there for the
   next of those two moments.
+- The desk can't tell whether replaced words were read from paper before the correction or after it.
+  So such a reading has the earlier of the message's deadline and the one that it had when those
+  words were replaced.
 - A change of urgency or stations alone isn't a new wording. A station that's dropped after it was
   read the message gets a cancellation. A correction back to earlier words is a new wording.
 - Dropping the last station that hasn't acknowledged makes a message delivered. That station's

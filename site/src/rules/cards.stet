@@ -1,8 +1,9 @@
 // Where a message stands at each station. The brief's three rules are claimed here, in terms of
 // the record of what was read on the air.
+import ./deadline { earliest, is_no_later }
 import ./message {
-  Answer, Content, Message, Reading, StationId, is_last_to_its_station, may_record_replaced,
-  takes_answer, was_read_replaced, was_requeued,
+  Answer, Content, Form, Message, Reading, StationId, is_last_to_its_station, may_record_replaced,
+  takes_answer, was_read_replaced, was_requeued, was_revised,
 }
 import ./urgency { Urgency }
 
@@ -27,6 +28,7 @@ pub data Card {
   filed_at: Moment,
   // It's queued again because its reading got no answer.
   got_no_answer: Bool = false,
+  needed_by: Moment? = none,
 }
 
 // Whether the card is in Queued or Sent.
@@ -130,6 +132,10 @@ pub fn card_for(message: Message, number: Int, station: StationId) -> Card? {
     }
   }
 
+  claim if result is some(card) {
+    card.needed_by == deadline_of(message, station, card.content)
+  }
+
   is_drafted = message.phase == :draft and message.to.has(station)
   content = if is_drafted {
     Content.wording(message.current())
@@ -149,6 +155,7 @@ pub fn card_for(message: Message, number: Int, station: StationId) -> Card? {
     urgency: urgency_of(message, chased),
     filed_at: message.filed_at,
     got_no_answer: last is some(reading) and reading.content == content and reading.got_no_answer(),
+    needed_by: deadline_of(message, station, content),
   }
 }
 
@@ -166,6 +173,37 @@ fn stage_of(message: Message, station: StationId) -> Stage {
 fn urgency_of(message: Message, chased: [Reading]) -> Urgency {
   worst = chased.min_by(reading => reading.urgency.rank) else return message.urgency
   if worst.urgency.rank < message.urgency.rank { worst.urgency } else { message.urgency }
+}
+
+// Whether the station may still be going by this reading, when it ought to have `content`.
+spec fn may_go_by(message: Message, station: StationId, content: Content, index: Int) -> Bool {
+  message.readings[index].station == station
+    and message.readings[index].content != content
+    and every later in index + 1..message.readings.size {
+      message.readings[later].station != station or message.readings[later].answer != :acknowledged
+    }
+}
+
+// A station that's been told 1400 needs its correction before 1400, however late the truck now is.
+fn deadline_of(message: Message, station: StationId, content: Content) -> Moment? {
+  claim is_no_later(result, message.needed_by)
+  claim every i, reading in message.readings {
+    if may_go_by(message, station, content, i) { is_no_later(result, reading.needed_by) }
+  }
+
+  // It's no earlier than it has to be, so no card is marked for words that have been put right.
+  claim result == message.needed_by or any i, reading in message.readings {
+    may_go_by(message, station, content, i) and result == reading.needed_by
+  }
+
+  var deadline = message.needed_by
+  for reading in reverse message.readings {
+    if reading.station != station { continue }
+    if reading.content != content { deadline = earliest(deadline, reading.needed_by) }
+    if reading.answer == :acknowledged { break }
+  }
+
+  deadline
 }
 
 pub fn is_delivered(message: Message) -> Bool {
@@ -192,6 +230,24 @@ pub proof fn a_correction_chases(before: Message, after: Message, station: Stati
       and card.stage == :queued
       and card.purpose == if was_sent { Purpose.correction } else { Purpose.original }
   }
+}
+
+// A new deadline alone makes no wording, delivers nothing, and changes no card but for its
+// deadline.
+pub proof fn a_deadline_changes_nothing_else(
+  before: Message,
+  after: Message,
+  form: Form,
+  station: StationId,
+) {
+  require before.phase == :released and was_revised(before, after, form)
+  require before.wordings.last() == form.wording()
+  require form.urgency == before.urgency and form.to == before.to
+
+  claim after.wordings == before.wordings
+  claim is_delivered(after) == is_delivered(before)
+  claim card_for(after, 1, station).map(card => Card { ..card, needed_by: none })
+    == card_for(before, 1, station).map(card => Card { ..card, needed_by: none })
 }
 
 // A card that's queued again keeps its words, its urgency and its age, and no other card changes.

@@ -136,3 +136,45 @@ test "once the queue is empty, every station's pad has the truth" (steps: List<S
     expect pads[station] == if meant.has(station) and not is_canceled { truth } else { "" }
   }
 }
+
+// Gives the message these words, needed so many hours after noon.
+fn reword(edit message: Message, text: Str, hours: Int?) {
+  message.revise(Form { ..message.form(), text, needed_by: hours.map(it => noon + 1h * it) })
+}
+
+fn hours_for(message: Message, station: StationId) -> Int? {
+  deadline = try card_for(message, 1, station)?.needed_by
+  (deadline - noon).ms() / 3_600_000
+}
+
+test "a follow-up has the earliest deadline back to its station's last acknowledgment" {
+  var message = released("At one", [0, 1, 2, 3])
+  for i, text in ["At one", "At two", "At three"] {
+    reword(edit message, text, i + 1)
+    for station in 0..3 { message.send(station, :wording(i), noon) }
+    message.answer(i, :wording(i), :acknowledged)
+  }
+
+  reword(edit message, "At nine", 9)
+  expect [0, 1, 2, 3].map(id => hours_for(message, id)) == [1, 2, 3, 9]
+  reword(edit message, "At nine", none)
+  expect [0, 1, 2, 3].map(id => hours_for(message, id)) == [1, 2, 3, none]
+  reword(edit message, "At nine", 0)
+  message.cancel()
+  expect [0, 1, 2].map(id => hours_for(message, id)) == [0, 0, 0]
+}
+
+test "a card that chases nothing follows its message's deadline, even once it has been read" {
+  var message = released("At one", [0])
+  reword(edit message, "At one", 1)
+  message.send(0, :wording(0), noon)
+  reword(edit message, "At one", 5)
+  expect hours_for(message, 0) == 5 and message.wordings.size == 1
+}
+
+test "replaced words that were read from paper are chased by the deadline that they had" {
+  var message = released("At one", [0, 1])
+  for i, text in ["At one", "At two", "At three"] { reword(edit message, text, i + 1) }
+  for station in 0..2 { message.record_replaced(station, station, noon) }
+  expect [0, 1].map(id => hours_for(message, id)) == [1, 2]
+}

@@ -1,4 +1,4 @@
-import ./helpers { correct, form, noon, queue, three_stations }
+import ./helpers { correct, form, noon, queue, set_deadline, three_stations }
 
 test "a message can't name a station that isn't on the desk" {
   var desk = three_stations()
@@ -79,6 +79,18 @@ test "the log has a dropped station, a new urgency and a cancellation" {
   expect events_since(desk, 7) == ["canceled", "follow_up_queued"]
 }
 
+test "a new deadline is logged and saved, and can't be undone by a form that didn't see it" {
+  var desk = three_stations()
+  queue(edit desk, "Ten tents", [0])
+  seen = copy desk.messages[0]
+  set_deadline(edit desk, 1, noon + 1h)
+  expect events_since(desk, 1) == ["rescheduled"]
+  expect desk.revise(1, seen, form("Ten cots", [0]), noon) fails Stale.changed_elsewhere
+  desk.send(1, 0, :wording(0), noon)
+  correct(edit desk, 1, "Two tents")
+  expect json.try_decode<Desk>(json.encode(desk)) == desk
+}
+
 test "a card can be read in a contact that a damaged backup says is used up many times over" {
   var desk = three_stations()
   queue(edit desk, "Ten tents", [0])
@@ -122,6 +134,7 @@ test "a desk that an earlier version saved still opens, and its sent card is que
   var desk = json.decode<Desk>(earlier_desk)
   expect json.encode(desk) == earlier_desk
   expect card_for(desk.messages[0], 1, 0)?.stage == :sent
+  expect card_for(desk.messages[0], 1, 0)?.needed_by is none
   desk.sign_off(noon)
   expect card_for(desk.messages[0], 1, 0)?.stage == :queued
   expect json.try_decode<Desk>(json.encode(desk)) == desk

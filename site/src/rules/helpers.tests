@@ -42,3 +42,8 @@ pub fn correct(edit desk: Desk, number: Int, text: Str) {
   seen = copy desk.messages[number - 1]
   desk.revise(number, seen, Form { ..seen.form(), text }, noon)
 }
+
+pub fn set_deadline(edit desk: Desk, number: Int, needed_by: Moment?) {
+  seen = copy desk.messages[number - 1]
+  desk.revise(number, seen, Form { ..seen.form(), needed_by }, noon)
+}

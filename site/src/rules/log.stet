@@ -7,6 +7,7 @@ pub table Event    | label: Str {
   queued           | "Queued"
   corrected        | "Corrected"
   rerouted         | "Urgency or stations changed"
+  rescheduled      | "Deadline changed"
   canceled         | "Canceled"
   withdrawn        | "Unsent copy withdrawn"
   follow_up_queued | "Follow-up queued"
@@ -69,6 +70,12 @@ pub fn entries_for_change(
 
 fn headline(before: Message, after: Message, number: Int, at: Moment) -> Entry {
   if after.phase == :canceled { return Entry { at, event: :canceled, number } }
-  if after.current() == before.current() { return Entry { at, event: :rerouted, number } }
-  Entry { at, event: :corrected, number, content: :wording(after.current()) }
+  if after.current() != before.current() {
+    return Entry { at, event: :corrected, number, content: :wording(after.current()) }
+  }
+
+  is_deadline_alone = after.needed_by != before.needed_by
+    and after.urgency == before.urgency
+    and after.to == before.to
+  Entry { at, event: if is_deadline_alone { :rescheduled } else { :rerouted }, number }
 }

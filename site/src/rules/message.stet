@@ -4,6 +4,7 @@
 // differs from what it was last read, or that reading has to be repeated. So there is no old copy
 // that a correction could overlook.
 import json { Json }
+import ./deadline { earliest }
 import ./urgency { Urgency }
 
 part outcomes
@@ -12,8 +13,13 @@ part outcomes
 pub type StationId = Size
 
 // What the writer of a message fills in.
-pub data Form { from: Text, text: Text, urgency: Urgency, to: List<StationId> }
-  where not text.is_empty() and not to.is_empty()
+pub data Form {
+  from: Text,
+  text: Text,
+  urgency: Urgency,
+  to: List<StationId>,
+  needed_by: Moment? = none,
+} where not text.is_empty() and not to.is_empty()
 
 // The part of a message that a station writes down.
 pub data Wording { from: Text, text: Text }
@@ -35,9 +41,11 @@ pub data Reading {
   answer: Answer,
   // The desk has stopped waiting for the answer, though one may still come late.
   has_lapsed: Bool = false,
+  // The deadline that the message had at this reading.
+  needed_by: Moment? = none,
 }
 
-// Few readings lapse, and the browser's storage is small.
+// Few readings lapse or have a deadline, and the browser's storage is small.
 Reading is Json { omits_defaults = true }
 
 // Why something wasn't done.
@@ -57,6 +65,9 @@ pub type Message {
   pub readonly readings: List<Reading>,
   // When it was released, or when it was drafted if it hasn't been. Its age counts from here.
   pub readonly filed_at: Moment,
+  pub readonly needed_by: Moment? = none,
+  // The deadline that each wording had when it was replaced, in case it's read from paper.
+  pub readonly replaced_deadlines: Map<Size, Moment> = Map(),
 } where not wordings.is_empty() and not to.is_empty()
   claim @phase is :released | :canceled or @readings.is_empty()
   claim every reading in @readings {
@@ -68,7 +79,7 @@ pub type Message {
     if fails { identical(self, old self) }
   }
 
-pub Message is Json
+pub Message is Json { omits_defaults = true }
 
 // Nothing that has gone on the air is ever taken back. A reading is never forgotten, and only its
 // answer and the wait for it may change. A released wording is never changed or made current again,
@@ -118,6 +129,7 @@ pub fn Message.draft(form: Form, now: Moment) -> Message {
     wordings: [form.wording()],
     readings: [],
     filed_at: now,
+    needed_by: form.needed_by,
   }
 }
 
@@ -130,9 +142,15 @@ pub fn Message.form(self) -> Form {
   require not @wordings[@wordings.size - 1].text.is_empty()  // A damaged backup may have no words.
 
   claim @wordings.last() == (Wording { from: result.from, text: result.text })
-  claim result.urgency == @urgency and result.to == @to
+  claim result.urgency == @urgency and result.to == @to and result.needed_by == @needed_by
 
-  Form { from: @wording().from, text: @wording().text, urgency: @urgency, to: @to }
+  Form {
+    from: @wording().from,
+    text: @wording().text,
+    urgency: @urgency,
+    to: @to,
+    needed_by: @needed_by,
+  }
 }
 
 // Whether the two would look the same to someone who is editing them.
@@ -141,9 +159,10 @@ pub fn Message.reads_like(self, other: Message) -> Bool {
     == (@phase == other.phase
       and @wordings.last() == other.wordings.last()
       and @urgency == other.urgency
+      and @needed_by == other.needed_by
       and @to == other.to)
 
-  (@phase, @urgency) == (other.phase, other.urgency)
+  (@phase, @urgency, @needed_by) == (other.phase, other.urgency, other.needed_by)
     and @to == other.to
     and @wording() == other.wording()
 }
@@ -195,20 +214,24 @@ pub fn Message.set_discarded(edit self, is_discarded: Bool) {
   @phase = if is_discarded { :discarded } else { :draft }
 }
 
-// Edits a draft or corrects a released message. A change of urgency or of stations alone makes no
-// new wording, so no station has to copy the same words twice.
+// Edits a draft or corrects a released message. A change of urgency, deadline or stations alone
+// makes no new wording, so no station has to copy the same words twice.
 pub fn Message.revise(edit self, form: Form) {
   claim succeeds == (old @phase is :draft | :released)
   claim if succeeds { was_revised(old self, self, form) }
 
   match @phase {
     :draft => @wordings = [form.wording()]
-    :released => if form.wording() != @wording() { @wordings.push(form.wording()) }
+    :released => if form.wording() != @wording() {
+      if @needed_by is some(deadline) { @replaced_deadlines[@current()] = deadline }
+      @wordings.push(form.wording())
+    }
     else => fail Refusal.not_released
   }
 
   @urgency = form.urgency
   @to = form.to
+  @needed_by = form.needed_by
 }
 
 pub fn Message.cancel(edit self) {
@@ -229,11 +252,19 @@ pub fn Message.send(edit self, station: StationId, content: Content, now: Moment
   }
 
   if @queued_for(station) != content { fail Refusal.not_queued }
-  @readings.push(Reading { station, content, urgency: @urgency, at: now, answer: :awaited })
+  @readings.push(Reading {
+    station,
+    content,
+    urgency: @urgency,
+    at: now,
+    answer: :awaited,
+    needed_by: @needed_by,
+  })
 }
 
 // Records that a station whose copy is queued was read an earlier wording, from paper. The reading
-// has lapsed from the start, since no answer to those words is of any use.
+// has lapsed from the start, since no answer to those words is of any use. It may have come before
+// the correction or after it, so it has the earlier of the two deadlines.
 pub fn Message.record_replaced(edit self, station: StationId, index: Size, now: Moment) {
   claim succeeds == may_record_replaced(old self, station, index)
   claim if succeeds { was_read_replaced(old self, self, station, index, now) }
@@ -247,6 +278,7 @@ pub fn Message.record_replaced(edit self, station: StationId, index: Size, now: 
     at: now,
     answer: :awaited,
     has_lapsed: true,
+    needed_by: earliest(@needed_by, @replaced_deadlines.get(index)),
   })
 }
 

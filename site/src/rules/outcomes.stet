@@ -9,6 +9,8 @@ pub spec fn is_new_draft(message: Message, form: Form, now: Moment) -> Bool {
     and message.wordings == [Wording { from: form.from, text: form.text }]
     and message.readings.is_empty()
     and message.filed_at == now
+    and message.needed_by == form.needed_by
+    and message.replaced_deadlines.is_empty()
 }
 
 pub spec fn was_moved_to(before: Message, after: Message, phase: Phase) -> Bool {
@@ -30,9 +32,27 @@ pub spec fn was_revised(before: Message, after: Message, form: Form) -> Bool {
     after.wordings == before.wordings + [wording]
   }
 
+  // The wording that's replaced keeps the deadline that it had.
+  has_right_deadlines = every index: Size {
+    is_replaced = index == before.wordings.size - 1 and after.wordings.size > before.wordings.size
+    after.replaced_deadlines.get(index)
+      == if is_replaced and before.needed_by is not none {
+        before.needed_by
+      } else {
+        before.replaced_deadlines.get(index)
+      }
+  }
+
   has_right_wordings
-    and after
-      == (Message { ..before, wordings: after.wordings, urgency: form.urgency, to: form.to })
+    and has_right_deadlines
+    and after == (Message {
+      ..before,
+      wordings: after.wordings,
+      urgency: form.urgency,
+      to: form.to,
+      needed_by: form.needed_by,
+      replaced_deadlines: after.replaced_deadlines,
+    })
 }
 
 pub spec fn was_sent(
@@ -42,7 +62,14 @@ pub spec fn was_sent(
   content: Content,
   now: Moment,
 ) -> Bool {
-  reading = Reading { station, content, urgency: before.urgency, at: now, answer: :awaited }
+  reading = Reading {
+    station,
+    content,
+    urgency: before.urgency,
+    at: now,
+    answer: :awaited,
+    needed_by: before.needed_by,
+  }
 
   after.readings == before.readings + [reading]
     and after == (Message { ..before, readings: after.readings })
@@ -66,6 +93,7 @@ pub spec fn was_read_replaced(
     at: now,
     answer: :awaited,
     has_lapsed: true,
+    needed_by: earliest(before.needed_by, before.replaced_deadlines.get(index)),
   }
 
   after.readings == before.readings + [reading]
