@@ -8,6 +8,7 @@ import ./panels { Job }
 import ./rules/entries { Entries }
 import ./rules/message { Form, Message }
 import ./state
+import ./timetable
 
 // The message as it would be once it's saved. It's none if the message can no longer be changed.
 fn preview_of(saved: Message?, form: Form) -> Message? {
@@ -20,15 +21,17 @@ pub view Editor(job: Job) {
   live at_first = if job is :revise(_, seen) { Entries.from_message(seen) } else { Entries {} }
   var entries = @at_first
   var has_tried = false
+  var wants_it_queued = false
 
   live number = if job is :revise(known, _) { known } else { state.desk.messages.size + 1 }
   live saved: Message? = state.desk.message(@number)
-  live preview = if @entries.form() is some(form) { preview_of(@saved, form) } else { none }
+  live filled_in = @entries.form(timetable.now)
+  live preview = if @filled_in is some(form) { preview_of(@saved, form) } else { none }
   live is_correction = job is :revise(_, seen) and seen.phase == :released
   live is_outdated =
     job is :revise(_, seen) and @saved is some(latest) and not latest.reads_like(seen)
   live is_unchanged =
-    @entries == @at_first or @entries.form() is some(form) and @at_first.form() == form
+    @entries == @at_first or @filled_in is some(form) and @at_first.form(timetable.now) == form
   live title = match job {
     :write => "New message"
     else => if @is_correction { "Correct #{@number}" } else { "Edit draft #{@number}" }
@@ -36,7 +39,7 @@ pub view Editor(job: Job) {
 
   fn save(releases: Bool) {
     @has_tried = true
-    form = @entries.form() else return
+    form = @entries.form(Clock.now()) else return
     outcome = if @is_correction {
       "corrected"
     } else if releases {
@@ -75,7 +78,7 @@ pub view Editor(job: Job) {
     aria-label={@title}
     on.close={leave()}
   >
-    <form on.submit={save(false)}>
+    <form on.submit={save(@wants_it_queued and not @is_correction)}>
       <h2>{@title}</h2>
       if @is_outdated and @saved is some(latest) {
         <ChangedElsewhere latest={latest} on.go_on={go_on_from(latest)}/>
@@ -107,8 +110,9 @@ pub view Editor(job: Job) {
             "Issue correction"
           </button>
         } else {
-          <button disabled={@is_outdated}>"Save draft"</button>
-          <button type="button" class="primary" disabled={@is_outdated} on.click={save(true)}>
+          // Both of these submit the form, so that a half-typed deadline stops them.
+          <button disabled={@is_outdated} on.click={@wants_it_queued = false}>"Save draft"</button>
+          <button class="primary" disabled={@is_outdated} on.click={@wants_it_queued = true}>
             "Queue message"
           </button>
         }

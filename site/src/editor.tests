@@ -1,5 +1,5 @@
-import test_tabs { css, open_tab, role }
-import ./pages { lane, pile }
+import test_tabs { css, open_tab, role, wait }
+import ./pages { begin_correction, lane, needed, open_card, pile, set_deadline, wait_until }
 
 with test_tabs
 
@@ -77,4 +77,99 @@ test "the browser asks before a reload loses a half-written message, but not an 
   tab.type("Words to read", "Boil all")
   tab.reload()
   expect tab.browser_messages() == ["Leave site?"]
+}
+
+test "a deadline is the time's next occurrence after the form is saved, and a draft shows it" {
+  tab = open_tab("/")
+  tab.click("New message")
+  tab.type("Words to read", "Boil all water.")
+  tab.click("To Heron")
+  expect tab.texts(css("#deadline-meaning")) == ["No deadline"]
+  tab.type("Needed by (UTC)", "09:01")
+  expect tab.texts(css("#deadline-meaning")) == ["Needed by 09:01"]
+  wait_until("09:01:00")
+  tab.click("Save draft")
+  tab.reload()
+  expect tab.texts(css("#card-8-1 .timing > *")) == ["Needed by 09:01 tomorrow"]
+}
+
+test "a deadline that has passed keeps its moment until its field is touched" {
+  tab = open_tab("/")
+  set_deadline(tab, 6, 0, "09:01")
+  wait_until("09:02:00")
+  begin_correction(tab, 6, 0, "No helicopter.")
+  expect tab.value("Needed by (UTC)") == "09:01"
+  tab.click("Issue correction")
+  expect needed(tab, 6, 0) == "09:01"
+
+  open_card(tab, 6, 0)
+  expect tab.texts(css("figcaption .needed")) == ["Needed by 09:01"]
+  tab.click("Correct")
+  expect tab.is_disabled("Issue correction")
+  for clock in ["10:01", "09:01"] { tab.type("Needed by (UTC)", clock) }
+  tab.click("Issue correction")
+  expect needed(tab, 6, 0) == "09:01 tomorrow"
+}
+
+test "going on with a correction keeps another tab's deadline, unless this one typed its own" {
+  (typed, kept) = each(("", "10:00"), ("11:00", "11:00"))
+  (writer, other) = (open_tab("/"), open_tab("/"))
+  begin_correction(writer, 6, 0, "No helicopter.")
+  if not typed.is_empty() { writer.type("Needed by (UTC)", typed) }
+  set_deadline(other, 6, 0, "10:00")
+  wait(1s)
+  expect writer.is_disabled("Issue correction")
+  for target in ["Go on with mine", "Issue correction"] { writer.click(target) }
+  expect needed(writer, 6, 0) == kept
+}
+
+test "a half-typed deadline stops the message, until it is finished or cleared" {
+  set_time_limit(120s)
+  is_finished = each(true, false)
+  tab = open_tab("/")
+  tab.click("New message")
+  tab.type("Words to read", "Boil all water.")
+  tab.click("To Heron")
+  expect not tab.overflows_horizontally(css("dialog"))  // This moves the test to a real browser.
+  tab.focus("Needed by (UTC)")
+  for key in ["1", "0"] { tab.press(key) }
+  tab.click("Queue message")
+  expect tab.count(css("#card-8-1")) == 0
+
+  if is_finished {
+    tab.focus("Needed by (UTC)")
+    for key in ["right", "3", "0", "a"] { tab.press(key) }
+  } else {
+    tab.click("Clear the deadline")
+  }
+
+  tab.click("Queue message")
+  expect pile(tab, 1, "planned") == "#2 #5 #8"
+  expect needed(tab, 8, 1) == if is_finished { "10:30" } else { "" }
+}
+
+test "a deadline that is rubbed out from the keys is gone" {
+  set_time_limit(120s)
+  tab = open_tab("/")
+  set_deadline(tab, 6, 0, "09:30")
+  for target in ["Open #6", "Correct"] { tab.click(target) }
+  expect not tab.overflows_horizontally(css("dialog"))  // This moves the test to a real browser.
+  tab.focus("Needed by (UTC)")
+  for key in ["backspace", "right", "backspace", "right", "backspace"] { tab.press(key) }
+  tab.click("Issue correction")
+  expect tab.count(role(:dialog)) == 0 and needed(tab, 6, 0) == ""
+}
+
+test "one part of a deadline can be rubbed out and typed again" {
+  set_time_limit(120s)
+  tab = open_tab("/")
+  set_deadline(tab, 6, 0, "09:30")
+  begin_correction(tab, 6, 0, "No helicopter.")
+  expect not tab.overflows_horizontally(css("dialog"))  // This moves the test to a real browser.
+  tab.focus("Needed by (UTC)")
+  tab.press("backspace")
+  wait(2s)
+  for key in ["1", "1"] { tab.press(key) }
+  tab.click("Issue correction")
+  expect needed(tab, 6, 0) == "11:30"
 }

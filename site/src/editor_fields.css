@@ -2,6 +2,9 @@
 .words small { position: absolute; top: 0; inset-inline-end: 0; color: var(--muted-foreground) }
 textarea { min-height: 5.5rem; font-size: 1.1rem }
 
+.deadline { display: flex; flex-wrap: wrap; align-items: end; gap: 0.3rem 0.5rem }
+.deadline small { padding-bottom: 0.5rem; color: var(--muted-foreground) }
+
 .choices {
   display: grid;
   grid-template-columns: repeat(auto-fill, minmax(8.5rem, 1fr));

@@ -1,12 +1,15 @@
 // The fields of the editor.
+import time
 import ./format
 import ./rules/cards { card_for }
-import ./rules/entries { Entries }
+import ./rules/entries { Entries, NeededBy }
 import ./rules/message { Message, StationId }
 import ./rules/script { seconds_for, word_count }
 import ./rules/station { Station }
 import ./rules/urgency { Urgency }
 import ./state
+import ./timetable
+import ./timing { Deadline }
 
 // A station that has stood down is offered only if it's chosen, or was `addressed` already.
 pub view Fields(edit entries: Entries, number: Int, preview: Message?, addressed: [StationId]) {
@@ -18,6 +21,7 @@ pub view Fields(edit entries: Entries, number: Int, preview: Message?, addressed
     "From" <input placeholder="Optional, such as Water team" value={edit @entries.from}/>
   </label>
   <UrgencyChoice urgency={edit @entries.urgency}/>
+  <DeadlineField needed_by={edit @entries.needed_by}/>
   <fieldset class="choices">
     <legend>"Stations"</legend>
     for id, station in state.desk.stations key id {
@@ -50,6 +54,36 @@ view UrgencyChoice(edit urgency: Urgency) {
       </label>
     }
   </fieldset>
+}
+
+view DeadlineField(edit needed_by: NeededBy) {
+  var times_cleared = 0  // A half-typed time has no value, so only a new field is rid of it.
+
+  fn clear() {
+    @needed_by = :blank
+    @times_cleared += 1
+  }
+
+  fn enter(typed: time.TimeOfDay?) {
+    @needed_by = if typed is some(of_day) { :typed(of_day) } else { :blank }
+  }
+
+  <div class="deadline">
+    <label>
+      "Needed by (UTC)"
+      <input
+        key={@times_cleared}
+        type="time"
+        aria-describedby="deadline-meaning"
+        value={@needed_by.time_of_day()}
+        on.input={enter(value)}
+      />
+    </label>
+    <button type="button" class="ghost" aria-label="Clear the deadline" on.click={clear()}>"Clear"</button>
+    <small id="deadline-meaning">
+      if @needed_by.moment(timetable.now) is some(at) { <Deadline at={at}/> } else { "No deadline" }
+    </small>
+  </div>
 }
 
 view StationChoice(id: StationId, station: Station, seconds: Int?, edit to: List<StationId>) {

@@ -12,7 +12,7 @@ import ./rules/message { Content, Message, Reading, StationId }
 import ./rules/progress { progress_of }
 import ./rules/script { word_count }
 import ./state
-import ./timing { Timing }
+import ./timing { Deadline, Timing }
 
 pub view MessageSheet(number: Int) {
   message = state.desk.message(number) else return
@@ -40,6 +40,7 @@ pub view MessageSheet(number: Int) {
       <figcaption>
         if not wording.from.is_empty() { "From {wording.from} · " }
         "{word_count(wording.text).with_noun("word", "words")} · {format.day_and_clock(message.filed_at)} UTC"
+        if message.needed_by is some(at) { " · " <Deadline at={at}/> }
       </figcaption>
     </figure>
     <div class="row"><Buttons number={number} message={message}/></div>

@@ -49,3 +49,15 @@ pub fn expected(tab: BrowserTab, lane_id: Int, numbers: [Int]) -> Text {
     .map(text => text.replace("Expected by ", ""))
     .join(" ")
 }
+
+// Changes only the deadline of a message that has been queued.
+pub fn set_deadline(tab: BrowserTab, number: Int, lane_id: Int, clock: Str) {
+  open_card(tab, number, lane_id)
+  tab.click("Correct")
+  tab.type("Needed by (UTC)", clock)
+  tab.click("Issue correction")
+}
+
+pub fn needed(tab: BrowserTab, number: Int, lane_id: Int) -> Text {
+  tab.texts(css("#card-{number}-{lane_id} .needed")).join("").replace("Needed by ", "")
+}

@@ -6,3 +6,5 @@
   font-size: 0.8rem;
   color: var(--muted-foreground);
 }
+
+.needed { font-weight: 600; color: var(--foreground) }

@@ -1,4 +1,4 @@
-// When a card should have been read, wherever it's shown.
+// When a card is needed and when it should have been read, wherever it's shown.
 import ./format
 import ./rules/cards { Card }
 import ./timetable
@@ -8,6 +8,7 @@ pub view Timing(card: Card) {
 
   if @outlook is some(known) {
     <p class="timing">
+      if card.needed_by is some(at) { <Deadline at={at}/> }
       <span class="expected">
         if known.expected is some(at) {
           "Expected by {format.clock_seen_from(at, timetable.today)}"
@@ -16,5 +17,11 @@ pub view Timing(card: Card) {
         }
       </span>
     </p>
+  } else if card.stage == :drafted and card.needed_by is some(at) {
+    <p class="timing"><Deadline at={at}/></p>
   }
+}
+
+pub view Deadline(at: Moment) {
+  <span class="needed">"Needed by {format.clock_seen_from(at, timetable.today)}"</span>
 }

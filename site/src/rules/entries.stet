@@ -1,22 +1,50 @@
 // What has been typed in the editor so far, which may not yet make a Form.
+import time
+import ./deadline { next_occurrence }
 import ./message { Form, Message, StationId, Wording }
 import ./script { tidy, word_count }
 import ./urgency { Urgency }
+
+// A deadline keeps its moment until its field is touched, even if the same time is then typed.
+pub type NeededBy = blank | kept(Moment) | typed(time.TimeOfDay)
+
+pub fn NeededBy.time_of_day(self) -> time.TimeOfDay? {
+  match self {
+    :blank => none
+    :kept(at) => time.time_of_day(at)
+    :typed(of_day) => of_day
+  }
+}
+
+// The deadline, if the form is saved `now`.
+pub fn NeededBy.moment(self, now: Moment) -> Moment? {
+  claim (result is none) == (self == :blank)
+  claim if self is :kept(at) { result == at }
+  claim if self is :typed(of_day) { result == next_occurrence(of_day, now) }
+
+  match self {
+    :blank => none
+    :kept(at) => at
+    :typed(of_day) => next_occurrence(of_day, now)
+  }
+}
 
 pub data Entries {
   from: Text = "",
   text: Text = "",
   urgency: Urgency = :routine,
   to: List<StationId> = [],
+  needed_by: NeededBy = :blank,
 }
 
 pub fn Entries.from_message(message: Message) -> Entries {
   claim message.wordings.last() == (Wording { from: result.from, text: result.text })
   claim result.urgency == message.urgency and result.to == message.to
+  claim every now: Moment { result.needed_by.moment(now) == message.needed_by }
   claim never panics
 
   wording = message.wording()
-  Entries { from: wording.from, text: wording.text, urgency: message.urgency, to: message.to }
+  Entries { from: wording.from, text: wording.text, urgency: message.urgency, to: message.to, needed_by: if message.needed_by is some(at) { :kept(at) } else { :blank } }
 }
 
 // These entries began as `base`, which another tab has since changed to `theirs`. Each part that
@@ -35,6 +63,7 @@ pub fn Entries.merged_with(self, base: Entries, theirs: Entries) -> Entries {
     text: if tidy(@text) == base.text { theirs.text } else { @text },
     urgency: if @urgency == base.urgency { theirs.urgency } else { @urgency },
     to: (kept + added).sorted(),
+    needed_by: if @needed_by == base.needed_by { theirs.needed_by } else { @needed_by },
   }
 }
 
@@ -44,17 +73,18 @@ pub fn Entries.problem(self) -> Text? {
   none
 }
 
-pub fn Entries.form(self) -> Form? {
+pub fn Entries.form(self, now: Moment) -> Form? {
   claim (result is none) == (word_count(@text) == 0 or @to.is_empty())
 
   // The message goes to just the stations that were chosen, with the words that were typed.
   claim if result is some(form) {
     is_permutation(form.to, @to)
       and form.urgency == @urgency
+      and form.needed_by == @needed_by.moment(now)
       and form.text == tidy(@text)
       and form.from == tidy(@from)
   }
 
   if @problem() is not none { return none }
-  Form { from: tidy(@from), text: tidy(@text), urgency: @urgency, to: @to.sorted() }
+  Form { from: tidy(@from), text: tidy(@text), urgency: @urgency, to: @to.sorted(), needed_by: @needed_by.moment(now) }
 }
