@@ -22,6 +22,9 @@ h1, h2, h3, h4, p { margin: 0 }
 [data-urgency="welfare"] { --urgency: light-dark(#14689f, #78c2f5) }
 [data-urgency="routine"] { --urgency: light-dark(#5d6663, #a9b5b1) }
 
+[data-mark="at_risk"] { --lateness: light-dark(#a35800, #ffb84d) }
+[data-mark="overdue"] { --lateness: light-dark(#c22219, #ff8577) }
+
 .call-sign {
   font-family: var(--mono);
   font-weight: 700;

@@ -26,4 +26,16 @@
   white-space: nowrap;
 }
 
+.mark {
+  padding: 0 0.4rem;
+  border: 1px solid var(--lateness);
+  border-radius: 4px;
+  font-size: 0.78rem;
+  font-weight: 700;
+  white-space: nowrap;
+  color: var(--lateness);
+}
+
+.mark[data-mark="overdue"] { color: light-dark(#fff, #16110f); background: var(--lateness) }
+
 .progress { height: auto; white-space: normal }

@@ -1,5 +1,6 @@
 // The small labels that say what a card is, wherever it's shown.
 import ./rules/cards { Card, Purpose }
+import ./rules/forecast { Mark }
 import ./rules/progress { Progress }
 import ./rules/urgency { Urgency }
 
@@ -17,6 +18,10 @@ pub view PurposeBadge(purpose: Purpose) {
 
 pub view NoAnswerBadge(card: Card) {
   if card.got_no_answer { <span class="no-answer">"no answer"</span> }
+}
+
+pub view MarkBadge(mark: Mark) {
+  <span class="mark" data-mark={mark.name}>{mark.label}</span>
 }
 
 pub view ProgressBadge(progress: Progress) {

@@ -33,6 +33,9 @@ pub view Help() {
       <p>
         "Each card in Queued or Sent says when its reading should end, if contacts open on time and every card is acknowledged. Each station is worked out alone, even where contacts overlap."
       </p>
+      <p>
+        "A card is at risk unless it's expected by its deadline, and overdue from then on. A deadline doesn't change the order, so raise the urgency or call the station early."
+      </p>
       <h3>"Keys"</h3>
       <shortcuts.Sheet commands={keys.commands}/>
       <div class="row"><button class="end" on.click={panels.close_all()}>"Close"</button></div>

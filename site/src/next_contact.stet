@@ -6,6 +6,7 @@ import ./gauge { Gauge }
 import ./panels
 import ./rules/lanes { Lane }
 import ./timetable
+import ./timing { Timing }
 
 pub view NextContact(lane: Lane) {
   live start = timetable.next_start(lane)
@@ -38,5 +39,18 @@ pub view NextContact(lane: Lane) {
       </button>
     </div>
     <Dial/>
+    <Deadlines lane={lane}/>
   </section>
+}
+
+view Deadlines(lane: Lane) {
+  cards = lane.line.map(item => item.card).filter(card => card.needed_by is not none)
+
+  if not cards.is_empty() {
+    <ul aria-label="Cards that have a deadline">
+      for card in cards key card.number {
+        <li><span class="serial">"#{card.number}"</span><Timing card={card}/></li>
+      }
+    </ul>
+  }
 }

@@ -7,3 +7,4 @@
 }
 
 .chasing { font-weight: 700; color: var(--chase) }
+[data-mark] { font-weight: 700; color: var(--lateness) }

@@ -1,7 +1,7 @@
 // The time now, when each station listens next, and when it should have each card.
 import time
 import ./rules/cards { Card }
-import ./rules/forecast { Outlook, outlooks_for }
+import ./rules/forecast { Outlook, outlooks_of }
 import ./rules/lanes { Lane }
 import ./rules/offer { lane_to_call }
 import ./rules/plan { Plan, plan_for }
@@ -28,7 +28,7 @@ pub fn seconds_until(moment: Moment) -> Int { moment.seconds() - @now.seconds() 
 
 pub live next_lane: Lane? = lane_to_call(state.desk, state.lanes, @now)
 
-pub live outlooks = state.lanes.flat_map(lane => outlooks_for(state.desk, lane, @now))
+pub live outlooks = outlooks_of(state.desk, state.lanes, @now)
 
 live outlooks_by_card = Map.of(@outlooks, it => ((it.card.number, it.card.station), it))
 

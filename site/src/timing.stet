@@ -1,4 +1,5 @@
 // When a card is needed and when it should have been read, wherever it's shown.
+import ./badges { MarkBadge }
 import ./format
 import ./rules/cards { Card }
 import ./timetable
@@ -8,6 +9,7 @@ pub view Timing(card: Card) {
 
   if @outlook is some(known) {
     <p class="timing">
+      if known.mark is some(mark) { <MarkBadge mark={mark}/> }
       if card.needed_by is some(at) { <Deadline at={at}/> }
       <span class="expected">
         if known.expected is some(at) {

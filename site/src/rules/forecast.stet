@@ -9,8 +9,13 @@ import ./station { Schedule }
 
 const seconds_ahead = 24 * 60 * 60
 
+pub table Mark | label: Str {
+  at_risk      | "At risk"
+  overdue      | "Overdue"
+}
+
 // A card in Queued or Sent. It has no `expected` time if that would be over 24 hours away.
-pub data Outlook { card: Card, expected: Moment? }
+pub data Outlook { card: Card, expected: Moment?, mark: Mark? }
 
 // A reading that should end at `end`, in the contact that opens at `start`.
 data Booking { start: Int, end: Int }
@@ -69,13 +74,36 @@ fn expected_by(end: Int, now: Moment) -> Moment? {
   if minute > now.seconds() + seconds_ahead { none } else { Moment.checked_from_seconds(minute) }
 }
 
-pub fn outlooks_for(desk: Desk, lane: Lane, now: Moment) -> List<Outlook> {
+spec fn is_marked_rightly(outlook: Outlook, now: Moment) -> Bool {
+  deadline = outlook.card.needed_by else return outlook.mark is none
+  is_in_time = outlook.expected is some(at) and at <= deadline
+
+  (outlook.mark == :overdue) == (deadline <= now)
+    and (outlook.mark == :at_risk) == (now < deadline and not is_in_time)
+}
+
+fn mark_for(card: Card, expected: Moment?, now: Moment) -> Mark? {
+  deadline = try card.needed_by
+  if now >= deadline { return :overdue }
+  if expected is some(at) and at <= deadline { none } else { :at_risk }
+}
+
+fn outlooks_for(desk: Desk, lane: Lane, now: Moment) -> List<Outlook> {
   claim result.size == lane.line.size
   claim every i, outlook in result { outlook.card == lane.line[i].card }
+  claim every outlook in result { is_marked_rightly(outlook, now) }
 
   ends = reading_ends(lane, plan_for(desk, lane, now), now.seconds() + seconds_ahead)
   lane.line.map(item => {
     expected = if ends.get(item.card.number) is some(end) { expected_by(end, now) } else { none }
-    Outlook { card: item.card, expected }
+    Outlook { card: item.card, expected, mark: mark_for(item.card, expected, now) }
   })
+}
+
+pub fn outlooks_of(desk: Desk, lanes: [Lane], now: Moment) -> List<Outlook> {
+  claim result.map(outlook => outlook.card)
+    == lanes.flat_map(lane => lane.line.map(item => item.card))
+  claim every outlook in result { is_marked_rightly(outlook, now) }
+
+  lanes.flat_map(lane => outlooks_for(desk, lane, now))
 }

@@ -1,6 +1,6 @@
 import time
-import ./helpers { noon, queue, three_stations }
-import ./lanes { lane_for }
+import ./helpers { noon, queue, set_deadline, three_stations }
+import ./lanes { lane_for, lanes_of }
 import ./urgency { Urgency }
 
 // The minutes after noon by which each of station 0's cards is expected, by its number.
@@ -63,6 +63,23 @@ test "a card is expected up to 24 hours ahead, and no further" {
   for _ in 0..4 { queue_taking(edit desk, 60) }
   expect minutes(desk, noon + 1m - 1ms) == [(1, 2), (2, 721), (3, none), (4, none)]
   expect minutes(desk, noon + 1m) == [(1, 721), (2, 1441), (3, none), (4, none)]
+}
+
+test "a card is at risk unless it's expected by its deadline, and overdue from then on" {
+  (now, minute, mark) = each<(Duration, Int, Mark?)>(
+    (0s, 11, none),
+    (0s, 10, :at_risk),
+    (10m - 1ms, 10, :at_risk),
+    (10m, 10, :overdue),
+    (10m + 1s, 11, :at_risk),
+    (72h, 11, :overdue),
+  )
+
+  var desk = three_stations()
+  queue_taking(edit desk, 60)
+  if each(true, false) { desk.send(1, 0, :wording(0), noon) }
+  set_deadline(edit desk, 1, noon + 1m * minute)
+  expect outlooks_of(desk, lanes_of(desk), noon + now).map(it => it.mark) == [mark]
 }
 
 // Reads what the console offers to station 0, until nothing is left, and returns when each ended.
