@@ -6,7 +6,10 @@
   scroll-margin: 5rem;
 }
 
-header { grid-column: 1 / -1 }
+header, .also-listening { grid-column: 1 / -1 }
+
+.also-listening { padding: 0.5rem 0.8rem; border: 1px solid var(--lamp); border-radius: 8px }
+.also-listening b { margin-inline-start: 0.6rem; color: var(--lamp) }
 
 .lamp {
   width: fit-content;

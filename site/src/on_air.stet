@@ -7,6 +7,7 @@ import ./rules/airtime { Turn }
 import ./rules/cards { Card }
 import ./rules/desk { Contact, OnAir }
 import ./rules/lanes { Lane, lane_for }
+import ./rules/offer { also_listening }
 import ./rules/plan { Plan }
 import ./rules/script { script_for }
 import ./state
@@ -34,6 +35,7 @@ pub view OnAirConsole(contact: Contact) {
         <b>{format.countdown(@left.abs())}</b>
       </p>
     </header>
+    <AlsoListening/>
     <div class="stage">
       if contact.reading is some(reading) {
         <Reading lane={@lane} reading={reading}/>
@@ -47,6 +49,17 @@ pub view OnAirConsole(contact: Contact) {
       <button on.click={state.sign_off()}>"Sign off"</button>
     </div>
   </section>
+}
+
+view AlsoListening() {
+  live stations = also_listening(state.desk, timetable.outlooks, timetable.now)
+
+  if not @stations.is_empty() {
+    <p class="also-listening" role="alert">
+      "Listening now, with an Emergency, at-risk or overdue card:"
+      for id in @stations { " " <b class="call-sign">{state.call_sign(id)}</b> }
+    </p>
+  }
 }
 
 view Reading(lane: Lane, reading: OnAir) {

@@ -38,10 +38,15 @@ test "a card whose contact goes by is at risk, and then overdue until it's ackno
   set_deadline(tab, 6, 0, "09:10")
   wait_until("09:03:00")
   tab.click("Call Heron now")
-  wait_until("09:05:59")
-  expect mark(tab, 6, 0) == ""
+  wait_until("09:03:59")
+  expect tab.count(css(".also-listening")) == 0
+  for clock in ["09:04:00", "09:05:59"] {
+    wait_until(clock)
+    expect tab.texts(css("#on-air .also-listening b")) == ["Kestrel"] and mark(tab, 6, 0) == ""
+  }
+
   wait_until("09:06:00")
-  expect mark(tab, 6, 0) == "At risk"
+  expect mark(tab, 6, 0) == "At risk" and tab.count(css(".also-listening")) == 0
   wait_until("09:09:59")
   expect counted(tab) == ["1 card at risk"]
   wait_until("09:10:00")

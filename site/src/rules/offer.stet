@@ -1,6 +1,8 @@
-// Which station the console offers to call.
+// Which station the console offers to call, and which it names while another is on the air.
 import ./desk { Desk }
+import ./forecast { Outlook }
 import ./lanes { Lane }
+import ./message { StationId }
 import ./urgency { Urgency }
 
 // A station that's listening has no wait, however long ago its contact began.
@@ -65,4 +67,29 @@ fn top_rank(lane: Lane) -> Int {
 
   owed = lane.cards.filter(card => card.stage is :queued | :sent)
   owed.min_by(card => card.urgency.rank)?.urgency.rank else (Urgency.routine.rank + 1)
+}
+
+// The other stations that are listening during a contact, and have a card that shouldn't wait.
+pub fn also_listening(desk: Desk, outlooks: [Outlook], now: Moment) -> List<StationId> {
+  claim every id: StationId {
+    result.has(id)
+      == (desk.contact is some(contact)
+        and id != contact.station
+        and id < desk.stations.size
+        and desk.next_start(id, now) <= now
+        and any outlook in outlooks {
+          outlook.card.station == id
+            and (outlook.card.urgency == :emergency or outlook.mark is some(:at_risk | :overdue))
+        })
+  }
+
+  contact = desk.contact else return []
+  pressing = outlooks.filter(it => it.card.urgency == :emergency or it.mark is not none)
+  List
+    .filled_by(desk.stations.size, id => StationId(id))
+    .filter(
+      id => id != contact.station
+        and desk.next_start(id, now) <= now
+        and pressing.any(it => it.card.station == id)
+    )
 }
