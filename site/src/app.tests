@@ -1,8 +1,8 @@
 import json
-import test_tabs { css, open_tab }
-import ./pages { open_card, pile }
+import test_tabs { css, open_tab, wait }
+import ./pages { expected, open_card, pile }
 import ./rules/desk { Desk }
-import ./rules/helpers { noon, queue, station }
+import ./rules/helpers { noon, queue, set_deadline, station }
 
 with test_tabs
 
@@ -68,4 +68,32 @@ test "a desk with 500 messages can still be worked and saved" {
   tab.click("Sign off")
   tab.reload()
   expect tab.texts(css(".tally span")) == ["1 follow-up open", "490 of 499 delivered"]
+}
+
+// Each of 500 messages is queued for three of ten stations, which all listen on the hour and the
+// half hour. Two cards fit in a contact, and every message is needed by 09:31.
+fn backed_up_desk() -> Desk {
+  var desk = Desk()
+  for id in 0..10 { desk.add_station(station("Post {id}")) }
+  for number in 1..=500 {
+    queue(edit desk, "word ".repeat(25), [number % 8, number % 8 + 1, number % 8 + 2])
+    set_deadline(edit desk, number, Clock.now().round_down(1h) + 31m)
+  }
+
+  desk
+}
+
+test "a desk with 500 queued messages follows the clock" {
+  set_time_limit(240s)
+  tab = open_tab("/")
+  tab.store(:unsent, "desk", `{"desk":` + json.encode(backed_up_desk()) + "}")
+  tab.reload()
+  expect tab.texts(css(".tally [data-mark]")) == ["1,470 cards at risk"]
+  expect expected(tab, 2, [1, 2, 8, 249, 256, 257])
+    == "09:01 09:02 09:31 08:02 tomorrow 08:32 tomorrow Not within 24 hours"
+  tab.click("Call Post 2 now")
+  tab.click("Start reading #1")
+  wait(3s)
+  expect tab.texts(css(".order .gauge p")) == ["1:26 of 2:00 filled, 186 left for later"]
+  expect tab.count(css(".also-listening b")) == 9
 }

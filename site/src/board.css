@@ -30,7 +30,8 @@
 .tools { display: flex; gap: 0.25rem; margin-top: 0.4rem }
 h3 { font-size: 1.1rem }
 
-.pile { border-inline-start: 1px solid var(--border) }
+/* A gauge moves every second, and that mustn't paint a long pile again. */
+.pile { border-inline-start: 1px solid var(--border); contain: content }
 .queued { background: color-mix(in oklab, var(--paper) 45%, var(--card)) }
 
 ul, ol { display: grid; gap: 0.5rem; margin: 0; padding: 0; list-style: none }

@@ -16,7 +16,6 @@
   background: var(--urgency);
   color: var(--console);
   font: 700 0.85rem var(--mono);
-  transition: width 0.3s;
 }
 
 .bar .spent { background: color-mix(in oklab, var(--foreground) 35%, transparent) }
