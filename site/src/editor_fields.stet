@@ -79,7 +79,9 @@ view DeadlineField(edit needed_by: NeededBy) {
         on.input={enter(value)}
       />
     </label>
-    <button type="button" class="ghost" aria-label="Clear the deadline" on.click={clear()}>"Clear"</button>
+    <button type="button" class="ghost" aria-label="Clear the deadline" on.click={clear()}>
+      "Clear"
+    </button>
     <small id="deadline-meaning">
       if @needed_by.moment(timetable.now) is some(at) { <Deadline at={at}/> } else { "No deadline" }
     </small>

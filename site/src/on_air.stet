@@ -35,7 +35,6 @@ pub view OnAirConsole(contact: Contact) {
         <b>{format.countdown(@left.abs())}</b>
       </p>
     </header>
-    <AlsoListening/>
     <div class="stage">
       if contact.reading is some(reading) {
         <Reading lane={@lane} reading={reading}/>
@@ -48,6 +47,8 @@ pub view OnAirConsole(contact: Contact) {
       <RunningOrder lane={@lane} queue={@plan.queue} is_reading={contact.reading is not none}/>
       <button on.click={state.sign_off()}>"Sign off"</button>
     </div>
+    // This comes last, so that it can't move the script or a button in the middle of a reading.
+    <AlsoListening/>
   </section>
 }
 

@@ -14,7 +14,9 @@ pub view Tally() {
     for mark in Mark.all {
       count = timetable.outlooks.count(outlook => outlook.mark == mark)
       if count > 0 {
-        <span data-mark={mark.name}>"{count.with_noun("card", "cards")} {mark.label.lower_ascii()}"</span>
+        <span data-mark={mark.name}>
+          "{count.with_noun("card", "cards")} {mark.label.lower_ascii()}"
+        </span>
       }
     }
     <span>

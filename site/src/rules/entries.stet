@@ -44,7 +44,13 @@ pub fn Entries.from_message(message: Message) -> Entries {
   claim never panics
 
   wording = message.wording()
-  Entries { from: wording.from, text: wording.text, urgency: message.urgency, to: message.to, needed_by: if message.needed_by is some(at) { :kept(at) } else { :blank } }
+  Entries {
+    from: wording.from,
+    text: wording.text,
+    urgency: message.urgency,
+    to: message.to,
+    needed_by: if message.needed_by is some(at) { :kept(at) } else { :blank },
+  }
 }
 
 // These entries began as `base`, which another tab has since changed to `theirs`. Each part that
@@ -86,5 +92,11 @@ pub fn Entries.form(self, now: Moment) -> Form? {
   }
 
   if @problem() is not none { return none }
-  Form { from: tidy(@from), text: tidy(@text), urgency: @urgency, to: @to.sorted(), needed_by: @needed_by.moment(now) }
+  Form {
+    from: tidy(@from),
+    text: tidy(@text),
+    urgency: @urgency,
+    to: @to.sorted(),
+    needed_by: @needed_by.moment(now),
+  }
 }
