@@ -60,3 +60,40 @@ pub fn fill(queue: [Item], left: Int, taken: Int = 0, has_begun: Bool = false) -
 
   turns
 }
+
+// While the card that's up next is read in its estimate, and once it has been, planning again keeps
+// every other card as it was. This is by induction on the first `count` of them.
+pub proof fn a_plan_holds(
+  before: [Turn],
+  after: [Turn],
+  left: Int,
+  has_begun: Bool,
+  next: Int,
+  elapsed: Int,
+  count: Int,
+) {
+  require takes_all_that_fit(before, left, 0, has_begun)
+  require 0 <= next < before.size and before[next].is_planned
+  require every i in 0..next { not before[i].is_planned }
+  require 0 <= count <= after.size and after.size == before.size - 1
+  require every i, turn in after {
+    turn.item == before[if i < next { i } else { i + 1 }].item
+  }
+
+  require takes_all_that_fit(after, left - elapsed, before[next].item.seconds - elapsed, true)
+
+  claim every i in 0..count {
+    after[i] == before[if i < next { i } else { i + 1 }]
+  }
+
+  claim if count < next {
+    planned_seconds(after[..count]) == 0 and planned_seconds(before[..count]) == 0
+  } else {
+    planned_seconds(after[..count]) + before[next].item.seconds
+      == planned_seconds(before[..count + 1])
+  }
+
+  if count > 0 {
+    a_plan_holds(before, after, left, has_begun, next, elapsed, count - 1)
+  }
+}

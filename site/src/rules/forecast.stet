@@ -5,7 +5,7 @@ import ./cards { Card }
 import ./desk { Desk }
 import ./lanes { Lane }
 import ./plan { Plan, plan_for }
-import ./station { Schedule }
+import ./station { Schedule, is_on_the_calendar }
 
 const seconds_ahead = 24 * 60 * 60
 
@@ -20,14 +20,93 @@ pub data Outlook { card: Card, expected: Moment?, mark: Mark? }
 // A reading that should end at `end`, in the contact that opens at `start`.
 data Booking { start: Int, end: Int }
 
+spec fn is_after(booking: Booking?, start: Int) -> Bool {
+  if booking is some(it) { it.start > start }
+}
+
 // Books the cards, in their order, into the contacts that open from `free_at` to `until`. Giving
 // each card the first contact with room comes to the same as filling one contact after another,
 // and is quick enough to do every second.
 fn book(items: [Item], schedule: Schedule, free_at: Int, until: Int) -> List<Booking?> {
+  claim result.size == items.size
+
+  // Each card is in a scheduled contact, which it overruns only if it's the first there.
+  claim every i, booking in result {
+    if booking is some(it) {
+      schedule.begins_at(it.start)
+        and free_at <= it.start <= it.end - items[i].seconds
+        and (it.end <= it.start + schedule.minutes * 60 or it.end == it.start + items[i].seconds)
+    }
+  }
+
+  // No two cards are counted on for the same seconds.
+  claim every later in 0..result.size {
+    every earlier in 0..later {
+      if result[earlier] is some(a) and result[later] is some(b) {
+        a.end <= b.end - items[later].seconds or b.end <= a.start
+      }
+    }
+  }
+
+  // No card waits for a later contact while an earlier one has room for it after those ahead.
+  claim every later in 0..result.size {
+    every earlier in 0..later {
+      if result[earlier] is some(a) and is_after(result[later], a.start) {
+        any ahead in 0..later {
+          result[ahead] is some(b)
+            and b.start == a.start
+            and b.end + items[later].seconds > b.start + schedule.minutes * 60
+        }
+      }
+    }
+  }
+
   length = schedule.seconds()
   var bookings = List<Booking?>(), next = schedule.start_from(free_at)
   var contacts = List<Booking>()  // This has the last reading in each contact so far.
-  for item in items {
+  for done, item in items {
+    invariant bookings.size == done and schedule.begins_at(next) and next >= free_at
+    invariant every last in contacts {
+      schedule.begins_at(last.start)
+        and free_at <= last.start <= last.end <= next
+        and last.start + length <= next
+    }
+
+    invariant every later in 0..contacts.size {
+      every earlier in 0..later {
+        max(contacts[earlier].end, contacts[earlier].start + length) <= contacts[later].start
+      }
+    }
+
+    invariant every i, booking in bookings {
+      if booking is some(it) {
+        it.start <= it.end - items[i].seconds
+          and (it.end <= it.start + length or it.end == it.start + items[i].seconds)
+          and any last in contacts { last.start == it.start and it.end <= last.end }
+      }
+    }
+
+    invariant every later in 0..bookings.size {
+      every earlier in 0..later {
+        if bookings[earlier] is some(a) and bookings[later] is some(b) {
+          a.end <= b.end - items[later].seconds or b.end <= a.start
+        }
+      }
+    }
+
+    invariant every last in contacts { bookings.has(last) }
+    invariant every later in 0..bookings.size {
+      every earlier in 0..later {
+        if bookings[earlier] is some(a) and is_after(bookings[later], a.start) {
+          any ahead in 0..later {
+            bookings[ahead] is some(b)
+              and b.start == a.start
+              and b.end + items[later].seconds > b.start + length
+          }
+        }
+      }
+    }
+
     if contacts.find_where(last => last.end + item.seconds <= last.start + length) is some(at) {
       contacts[at].end += item.seconds
       bookings.push(contacts[at])
@@ -70,6 +149,10 @@ fn expected_by(end: Int, now: Moment) -> Moment? {
       and at.seconds() <= now.seconds() + 86_400
   }
 
+  claim if is_on_the_calendar(now) and end >= now.seconds() {
+    (result is none) == (end > (now.seconds() + 86_400).floor_div(60) * 60)
+  }
+
   minute = end.ceil_div(60) * 60
   if minute > now.seconds() + seconds_ahead { none } else { Moment.checked_from_seconds(minute) }
 }
@@ -101,6 +184,7 @@ fn outlooks_for(desk: Desk, lane: Lane, now: Moment) -> List<Outlook> {
 }
 
 pub fn outlooks_of(desk: Desk, lanes: [Lane], now: Moment) -> List<Outlook> {
+  // Each card in Queued or Sent is here once, so none can be late without being counted.
   claim result.map(outlook => outlook.card)
     == lanes.flat_map(lane => lane.line.map(item => item.card))
   claim every outlook in result { is_marked_rightly(outlook, now) }
