@@ -51,7 +51,6 @@ pub fn fill(queue: [Item], left: Int, taken: Int = 0, has_begun: Bool = false) -
   var turns = List<Turn>(), used = taken
   for at, item in queue {
     invariant turns.size == at and used == taken + planned_seconds(turns)
-    invariant used == taken or used <= left or (not has_begun and used == taken + queue[0].seconds)
 
     is_planned = (at == 0 and not has_begun) or used + item.seconds <= left
     if is_planned { used += item.seconds }

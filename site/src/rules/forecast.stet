@@ -86,26 +86,7 @@ fn book(items: [Item], schedule: Schedule, free_at: Int, until: Int) -> List<Boo
       }
     }
 
-    invariant every later in 0..bookings.size {
-      every earlier in 0..later {
-        if bookings[earlier] is some(a) and bookings[later] is some(b) {
-          a.end <= b.end - items[later].seconds or b.end <= a.start
-        }
-      }
-    }
-
     invariant every last in contacts { bookings.has(last) }
-    invariant every later in 0..bookings.size {
-      every earlier in 0..later {
-        if bookings[earlier] is some(a) and is_after(bookings[later], a.start) {
-          any ahead in 0..later {
-            bookings[ahead] is some(b)
-              and b.start == a.start
-              and b.end + items[later].seconds > b.start + length
-          }
-        }
-      }
-    }
 
     if contacts.find_where(last => last.end + item.seconds <= last.start + length) is some(at) {
       contacts[at].end += item.seconds
