@@ -1,6 +1,6 @@
 import json
 import ./cards { is_delivered }
-import ./helpers { correct, form, noon, queue, three_stations }
+import ./helpers { correct, form, noon, queue, set_deadline, three_stations }
 import ./plan { plan_for }
 
 fn queue_at(desk: Desk, id: StationId) -> List<(Int, Int, Bool)> {
@@ -55,6 +55,7 @@ type Reply = acknowledges | is_silent | asks_again | is_cut_off | hears_nothing
 type Step =
   | correct(message: Slot)
   | reroute(message: Slot, station: Slot)
+  | reschedule(message: Slot, hour: Slot)
   | cancel(message: Slot)
   | contact(station: Slot, reply: Reply)
 
@@ -135,7 +136,8 @@ test "stations that only listen end up with the truth about every message" (step
   for i, step in steps {
     match step {
       :contact(id, reply) => call(edit desk, edit pads[id], id, reply)
-      :correct(at) | :reroute(at, _) | :cancel(at) if truths[at].is_canceled => {}
+      :correct(at) | :reroute(at, _) | :reschedule(at, _) | :cancel(at)
+        if truths[at].is_canceled => {}
       :correct(at) => {
         truths[at].text = "Change {i}"
         tell_desk(edit desk, first + at, truths[at])
@@ -145,6 +147,8 @@ test "stations that only listen end up with the truth about every message" (step
         if not to.has(id) { to.push(id) } else if to.size > 1 { to.retain(it => it != id) }
         tell_desk(edit desk, first + at, truths[at])
       }
+      // No station hears of a deadline, even one that has passed.
+      :reschedule(at, hour) => set_deadline(edit desk, first + at, noon + 1h * hour - 1h)
       :cancel(at) => {
         truths[at].is_canceled = true
         desk.cancel(first + at, noon)
