@@ -12,14 +12,21 @@ whose pages are experimental, and has been tried only in Chromium.
     stet prove          # proves the claims
     stet release        # writes the site to site/dist
 
+## A question for the owner
+
+Which deadline goes with replaced words that were read from paper? The desk learns of that reading
+only after the correction, and can't tell which came first. So for now it takes the earlier of the
+message's deadline and the one that it had when those words were replaced: a station that was told
+1400 from paper is still chased before 1400.
+
 ## Using it
 
 The first visit opens a practice desk. Press **Correct #3** to see a correction go out, and
 **Start my own desk** when you're ready.
 
 1. **Add each station,** with its contact times in UTC and the pace at which it can copy.
-2. **Write a message** and queue it. Each of its stations gets a card in its own lane, which moves
-   through Drafted, Queued, Sent and Acknowledged.
+2. **Write a message** and queue it, with the time that it's needed by if it has one. Each of its
+   stations gets a card in its own lane, which moves through Drafted, Queued, Sent and Acknowledged.
 3. **Go on air.** The console gives you each card's script at the station's pace, and you record
    the answer. A card counts as sent from the moment you start to read it.
 4. **Click a card** to see what each station has been read, or to correct or cancel its message.
@@ -92,11 +99,28 @@ worked out from that record.
 - A script names its own message. It has that card's words, or else says to disregard that number,
   and only a correction says that it is one.
 - Every card that isn't acknowledged is in a lane of the board, even if its station has stood down.
-  A lane's queue has just its queued cards, by urgency and then by age.
-- A lane times each card by its whole script at that station's pace, and fills a contact as long as
-  the station's schedule says. On the air, it fills what was left when the contact opened, less the
-  times of the cards that have been read. A card is left out only if it doesn't fit after those
-  ahead of it, and a contact is overfilled only by its first card, alone.
+  A lane's line has just its cards in Queued and Sent, by urgency and then by age, and times each by
+  its whole script at that station's pace.
+- A plan fills what the clock has left of the contact, after what remains of a reading under way. It
+  takes in the cards in Sent unless the station is on the air. A card is left out only if it doesn't
+  fit after those ahead of it. The plan overfills a contact only by its first card, alone, and only
+  until a reading has begun.
+- Filling a contact again, while the card that's up next is read in its estimate or once it has
+  been, plans just the same other cards.
+- A card that's booked into a later contact gets a scheduled one, and seconds that no other booked
+  card has. It isn't put off while an earlier contact in use has room for it. An expected time is
+  the reading's end rounded up to a minute, and is withheld just when that is over 24 hours away.
+  **That each card is really read by its expected time is only tested,** by working through
+  generated desks as the console offers them. So is that no contact or card is skipped in booking.
+- **Every card in Queued or Sent is overdue from its deadline on, and before that is at risk unless
+  it's expected by then.** No other is marked, and each is once in the list that's counted.
+- A card is needed by the earliest of its message's deadline and those recorded with the readings
+  that it chases, back to and including the last reading that its station acknowledged.
+- **Changing only a queued message's deadline makes no wording, and changes neither its delivery
+  nor anything else about its cards.** Cards and delivery are worked out without the clock.
+- A typed deadline is that time's next occurrence, and one that's kept is the message's own moment.
+- The other stations to name on the air are just those that are listening and have an Emergency,
+  at-risk or overdue card in Queued or Sent.
 - A station's next contact is the first in its schedule that hasn't ended or been signed off from,
   for dates before the year 10000.
 - The station to call is one that's listening now, or else one whose contact starts soonest. Among
@@ -120,8 +144,9 @@ that are added later:
 - Only the Cancel dialog cancels. Only a card's buttons, Mark sent's question, the console's buttons
   for a card, the keys and an Undo can record a reading or an answer, apart from the practice desk's
   sample traffic. Only that question can record a reading of replaced words.
-- No change to the desk panics, and nor does working out the lanes. Timing a script and filling a
-  contact are excused, though they can overflow only on more words than a browser can hold.
+- No change to the desk panics, and nor does working out the lanes or their plans. Timing a script
+  and filling a contact are excused, though they can overflow only on more words than a browser can
+  hold.
 
 **Where the proofs stop:**
 
@@ -129,7 +154,8 @@ that are added later:
   give to Stet's storage, or what the browser does with it. The page's claims also take Stet's
   experimental page runtime on trust.
 - At the controls. No claim says what's drawn, that a button or a key does what its label says,
-  when Mark sent asks its question, or which answer Undo puts back.
+  when Mark sent asks its question, which answer Undo puts back, or when the deadline's field counts
+  as touched.
 - At splitting text into words. Times are proved for whatever words Stet's `unicode.words` finds.
 - At a panic anywhere else, since a claim says nothing of a call that panics.
 
@@ -140,7 +166,7 @@ its record is believed, and its log isn't checked.
 **Only tested:** all that the proofs stop at, and also that tidying spaces loses no word, the dial,
 the counts, what the log says, saving, backups and their warning, and that a desk that can't be read
 isn't saved over. The tests include a model of stations that know only the words that they hear, two
-tabs at work on one message, and a desk of 500 messages.
+tabs at work on one message, and desks of 500 messages, both acknowledged and queued.
 
 ## Where the brief was silent
 
@@ -149,6 +175,12 @@ tabs at work on one message, and a desk of 500 messages.
   than is allowed for.
 - The first card in line is planned even if it doesn't fit, or one that's longer than any contact
   would wait for ever. The gauge warns when a contact runs over, and when an emergency has no room.
+- A contact has ended when its time and its planned cards are both over. A scheduled contact that
+  starts before then isn't counted on, even where it's a later contact's long card that runs into
+  it.
+- A reading that's stopped by a correction or a cancellation takes no more of the contact.
+- Typing in **Needed by** counts as touching it, even if you end on the same time, so a deadline
+  that has passed then moves to its next occurrence. The form shows which day it will be.
 - Shorter and less urgent cards may fill the time that an urgent one can't use.
 - Age counts from when a message was first queued, and a follow-up has its message's age.
 - A station may have heard a message if a reading to it was begun. Overhearing another station's
@@ -158,11 +190,9 @@ tabs at work on one message, and a desk of 500 messages.
   acknowledge it without a second reading, from the board or the console, until it's replaced.
 - A card that comes back to Sent, by an Undo or because its station is put back, waits there for the
   next of those two moments.
-- The desk can't tell whether replaced words were read from paper before the correction or after it.
-  So such a reading has the earlier of the message's deadline and the one that it had when those
-  words were replaced.
-- A change of urgency or stations alone isn't a new wording. A station that's dropped after it was
-  read the message gets a cancellation. A correction back to earlier words is a new wording.
+- A change of urgency, deadline or stations alone isn't a new wording. A station that's dropped
+  after it was read the message gets a cancellation. A correction back to earlier words is a new
+  wording.
 - Dropping the last station that hasn't acknowledged makes a message delivered. That station's
   follow-up stays open.
 - A station that's put back before it's read its cancellation keeps its answer, if the wording is
@@ -174,7 +204,10 @@ tabs at work on one message, and a desk of 500 messages.
 ## Limits
 
 - Each station's expected times are worked out alone, even where contacts overlap. You can be on the
-  air with only one, so a card may be later than it says, and be marked only as its contact slips by.
+  air with only one, so a card may be later than it says, and be marked only as its contact slips
+  by.
+- Signing off in the second that a station's next contact starts, or during it, gives that contact
+  up, and its cards are then expected later. **Call now** still opens one.
 - The desk knows only what you record. **Mark sent** is for a card that you read without the
   console, and has to come before you cancel the message or drop the station.
 - A backup that's behind the desk is allowed, after a warning that names the messages at risk. It
@@ -184,16 +217,18 @@ tabs at work on one message, and a desk of 500 messages.
   milliseconds, one change is lost without a warning, and it may be a reading or a correction.
 - A half-filled form isn't saved. The browser asks before you leave it, but a phone may not, and a
   crash loses it.
-- The browser's storage holds about 3,500 messages of 25 words to three stations. A tab that can't
-  save says so, and doesn't see other tabs' changes meanwhile, so work in that tab alone.
+- The browser's storage holds about 3,500 messages of 25 words to three stations, and somewhat fewer
+  with deadlines. A tab that can't save says so, and doesn't see other tabs' changes meanwhile, so
+  work in that tab alone.
 - If the saved desk can't be read, the page says so, shows the practice desk and saves nothing.
   Opening a backup or starting over moves the unreadable text to the storage key `desk.unread`.
 
 ## The code
 
 `site/src/rules/` has the rules, with no page in them. Begin with `message.stet` and `cards.stet`.
-`outcomes.stet` says what each operation has to leave of a message. `site/src/state.stet` saves the
-desk, and the files beside it are the views, with their styles and tests.
+`outcomes.stet` says what each operation has to leave of a message. `lanes.stet` follows the desk,
+and `plan.stet` and `forecast.stet` follow the clock too. `site/src/state.stet` saves the desk, and
+the files beside it are the views, with their styles and tests.
 
 It uses Stet's look, data table, diff view, dialogs, tabs, toasts, tooltips, shortcuts, file button
 and icons. It leaves out three parts that might seem to fit:
