@@ -14,10 +14,10 @@ whose pages are experimental, and has been tried only in Chromium.
 
 ## A question for the owner
 
-Which deadline goes with replaced words that were read from paper? The desk learns of that reading
-only after the correction, and can't tell which came first. So for now it takes the earlier of the
-message's deadline and the one that it had when those words were replaced: a station that was told
-1400 from paper is still chased before 1400.
+Should an overdue correction or cancellation have **Give up**? For now it doesn't. The ticket gives
+the button to any overdue card, but the brief says that every station that was sent the old wording
+gets a correction, and giving one up would leave that station acting on the wrong words. So a
+follow-up stays overdue until it's acknowledged.
 
 ## Using it
 
@@ -61,11 +61,29 @@ the form. If you leave the field untouched, it keeps its moment, even a past one
   queue's order. Neither a deadline nor the passing of time removes a card or delivers a message.
 - A follow-up is needed by the earliest of its message's deadline and those that the message had at
   each reading that it chases, back to and including the last that the station acknowledged.
+- Replaced words that were read from paper take the earlier of the message's deadline and the one
+  that it had when they were replaced.
 - A card in Queued or Sent is **Overdue** from its deadline on. Before that it's **At risk**, unless
   it's expected by its deadline. Both are counted beside the open follow-ups. A draft shows only its
   deadline.
 - While you're on the air, the console names each other station that's listening and has an
   Emergency, at-risk or overdue card in Queued or Sent.
+
+## Giving up on a card
+
+**An overdue card has Give up,** on the board and in the console's running order, unless it's a
+follow-up or is being read on the air. Nothing but that press gives a card up.
+
+- The card leaves the board and the console, takes no time in any plan, and isn't counted as
+  overdue. Its message's sheet and status say that it was given up, and the message isn't delivered.
+- It stays given up through later contacts and a change of deadline or urgency. A new wording is a
+  new card, and so is the card of a station that's dropped and then put back.
+- A station that had been read the card still gets a follow-up if the message is corrected or
+  canceled.
+- **Queue again,** on the sheet, puts it in Queued by its urgency and age. If it was given up from
+  Sent, it comes back marked "no answer". To record a late answer or a paper reading, queue it again
+  first.
+- Neither button changes any other card, and each is refused if another tab has moved the card on.
 
 ## The rules, and what's proved
 
