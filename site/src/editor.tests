@@ -173,3 +173,10 @@ test "one part of a deadline can be rubbed out and typed again" {
   tab.click("Issue correction")
   expect needed(tab, 6, 0) == "11:30"
 }
+
+test "the form says what each urgency is for" {
+  tab = open_tab("/")
+  tab.click("New message")
+  expect tab.texts(css("label:has([type=radio]) small"))
+    == ["Life is at risk", "It can't wait long", "News of a person", "It can wait"]
+}

@@ -4,7 +4,7 @@ import json { Json }
 // The lower the rank, the sooner a message is read.
 pub table Urgency | rank: Int | label: Str  | meaning: Str {
   emergency       | 0         | "Emergency" | "Life is at risk"
-  priority        | 1         | "Priority"  | "It has a deadline"
+  priority        | 1         | "Priority"  | "It can't wait long"
   welfare         | 2         | "Welfare"   | "News of a person"
   routine         | 3         | "Routine"   | "It can wait"
 }
