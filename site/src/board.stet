@@ -17,6 +17,7 @@ pub view Board() {
     <div class="stages" aria-hidden="true">
       <span>"Station"</span>
       for stage in Stage.all {
+        if stage == :given_up { continue }
         <span>{stage.label} <b>"{state.lanes.sum(lane => lane.at_stage(stage).size)}"</b></span>
       }
     </div>

@@ -83,6 +83,7 @@ view Moves(card: Card) {
     >
       "Repeat"
     </Move>
+    :given_up => {}
   }
   if card.awaits_answer() {
     <Move

@@ -12,6 +12,7 @@ pub table Stage | label: Str {
   queued        | "Queued"
   sent          | "Sent"
   acknowledged  | "Acknowledged"
+  given_up      | "Given up"
 }
 
 // A correction and a cancellation are the two kinds of follow-up.
@@ -98,10 +99,12 @@ pub fn card_for(message: Message, number: Int, station: StationId) -> Card? {
   }
 
   // A card is queued until it has been read, and again once that reading lapses with no answer. It
-  // is acknowledged only by an answer to itself.
+  // is acknowledged only by an answer to itself. One that's given up waits for nothing.
   claim if result is some(card) {
-    is_unanswered = ends_with(message, station, card.content, :awaited)
+    is_given_up = message.given_up.has(station)
+    is_unanswered = ends_with(message, station, card.content, :awaited) and not is_given_up
     (card.stage == :drafted) == (message.phase == :draft)
+      and (card.stage == :given_up) == is_given_up
       and (card.stage == :sent) == (is_unanswered and not has_lapsed(message, station))
       and card.got_no_answer == (is_unanswered and has_lapsed(message, station))
       and (card.stage == :acknowledged) == ends_with(message, station, card.content, :acknowledged)
@@ -143,6 +146,7 @@ pub fn card_for(message: Message, number: Int, station: StationId) -> Card? {
     try message.due_to(station)
   }
 
+  stage = if is_drafted { Stage.drafted } else { stage_of(message, station) }
   last = message.last_read_to(station)
   chased = message.readings.filter(it => it.station == station and it.content != content)
 
@@ -151,10 +155,13 @@ pub fn card_for(message: Message, number: Int, station: StationId) -> Card? {
     station,
     content,
     purpose: purpose_of(content, chased),
-    stage: if is_drafted { :drafted } else { stage_of(message, station) },
+    stage,
     urgency: urgency_of(message, chased),
     filed_at: message.filed_at,
-    got_no_answer: last is some(reading) and reading.content == content and reading.got_no_answer(),
+    got_no_answer: stage == :queued
+      and last is some(reading)
+      and reading.content == content
+      and reading.got_no_answer(),
     needed_by: deadline_of(message, station, content),
   }
 }
@@ -165,6 +172,7 @@ fn purpose_of(content: Content, chased: [Reading]) -> Purpose {
 }
 
 fn stage_of(message: Message, station: StationId) -> Stage {
+  if message.given_up.has(station) { return :given_up }
   if message.queued_for(station) is not none { return :queued }
   if message.last_read_to(station)?.answer == :acknowledged { :acknowledged } else { :sent }
 }

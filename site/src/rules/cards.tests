@@ -91,17 +91,21 @@ type Step =
   | send(Station)
   | read_from_paper(Station, Size)
   | reply(Station, Answer)
+  | give_up(Station)
+  | queue_again(Station)
 
 // This model is the far end of the radio. Each station has a pad with the last words that it was
 // read, and "" if it was told to disregard them. It knows nothing of wordings' places or of cards.
+// Only a station that has been given up may end without the truth, and never with wrong words.
 test "once the queue is empty, every station's pad has the truth" (steps: List<Step>) {
   var message = released("Wording 0", [0, 1])
+  var abandoned = List<StationId>()
   var truth = "Wording 0", meant: List<StationId> = [0, 1], is_canceled = false
   var pads: List<Text> = ["", "", ""]
 
   for i, step in steps + [Step.send(0), Step.send(1), Step.send(2)] {
     match step {
-      :correct if not is_canceled => truth = "Wording {i + 1}"
+      :correct if not is_canceled => (truth, abandoned) = ("Wording {i + 1}", [])
       :add(station) if not is_canceled and not meant.has(station) => meant.push(station)
       :drop(station) if not is_canceled and meant.size > 1 => meant.retain(it => it != station)
       :cancel if not is_canceled => {
@@ -119,20 +123,37 @@ test "once the queue is empty, every station's pad has the truth" (steps: List<S
         pads[station] = message.wordings[at].text
       }
       :reply(station, answer) => if message.last_read_to(station) is some(last) {
-        if last.has_lapsed and answer != :awaited {
+        has_truth = pads[station] == if meant.has(station) and not is_canceled { truth } else { "" }
+        if abandoned.has(station) {
+          expect message.answer(station, last.content, answer) fails :given_up
+        } else if last.has_lapsed and not has_truth and answer != :awaited {
           expect message.answer(station, last.content, answer) fails :too_late
         } else {
           message.answer(station, last.content, answer)
         }
       }
+      :give_up(station) => if message.may_give_up(station, noon) {
+        message.give_up(station, noon)
+        abandoned.push(station)
+      }
+      :queue_again(station) if abandoned.has(station) => {
+        message.queue_again(station)
+        abandoned.retain(it => it != station)
+      }
       else => {}
     }
 
-    if not is_canceled { message.revise(form(truth, meant)) }
+    if not is_canceled {
+      message.revise(Form { ..form(truth, meant), needed_by: noon })
+    }
+
+    abandoned.retain(station => meant.has(station) and not is_canceled)
+    expect [0, 1, 2].all(id => (card_for(message, 1, id)?.stage == :given_up) == abandoned.has(id))
     if is_delivered(message) { expect meant.all(station => pads[station] == truth) }
   }
 
   for station in 0..3 {
+    if abandoned.has(station) and pads[station] == "" { continue }
     expect pads[station] == if meant.has(station) and not is_canceled { truth } else { "" }
   }
 }
@@ -177,4 +198,65 @@ test "replaced words that were read from paper are chased by the deadline that t
   for i, text in ["At one", "At two", "At three"] { reword(edit message, text, i + 1) }
   for station in 0..2 { message.record_replaced(station, station, noon) }
   expect [0, 1].map(id => hours_for(message, id)) == [1, 2]
+}
+
+// It's needed by noon, and both of the stations that haven't acknowledged it are then given up.
+fn given_up() -> Message {
+  var message = half_delivered()
+  reword(edit message, "Ten tents", 0)
+  for station in [1, 2] { message.give_up(station, noon) }
+  message
+}
+
+test "only an overdue card can be given up, and no other card moves" {
+  var message = half_delivered()
+  expect message.give_up(2, noon + 24h) fails :must_be_kept
+  reword(edit message, "Ten tents", 0)
+  expect message.give_up(2, noon - 1ms) fails :must_be_kept
+  message.give_up(2, noon)
+  expect lanes(message) == ["original acknowledged", "original sent", "original given_up", "-"]
+  for station in [0, 2, 3] { expect message.give_up(station, noon) fails :must_be_kept }
+
+  var draft = Message.draft(message.form(), noon)
+  expect draft.give_up(0, noon) fails :must_be_kept
+}
+
+test "a card that's given up can't be read or answered, and stays so until it's queued again" {
+  var message = given_up()
+  expect message.send(2, :wording(0), noon) fails :not_queued
+  expect message.answer(1, :wording(0), :acknowledged) fails :given_up
+  expect message.requeue(1) is none
+  message.revise(form("Ten tents", [0, 1, 2, 3], urgency: :emergency))
+  expect lanes(message)[1..] == ["original given_up", "original given_up", "original queued"]
+  expect not is_delivered(message)
+
+  message.queue_again(1)
+  expect lanes(message)[..3] == ["original acknowledged", "original queued", "original given_up"]
+  expect card_for(message, 1, 1)?.got_no_answer == true
+  expect message.queue_again(1) fails :not_given_up
+}
+
+test "a station that was given up is still chased if it may have heard the message" {
+  var corrected = given_up(), canceled = given_up()
+  reword(edit corrected, "Two tents", 0)
+  expect lanes(corrected) == ["correction queued", "correction queued", "original queued", "-"]
+  canceled.cancel()
+  expect lanes(canceled) == ["cancellation queued", "cancellation queued", "-", "-"]
+}
+
+test "a follow-up can't be given up, in Queued or in Sent" {
+  var message = given_up()
+  if each(true, false) { message.cancel() } else { reword(edit message, "Two tents", 0) }
+  card = card_for(message, 1, 1) else panic("it has a follow-up")
+  if each(true, false) { message.send(1, card.content, noon) }
+  expect card.needed_by == noon
+  expect message.give_up(1, noon + 1h) fails :must_be_kept
+}
+
+test "a station that's dropped and put back is no longer given up" {
+  var message = given_up()
+  message.revise(form("Ten tents", [0]))
+  expect lanes(message) == ["original acknowledged", "cancellation queued", "-", "-"]
+  message.revise(form("Ten tents", [0, 1, 2]))
+  expect lanes(message) == ["original acknowledged", "original queued", "original queued", "-"]
 }

@@ -1,8 +1,8 @@
 // One message: each wording that it has had, and each time that it was read to a station.
 //
 // No queue is stored. A copy is queued for a station whenever what the station ought to have
-// differs from what it was last read, or that reading has to be repeated. So there is no old copy
-// that a correction could overlook.
+// differs from what it was last read, or that reading has to be repeated, unless the operator has
+// given it up. So there is no old copy that a correction could overlook.
 import json { Json }
 import ./deadline { earliest }
 import ./urgency { Urgency }
@@ -56,6 +56,9 @@ pub type Refusal =
   | not_replaced   // The wording is the current one, or there is no such wording.
   | not_last_read  // Something else has been read to the station since.
   | too_late       // The reading has lapsed, and its card has been replaced.
+  | given_up       // The card takes no answer until it's queued again.
+  | not_given_up
+  | must_be_kept  // The card isn't overdue, or it's a follow-up.
 
 pub type Message {
   pub readonly phase: Phase,
@@ -68,10 +71,22 @@ pub type Message {
   pub readonly needed_by: Moment? = none,
   // The deadline that each wording had when it was replaced, in case it's read from paper.
   pub readonly replaced_deadlines: Map<Size, Moment> = Map(),
+  // When each station's card was given up, for as long as it stays so.
+  pub readonly given_up: Map<StationId, Moment> = Map(),
 } where not wordings.is_empty() and not to.is_empty()
   claim @phase is :released | :canceled or @readings.is_empty()
   claim every reading in @readings {
     if reading.content is :wording(index) { index < @wordings.size }
+  }
+  // A card that's given up is never a follow-up, and would otherwise be in Queued.
+  // allow(slow-guard): a net has few stations.
+  claim every station, _ in @given_up {
+    @phase == :released
+      and @to.has(station)
+      and @readings.all(it => it.station != station or it.content == :wording(@wordings.size - 1))
+      and if @readings.last_where(it => it.station == station) is some(last) {
+        last.answer == :needs_repeat or last.got_no_answer()
+      }
   }
   claim every method { continues(old self, self) }
   claim every method except [answer] { keeps_answers(old self, self) }
@@ -185,6 +200,7 @@ pub fn Message.due_to(self, station: StationId) -> Content? {
 
 // What is waiting to be read to a station.
 pub fn Message.queued_for(self, station: StationId) -> Content? {
+  if @given_up.has(station) { return none }
   due = try @due_to(station)
   last = @last_read_to(station) else return due
   if last.content != due or last.answer == :needs_repeat or last.got_no_answer() {
@@ -225,10 +241,12 @@ pub fn Message.revise(edit self, form: Form) {
     :released => if form.wording() != @wording() {
       if @needed_by is some(deadline) { @replaced_deadlines[@current()] = deadline }
       @wordings.push(form.wording())
+      @given_up.clear()
     }
     else => fail Refusal.not_released
   }
 
+  @given_up.retain((station, _) => form.to.has(station))
   @urgency = form.urgency
   @to = form.to
   @needed_by = form.needed_by
@@ -240,6 +258,7 @@ pub fn Message.cancel(edit self) {
 
   if @phase != :released { fail Refusal.not_released }
   @phase = :canceled
+  @given_up.clear()
 }
 
 // Records that a reading has begun. The caller names what it is about to read, so that a screen
@@ -286,7 +305,7 @@ pub fn Message.record_replaced(edit self, station: StationId, index: Size, now: 
 pub fn Message.requeue(edit self, station: StationId) -> Content? {
   claim was_requeued(old self, self, station)
 
-  if @queued_for(station) is not none { return none }
+  if @queued_for(station) is not none or @given_up.has(station) { return none }
   last = try @readings.find_last_where(it => it.station == station)
   if @readings[last].answer != :awaited { return none }
   @readings[last].has_lapsed = true
@@ -305,6 +324,7 @@ pub fn Message.answer(edit self, station: StationId, content: Content, answer: A
       or (was.station == station and was.content == content and @readings[i].answer == answer)
   }
 
+  if @given_up.has(station) { fail Refusal.given_up }
   last = @readings.find_last_where(it => it.station == station) else fail Refusal.not_last_read
   if @readings[last].content != content { fail Refusal.not_last_read }
   if @readings[last].has_lapsed and @due_to(station) != content and answer != :awaited {
@@ -312,4 +332,36 @@ pub fn Message.answer(edit self, station: StationId, content: Content, answer: A
   }
 
   @readings[last].answer = answer
+}
+
+// A follow-up can't be given up, since its station would be left with the wrong words.
+pub fn Message.may_give_up(self, station: StationId, now: Moment) -> Bool {
+  is_owed = @phase == :released
+    and @to.has(station)
+    and not @given_up.has(station)
+    and @last_read_to(station)?.answer != :acknowledged
+
+  is_owed
+    and @needed_by is some(deadline)
+    and deadline <= now
+    and @readings.all(it => it.station != station or it.content == :wording(@current()))
+}
+
+// The desk stops waiting for the answer to a card in Sent, so the card can only come back to
+// Queued.
+pub fn Message.give_up(edit self, station: StationId, now: Moment) {
+  claim succeeds == old @may_give_up(station, now)
+  claim if succeeds { was_given_up(old self, self, station, now) }
+
+  if not @may_give_up(station, now) { fail Refusal.must_be_kept }
+  _ = @requeue(station)
+  @given_up[station] = now
+}
+
+pub fn Message.queue_again(edit self, station: StationId) {
+  claim succeeds == old @given_up.has(station)
+  claim if succeeds { was_queued_again(old self, self, station) }
+
+  if not @given_up.has(station) { fail Refusal.not_given_up }
+  @given_up.swap_remove(station)
 }

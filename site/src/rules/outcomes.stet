@@ -11,10 +11,11 @@ pub spec fn is_new_draft(message: Message, form: Form, now: Moment) -> Bool {
     and message.filed_at == now
     and message.needed_by == form.needed_by
     and message.replaced_deadlines.is_empty()
+    and message.given_up.is_empty()
 }
 
 pub spec fn was_moved_to(before: Message, after: Message, phase: Phase) -> Bool {
-  after == (Message { ..before, phase })
+  after.given_up.is_empty() and after == (Message { ..before, phase, given_up: after.given_up })
 }
 
 pub spec fn was_released(before: Message, after: Message, now: Moment) -> Bool {
@@ -43,8 +44,15 @@ pub spec fn was_revised(before: Message, after: Message, form: Form) -> Bool {
       }
   }
 
+  // A card stays given up until it's replaced, or its station is dropped.
+  has_right_given_up = every station: StationId {
+    is_same_card = before.wordings.last() == wording and form.to.has(station)
+    after.given_up.get(station) == if is_same_card { before.given_up.get(station) } else { none }
+  }
+
   has_right_wordings
     and has_right_deadlines
+    and has_right_given_up
     and after == (Message {
       ..before,
       wordings: after.wordings,
@@ -52,6 +60,7 @@ pub spec fn was_revised(before: Message, after: Message, form: Form) -> Bool {
       to: form.to,
       needed_by: form.needed_by,
       replaced_deadlines: after.replaced_deadlines,
+      given_up: after.given_up,
     })
 }
 
@@ -110,16 +119,33 @@ pub spec fn is_due(message: Message, station: StationId, content: Content) -> Bo
 }
 
 // The last reading to that station lapses if its card is waiting for an answer, and no other does.
+spec fn stops_waiting(before: Message, after: Message, station: StationId) -> Bool {
+  after.readings.size == before.readings.size and every i, was in before.readings {
+    lapses = was.station == station
+      and is_last_to_its_station(before, i)
+      and was.answer == :awaited
+      and is_due(before, station, was.content)
+    after.readings[i] == if lapses { Reading { ..was, has_lapsed: true } } else { was }
+  }
+}
+
 pub spec fn was_requeued(before: Message, after: Message, station: StationId) -> Bool {
   after == (Message { ..before, readings: after.readings })
-    and after.readings.size == before.readings.size
-    and every i, was in before.readings {
-      lapses = was.station == station
-        and is_last_to_its_station(before, i)
-        and was.answer == :awaited
-        and is_due(before, station, was.content)
-      after.readings[i] == if lapses { Reading { ..was, has_lapsed: true } } else { was }
+    and stops_waiting(before, after, station)
+}
+
+pub spec fn was_given_up(before: Message, after: Message, station: StationId, now: Moment) -> Bool {
+  after == (Message { ..before, readings: after.readings, given_up: after.given_up })
+    and stops_waiting(before, after, station)
+    and every id: StationId {
+      after.given_up.get(id) == if id == station { some(now) } else { before.given_up.get(id) }
     }
+}
+
+pub spec fn was_queued_again(before: Message, after: Message, station: StationId) -> Bool {
+  after == (Message { ..before, given_up: after.given_up }) and every id: StationId {
+    after.given_up.get(id) == if id == station { none } else { before.given_up.get(id) }
+  }
 }
 
 pub spec fn takes_answer(
@@ -130,6 +156,7 @@ pub spec fn takes_answer(
 ) -> Bool {
   message.last_read_to(station) is some(last)
     and last.content == content
+    and not message.given_up.has(station)
     and (not last.has_lapsed or is_due(message, station, content) or answer == :awaited)
 }
 
