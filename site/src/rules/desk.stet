@@ -4,8 +4,8 @@ import ./cards { card_for, is_delivered }
 import ./log { Entry }
 import ./message {
   Answer, Content, Form, Message, Reading, Refusal, StationId, continues, is_new_draft,
-  keeps_answers, may_record_replaced, takes_answer, was_answered, was_moved_to, was_read_replaced,
-  was_released, was_requeued, was_revised, was_sent,
+  keeps_answers, may_record_replaced, takes_answer, was_answered, was_given_up, was_moved_to,
+  was_queued_again, was_read_replaced, was_released, was_requeued, was_revised, was_sent,
 }
 import ./script
 import ./station { Station, is_on_the_calendar }
@@ -54,6 +54,8 @@ pub type Desk {
     send,
     record_replaced,
     answer,
+    give_up,
+    queue_again,
     requeue_sent,
     open_contact,
     sign_off,
@@ -115,11 +117,11 @@ spec fn requeues_sent(before: Desk, after: Desk, station: StationId) -> Bool {
     and every i, was in before.messages { was_requeued(was, after.messages[i], station) }
 }
 
-// Each card that the station hasn't acknowledged is in its queue, drafts apart.
+// Each card that the station hasn't acknowledged is in its queue, unless it's a draft or given up.
 spec fn queues_all_that_is_owed(desk: Desk, station: StationId) -> Bool {
   every i, message in desk.messages {
     if card_for(message, i + 1, station) is some(card) {
-      card.stage is :drafted | :queued | :acknowledged
+      card.stage is :drafted | :queued | :acknowledged | :given_up
     }
   }
 }
@@ -358,6 +360,46 @@ pub fn Desk.answer(
   }
 
   if @contact?.station == station and @contact?.reading?.number == number { @move_on() }
+}
+
+pub fn Desk.may_give_up(self, number: Int, station: StationId, now: Moment) -> Bool {
+  is_being_read = @contact?.station == station and @contact?.reading?.number == number
+  not is_being_read and @message(number) is some(message) and message.may_give_up(station, now)
+}
+
+// `seen` is the message as the screen showed it, so that a card that has moved on is left alone.
+pub fn Desk.give_up(edit self, number: Int, station: StationId, seen: Message, now: Moment) {
+  claim succeeds
+    == (old @may_give_up(number, station, now)
+      and old @message(number)?.stands_like(seen, station) == true)
+  claim keeps_the_others(old self, self, number)
+  claim if succeeds {
+    was_given_up(old @messages[number - 1], @messages[number - 1], station, now)
+  }
+
+  at = @place_of(number)
+  if not @messages[at].stands_like(seen, station) { fail Stale.changed_elsewhere }
+  if not @may_give_up(number, station, now) { fail Refusal.must_be_kept }
+  @messages[at].give_up(station, now)
+  content = @messages[at].due_to(station)
+  @log.push(Entry { at: now, event: :given_up, number, station, content })
+}
+
+pub fn Desk.queue_again(edit self, number: Int, station: StationId, seen: Message, now: Moment) {
+  claim succeeds
+    == (old @message(number) is some(was)
+      and was.given_up.has(station)
+      and was.stands_like(seen, station))
+  claim keeps_the_others(old self, self, number)
+  claim if succeeds {
+    was_queued_again(old @messages[number - 1], @messages[number - 1], station)
+  }
+
+  at = @place_of(number)
+  if not @messages[at].stands_like(seen, station) { fail Stale.changed_elsewhere }
+  @messages[at].queue_again(station)
+  content = @messages[at].due_to(station)
+  @log.push(Entry { at: now, event: :queued_again, number, station, content })
 }
 
 pub fn Desk.next_start(self, id: StationId, now: Moment) -> Moment {

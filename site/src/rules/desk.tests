@@ -132,7 +132,7 @@ const earlier_desk =
 
 test "a desk that an earlier version saved still opens, and its sent card is queued again" {
   var desk = json.decode<Desk>(earlier_desk)
-  expect json.encode(desk) == earlier_desk
+  expect json.encode(desk) == earlier_desk and desk.messages[0].given_up.is_empty()
   expect card_for(desk.messages[0], 1, 0)?.stage == :sent
   expect card_for(desk.messages[0], 1, 0)?.needed_by is none
   desk.sign_off(noon)
@@ -150,4 +150,67 @@ test "a reading of replaced words is logged, and leaves the contact as it was" {
   expect desk.contact == contact
   expect events_since(desk, size) == ["sent", "follow_up_queued", "sent"]
   expect desk.log[size].content == :wording(0) and desk.log[size + 1].content == :wording(1)
+}
+
+// #1 is for Alder and Birch, and is overdue from noon.
+fn overdue_desk() -> Desk {
+  var desk = three_stations()
+  queue(edit desk, "Ten tents", [0, 1])
+  set_deadline(edit desk, 1, noon)
+  desk
+}
+
+test "a card can't be given up while it's on the air, and no contact queues it again" {
+  var desk = overdue_desk()
+  desk.open_contact(0, noon)
+  desk.send(1, 0, :wording(0), noon)
+  expect desk.give_up(1, 0, copy desk.messages[0], noon) fails Refusal.must_be_kept
+  expect desk.may_give_up(1, 1, noon) and not desk.may_give_up(2, 1, noon)
+
+  desk.move_on()
+  size = desk.log.size
+  desk.give_up(1, 0, copy desk.messages[0], noon)
+  desk.sign_off(noon)
+  desk.open_contact(0, noon)
+  desk.queue_again(1, 0, copy desk.messages[0], noon)
+  expect events_since(desk, size) == ["given_up", "off_air", "on_air", "queued_again"]
+  expect desk.log[size]
+    == Entry { at: noon, event: :given_up, number: 1, station: 0, content: :wording(0) }
+}
+
+test "a card that has moved on isn't given up, though another station's may have" {
+  var desk = overdue_desk()
+  seen = copy desk.messages[0]
+  desk.send(1, 0, :wording(0), noon)
+  expect desk.give_up(1, 0, seen, noon) fails Stale.changed_elsewhere
+  desk.answer(1, 0, :wording(0), :needs_repeat, noon)
+  expect desk.give_up(1, 0, seen, noon) fails Stale.changed_elsewhere
+
+  desk.give_up(1, 1, seen, noon)
+  expect desk.give_up(1, 1, seen, noon) fails Stale.changed_elsewhere
+  correct(edit desk, 1, "Two tents")
+  expect desk.give_up(1, 1, seen, noon) fails Stale.changed_elsewhere
+}
+
+test "a card that has been given up anew isn't queued again by a screen that didn't see it" {
+  var desk = overdue_desk()
+  desk.give_up(1, 0, copy desk.messages[0], noon)
+  seen = copy desk.messages[0]
+  desk.queue_again(1, 0, seen, noon)
+  expect desk.queue_again(1, 0, seen, noon) fails Stale.changed_elsewhere
+  desk.give_up(1, 0, copy desk.messages[0], noon + 1m)
+  expect desk.queue_again(1, 0, seen, noon) fails Stale.changed_elsewhere
+}
+
+test "a card that's given up is saved, but a backup can't have given up a follow-up" {
+  var desk = overdue_desk()
+  desk.send(1, 0, :wording(0), noon)
+  correct(edit desk, 1, "Two tents")
+  desk.give_up(1, 1, copy desk.messages[0], noon)
+  saved = json.encode(desk)
+  expect json.try_decode<Desk>(saved) == desk
+  for station in [0, 2, 3] {
+    expect json.try_decode<Desk>(saved.replace(`"given_up":[[1,`, `"given_up":[[` + "{station},"))
+      is none
+  }
 }

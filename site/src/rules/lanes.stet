@@ -91,16 +91,16 @@ pub fn Lane.card_on_air(self, reading: OnAir) -> Card? {
 
 // A station that has stood down keeps its lane for as long as it is owed anything.
 pub fn Lane.is_shown(self) -> Bool {
-  not @station.has_stood_down or @cards.any(card => card.stage != :acknowledged)
+  not @station.has_stood_down or @cards.any(card => card.stage is :drafted | :queued | :sent)
 }
 
 pub fn lanes_of(desk: Desk) -> List<Lane> {
   claim never panics except [script.reading_seconds]
 
-  // No card is out of sight until it has been acknowledged.
+  // No card is out of sight until it has been acknowledged or given up.
   claim every id in 0..desk.stations.size {
     lane = lane_for(desk, id)
-    if lane.cards.any(card => card.stage != :acknowledged) { result.has(lane) }
+    if lane.cards.any(card => card.stage is not :acknowledged | :given_up) { result.has(lane) }
   }
 
   // The board has no lane but a station's own, so all that's claimed of `lane_for` is true of it.

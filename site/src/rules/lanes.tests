@@ -36,6 +36,19 @@ test "a station that has stood down gets its lane back for a correction" {
   expect lanes_of(desk).map(lane => lane.id) == [0, 1, 2]
 }
 
+test "a station that has stood down has no lane while its last card is given up" {
+  var desk = three_stations()
+  queue(edit desk, "Ten tents", [1])
+  set_deadline(edit desk, 1, noon)
+  seen = copy desk.stations[1]
+  desk.change_station(1, seen, Station { ..seen, has_stood_down: true })
+
+  desk.give_up(1, 1, copy desk.messages[0], noon)
+  expect lanes_of(desk).map(lane => lane.id) == [0, 2] and queue_at(desk, 1).is_empty()
+  desk.queue_again(1, 1, copy desk.messages[0], noon)
+  expect lanes_of(desk).map(lane => lane.id) == [0, 1, 2]
+}
+
 test "an emergency that comes during a contact takes the time that is left" {
   var desk = three_stations()
   for _ in 0..2 { queue(edit desk, "word ".repeat(32), [0]) }

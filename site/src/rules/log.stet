@@ -15,6 +15,8 @@ pub table Event    | label: Str {
   acknowledged     | "Acknowledged"
   unanswered       | "Answer taken back"
   repeat_queued    | "Repeat queued"
+  given_up         | "Given up"
+  queued_again     | "Queued again"
   delivered        | "Delivered"
   on_air           | "Contact opened"
   off_air          | "Signed off"

@@ -182,6 +182,13 @@ pub fn Message.reads_like(self, other: Message) -> Bool {
     and @wording() == other.wording()
 }
 
+// Whether the station's card is the same in both, and hasn't moved on.
+pub fn Message.stands_like(self, other: Message, station: StationId) -> Bool {
+  @due_to(station) == other.due_to(station)
+    and @last_read_to(station) == other.last_read_to(station)
+    and @given_up.get(station) == other.given_up.get(station)
+}
+
 pub fn Message.last_read_to(self, station: StationId) -> Reading? {
   claim (result is none) == @readings.all(reading => reading.station != station)
   claim every i, reading in @readings {

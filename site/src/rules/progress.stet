@@ -11,7 +11,7 @@ pub table Status | label: Str {
 }
 
 // `chasing` counts the follow-ups that haven't been acknowledged.
-pub data Progress { status: Status, intended: Int, acknowledged: Int, chasing: Int }
+pub data Progress { status: Status, intended: Int, acknowledged: Int, given_up: Int, chasing: Int }
 
 pub fn progress_of(message: Message, number: Int, station_count: Size) -> Progress {
   claim never panics
@@ -34,20 +34,22 @@ pub fn progress_of(message: Message, number: Int, station_count: Size) -> Progre
     },
     intended: intended.size,
     acknowledged: intended.count(card => card.stage == :acknowledged),
+    given_up: intended.count(card => card.stage == :given_up),
     chasing: cards.count(card => card.purpose != :original and card.stage != :acknowledged),
   }
 }
 
 pub fn Progress.summary(self) -> Text {
-  counted = if @status == :under_way {
+  var text = if @status == :under_way {
     "{@acknowledged} of {@intended} acknowledged"
   } else {
     "{@status.label}"
   }
 
-  if @chasing == 0 {
-    counted
-  } else {
-    "{counted}, {@chasing.with_noun("follow-up", "follow-ups")} open"
+  if @given_up > 0 { text.add(", {@given_up} given up") }
+  if @chasing > 0 {
+    text.add(", {@chasing.with_noun("follow-up", "follow-ups")} open")
   }
+
+  text
 }

@@ -1,4 +1,5 @@
 import ./helpers { form, noon, released }
+import ./message { Form }
 
 test "a dropped station isn't waited for, but its follow-up stays open" {
   var message = released("Ten tents", [0, 1, 2])
@@ -12,4 +13,13 @@ test "a dropped station isn't waited for, but its follow-up stays open" {
 
   message.cancel()
   expect progress_of(message, 1, 4).summary() == "Canceled, 2 follow-ups open"
+}
+
+test "the cards that are given up are counted, and keep the message from being delivered" {
+  var message = released("Ten tents", [0, 1, 2, 3])
+  for station in [0, 3] { message.send(station, :wording(0), noon) }
+  message.answer(0, :wording(0), :acknowledged)
+  message.revise(Form { ..form("Ten tents", [0, 1, 2]), needed_by: noon })
+  for station in [1, 2] { message.give_up(station, noon) }
+  expect progress_of(message, 1, 4).summary() == "1 of 3 acknowledged, 2 given up, 1 follow-up open"
 }
