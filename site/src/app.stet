@@ -10,6 +10,7 @@ import ./card
 import ./desk_dialog { DeskDialog }
 import ./editor { Editor }
 import ./format
+import ./give_up
 import ./help { Help }
 import ./keys
 import ./log_table { LogTable }
@@ -42,6 +43,8 @@ claim never uses Desk.revise except [state.revise, practice_desk]
 claim never uses Desk.cancel except [state.cancel]
 claim never uses Desk.send except [state.send, practice_desk]
 claim never uses Desk.record_replaced except [state.record_replaced]
+claim never uses Desk.give_up except [state.give_up]
+claim never uses Desk.queue_again except [state.queue_again]
 
 claim never uses Desk.answer except [
   state.acknowledge,
@@ -50,8 +53,8 @@ claim never uses Desk.answer except [
   practice_desk,
 ]
 
-// Only the controls that say so can cancel, send or answer. Signing off, for one, does none of
-// them.
+// Only the controls that say so can cancel, send, answer, give up or queue again. Signing off, for
+// one, does none of them.
 claim never uses state.cancel except [cancel_dialog.CancelDialog]
 
 claim never uses state.send except [
@@ -63,6 +66,8 @@ claim never uses state.send except [
 ]
 
 claim never uses state.record_replaced except [WordingDialog]
+claim never uses state.give_up except [give_up.GiveUp]
+claim never uses state.queue_again except [message_sheet.Trail]
 claim never uses state.repeat except [card.Moves]
 claim never uses state.read_again except [on_air.Reading, keys.press]
 

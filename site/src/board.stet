@@ -37,7 +37,7 @@ pub view Board() {
 view LaneView(lane: Lane) {
   live plan = timetable.plan_of(lane)
 
-  <section class="lane" id="lane-{lane.id}" aria-label={lane.station.call_sign}>
+  <section class="lane" id="lane-{lane.id}" aria-label={lane.station.call_sign} tabindex="-1">
     <header>
       <h3 class="call-sign">{lane.station.call_sign}</h3>
       <p class="muted">{lane.station.place}</p>

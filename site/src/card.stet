@@ -2,6 +2,7 @@
 import widgets/relative_time { RelativeTime }
 import ./badges { NoAnswerBadge, PurposeBadge, UrgencyBadge }
 import ./format
+import ./give_up { GiveUp }
 import ./panels
 import ./rules/cards { Card }
 import ./rules/script { script_for }
@@ -52,6 +53,7 @@ pub view CardView(card: Card, seconds: Int? = none) {
           }
         </small>
       }
+      <GiveUp card={card} label="Give up: #{card.number} to {state.call_sign(card.station)}"/>
       <Moves card={card}/>
     </footer>
   </li>

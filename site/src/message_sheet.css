@@ -31,6 +31,7 @@ li { margin: 0 }
 .trails { display: grid; gap: 0.6rem }
 .trails > li { display: grid; grid-template-columns: 5.5rem 1fr; align-items: center; gap: 0.5rem }
 .trails > li > :global(.timing) { grid-column: 2; margin-top: -0.3rem }
+.trails > li > button { grid-column: 2; justify-self: start }
 .trails ol { display: flex; flex-wrap: wrap; gap: 0.4rem 1.4rem }
 
 .trails ol li {

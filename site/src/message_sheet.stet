@@ -12,6 +12,7 @@ import ./rules/message { Content, Message, Reading, StationId }
 import ./rules/progress { progress_of }
 import ./rules/script { word_count }
 import ./state
+import ./timetable
 import ./timing { Deadline, Timing }
 
 pub view MessageSheet(number: Int) {
@@ -92,7 +93,7 @@ view Trail(number: Int, message: Message, id: StationId, call_sign: Str) {
   card = card_for(message, number, id) else return
   readings = message.readings.filter(reading => reading.station == id)
 
-  <li id="trail-{id}">
+  <li id="trail-{id}" tabindex="-1">
     <b class="call-sign">{call_sign}</b>
     <ol>
       for i, reading in readings key i {
@@ -109,8 +110,23 @@ view Trail(number: Int, message: Message, id: StationId, call_sign: Str) {
           </small>
         </li>
       }
+      if message.given_up.get(id) is some(at) {
+        <li class="pending">
+          <b>{name_of(card.content)}</b>
+          <small>"Given up {format.clock_seen_from(at, timetable.today)}"</small>
+        </li>
+      }
     </ol>
     <Timing card={card}/>
+    if card.stage == :given_up {
+      <button
+        class="small"
+        aria-label="Queue again: #{number} to {call_sign}"
+        on.click={state.queue_again(card, message)}
+      >
+        "Queue again"
+      </button>
+    }
   </li>
 }
 

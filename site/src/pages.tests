@@ -61,3 +61,9 @@ pub fn set_deadline(tab: BrowserTab, number: Int, lane_id: Int, clock: Str) {
 pub fn needed(tab: BrowserTab, number: Int, lane_id: Int) -> Text {
   tab.texts(css("#card-{number}-{lane_id} .needed")).join("").replace("Needed by ", "")
 }
+
+pub fn mark(tab: BrowserTab, number: Int, lane_id: Int) -> Text {
+  tab.texts(css("#card-{number}-{lane_id} .mark")).join("")
+}
+
+pub fn counted(tab: BrowserTab) -> List<Text> { tab.texts(css(".tally [data-mark]")) }

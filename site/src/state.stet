@@ -211,6 +211,28 @@ action answer_with_undo(card: Card, given: Answer, notice: Text) {
 
 fn last_reading(card: Card) -> Reading? { @desk.message(card.number)?.last_read_to(card.station) }
 
+pub fn give_up(card: Card, seen: Message) {
+  claim Desk.give_up(number: card.number, station: card.station) called
+
+  now = Clock.now()
+  change(it => {
+    claim keeps_the_others(old it, it, card.number) and Desk.give_up.calls.size == 1
+
+    it.give_up(card.number, card.station, seen, now)
+  })
+}
+
+pub fn queue_again(card: Card, seen: Message) {
+  claim Desk.queue_again(number: card.number, station: card.station) called
+
+  now = Clock.now()
+  change(it => {
+    claim keeps_the_others(old it, it, card.number) and Desk.queue_again.calls.size == 1
+
+    it.queue_again(card.number, card.station, seen, now)
+  })
+}
+
 pub fn cancel(number: Int) -> Bool {
   claim Desk.cancel(number: number) called
   claim if result { Desk.cancel(number: number) returned _ }

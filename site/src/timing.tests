@@ -1,17 +1,11 @@
 // Deadlines, and the marks of the cards that may miss them. Each test begins at 09:00:00.
-import test_tabs { BrowserTab, css, open_tab, wait }
+import test_tabs { css, open_tab, wait }
 import ./pages {
-  begin_correction, choose_wording, expected, lane, needed, open_card, pile, set_deadline,
-  wait_until,
+  begin_correction, choose_wording, counted, expected, lane, mark, needed, open_card, pile,
+  set_deadline, wait_until,
 }
 
 with test_tabs
-
-fn mark(tab: BrowserTab, number: Int, lane_id: Int) -> Text {
-  tab.texts(css("#card-{number}-{lane_id} .mark")).join("")
-}
-
-fn counted(tab: BrowserTab) -> List<Text> { tab.texts(css(".tally [data-mark]")) }
 
 test "a deadline marks a card that won't meet it, and only urgency moves the card up" {
   tab = open_tab("/")

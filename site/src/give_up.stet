@@ -1,0 +1,14 @@
+// The button that gives up on an overdue card.
+import ./rules/cards { Card }
+import ./state
+import ./timetable
+
+pub view GiveUp(card: Card, label: Str) {
+  live is_offered = state.desk.may_give_up(card.number, card.station, timetable.now)
+
+  if @is_offered and state.desk.message(card.number) is some(message) {
+    <button class="small ghost" aria-label={label} on.click={state.give_up(card, message)}>
+      "Give up"
+    </button>
+  }
+}
