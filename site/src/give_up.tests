@@ -117,6 +117,25 @@ test "a card that's given up from Sent stays so through a contact, and comes bac
   expect lane(tab, 1) == " | #2 #3 #5 |  |  | #1" and mark(tab, 3, 1) == "Overdue"
 }
 
+test "a card can be given up from the running order, but not while it's being read" {
+  set_time_limit(120s)
+  tab = tab_with_overdue(6, 0)
+  wait_until("09:04:00")
+  for target in ["Go on air", "Give up #6 now"] { tab.click(target) }
+  expect tab.texts(css(".up-next .serial")) == ["#5"]
+  expect tab.texts(css(".order .gauge p")) == ["1:30 of 2:00 filled"]
+
+  open_from_list(tab, 6)
+  tab.click("Queue again: #6 to Kestrel")
+  back_to_board(tab)
+  tab.click("Start reading #6")
+  expect offers(tab) == 0
+  tab.click("No answer")
+  expect offers(tab) == 2 and tab.is_visible("Give up: #6 to Kestrel")
+  tab.click("Give up #6 now")
+  expect tab.texts(css(".order .serial")) == ["#5", "#4"]
+}
+
 test "the console stops naming a station whose pressing card is given up" {
   set_time_limit(120s)
   tab = tab_with_overdue(6, 0)

@@ -36,6 +36,9 @@ pub view Help() {
       <p>
         "A card is at risk unless it's expected by its deadline, and overdue from then on. A deadline doesn't change the order, so raise the urgency or call the station early."
       </p>
+      <p>
+        "Give up stops an overdue card from being read to that one station. Queue again, on the message's sheet, brings it back. A correction or a cancellation can't be given up."
+      </p>
       <h3>"Keys"</h3>
       <shortcuts.Sheet commands={keys.commands}/>
       <div class="row"><button class="end" on.click={panels.close_all()}>"Close"</button></div>

@@ -2,6 +2,7 @@
 import ./badges { NoAnswerBadge, PurposeBadge, UrgencyBadge }
 import ./format
 import ./gauge { Gauge }
+import ./give_up { GiveUp }
 import ./prompter { Prompter }
 import ./rules/airtime { Turn }
 import ./rules/cards { Card }
@@ -136,6 +137,7 @@ view RunningOrder(lane: Lane, queue: [Turn], is_reading: Bool) {
         <small>
           if not turn.is_planned { "no room, " } {format.minutes_and_seconds(turn.item.seconds)}
         </small>
+        <GiveUp card={card} label="Give up #{card.number} now"/>
         <button
           class="small"
           aria-label="Read #{card.number} now"
@@ -153,6 +155,7 @@ view RunningOrder(lane: Lane, queue: [Turn], is_reading: Bool) {
       <li class="unanswered">
         <Title card={card}/>
         <small>"no answer yet"</small>
+        <GiveUp card={card} label="Give up #{card.number} now"/>
         <LateAnswer card={card}/>
         <Timing card={card}/>
       </li>
