@@ -40,6 +40,7 @@ pub view CardView(card: Card, seconds: Int? = none) {
     </header>
     <p class="text">{script_for(card, message).body}</p>
     <Timing card={card}/>
+    <GiveUp card={card} label="Give up: #{card.number} to {state.call_sign(card.station)}"/>
     <footer>
       if not is_read {
         <small>
@@ -53,7 +54,6 @@ pub view CardView(card: Card, seconds: Int? = none) {
           }
         </small>
       }
-      <GiveUp card={card} label="Give up: #{card.number} to {state.call_sign(card.station)}"/>
       <Moves card={card}/>
     </footer>
   </li>

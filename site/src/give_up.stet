@@ -1,4 +1,5 @@
-// The button that gives up on an overdue card.
+// The button that gives up on an overdue card. It appears by the clock and asks no question, so it
+// goes with the card's times, where it can't take another button's place.
 import ./rules/cards { Card }
 import ./state
 import ./timetable
@@ -7,7 +8,7 @@ pub view GiveUp(card: Card, label: Str) {
   live is_offered = state.desk.may_give_up(card.number, card.station, timetable.now)
 
   if @is_offered and state.desk.message(card.number) is some(message) {
-    <button class="small ghost" aria-label={label} on.click={state.give_up(card, message)}>
+    <button class="small" aria-label={label} on.click={state.give_up(card, message)}>
       "Give up"
     </button>
   }

@@ -152,3 +152,24 @@ test "an overdue correction has no Give up, though the same message's first copy
   expect mark(tab, 2, 3) == "Overdue" and not tab.is_visible("Give up: #2 to Marten")
   expect tab.is_visible("Give up: #2 to Heron")
 }
+
+// Measuring the page makes this run in Chromium, where a press can miss a button that's covered.
+test "each button can be pressed on a phone's screen" {
+  set_time_limit(120s)
+  tab = open_tab("/")
+  tab.resize(360, 740)
+  set_deadline(tab, 3, 1, "09:01")
+  wait_until("09:01:00")
+  for target in [
+    "Call Heron now",
+    "Give up #3 now",
+    "Give up: #3 to Otter",
+    "Open #3",
+    "Queue again: #3 to Otter",
+  ] {
+    expect not tab.overflows_horizontally(css("html"))
+    tab.click(target)
+  }
+
+  expect tab.texts(css(".pending small")) == ["Given up 09:01", "Queued"]
+}

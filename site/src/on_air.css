@@ -55,7 +55,8 @@ li {
   border-top: 1px solid #ffffff14;
 }
 
-.stage .row > :global(.timing), li > :global(.timing) { flex-basis: 100% }
+.stage .row > :global(.timing), .times { flex-basis: 100% }
+.times { display: flex; align-items: center; justify-content: space-between; gap: 0.5rem }
 li small { margin-inline-start: auto; color: var(--muted-foreground) }
 
 @media (width < 900px) {

@@ -137,7 +137,6 @@ view RunningOrder(lane: Lane, queue: [Turn], is_reading: Bool) {
         <small>
           if not turn.is_planned { "no room, " } {format.minutes_and_seconds(turn.item.seconds)}
         </small>
-        <GiveUp card={card} label="Give up #{card.number} now"/>
         <button
           class="small"
           aria-label="Read #{card.number} now"
@@ -147,7 +146,7 @@ view RunningOrder(lane: Lane, queue: [Turn], is_reading: Bool) {
           "Read"
         </button>
         if card.got_no_answer { <LateAnswer card={card}/> }
-        <Timing card={card}/>
+        <Times card={card}/>
       </li>
     }
     for card in lane.at_stage(:sent) key card.number {
@@ -155,12 +154,18 @@ view RunningOrder(lane: Lane, queue: [Turn], is_reading: Bool) {
       <li class="unanswered">
         <Title card={card}/>
         <small>"no answer yet"</small>
-        <GiveUp card={card} label="Give up #{card.number} now"/>
         <LateAnswer card={card}/>
-        <Timing card={card}/>
+        <Times card={card}/>
       </li>
     }
   </ul>
+}
+
+view Times(card: Card) {
+  <div class="times">
+    <Timing card={card}/>
+    <GiveUp card={card} label="Give up #{card.number} now"/>
+  </div>
 }
 
 view LateAnswer(card: Card) {
