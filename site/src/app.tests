@@ -71,13 +71,13 @@ test "a desk with 500 messages can still be worked and saved" {
 }
 
 // Each of 500 messages is queued for three of ten stations, which all listen on the hour and the
-// half hour. Two cards fit in a contact, and every message is needed by 09:31.
-fn backed_up_desk() -> Desk {
+// half hour. Two cards fit in a contact, and every message is needed by `deadline` after 09:00.
+fn backed_up_desk(deadline: Duration = 31m) -> Desk {
   var desk = Desk()
   for id in 0..10 { desk.add_station(station("Post {id}")) }
   for number in 1..=500 {
     queue(edit desk, "word ".repeat(25), [number % 8, number % 8 + 1, number % 8 + 2])
-    set_deadline(edit desk, number, Clock.now().round_down(1h) + 31m)
+    set_deadline(edit desk, number, Clock.now().round_down(1h) + deadline)
   }
 
   desk
@@ -96,4 +96,14 @@ test "a desk with 500 queued messages follows the clock" {
   wait(3s)
   expect tab.texts(css(".order .gauge p")) == ["1:26 of 2:00 filled, 186 left for later"]
   expect tab.count(css(".also-listening b")) == 9
+}
+
+test "one of 1,500 overdue cards can be given up" {
+  set_time_limit(240s)
+  tab = open_tab("/")
+  tab.store(:unsent, "desk", `{"desk":` + json.encode(backed_up_desk(deadline: 0m)) + "}")
+  tab.reload()
+  tab.click("Give up: #1 to Post 2")
+  expect tab.texts(css(".tally [data-mark]")) == ["1,499 cards overdue"]
+  expect expected(tab, 2, [1, 2, 8]) == "09:01 09:02"
 }

@@ -153,6 +153,61 @@ test "an overdue correction has no Give up, though the same message's first copy
   expect tab.is_visible("Give up: #2 to Heron")
 }
 
+test "a backup keeps what was given up" {
+  tab = tab_with_overdue(6, 0)
+  for target in ["Give up: #6 to Kestrel", "Your desk", "Download a backup"] { tab.click(target) }
+  relief = open_tab("/", browser: "relief")
+  relief.add_file("desk.json", "application/json", tab.downloads()[0].text().bytes)
+  relief.click("Your desk")
+  relief.type(css("input[type=file]"), "desk.json")
+  relief.click("Replace desk")
+  open_from_list(relief, 6)
+  expect relief.texts(css("#trail-0 small")) == ["Given up 09:02"]
+}
+
+test "an Undo can't move a card that has been given up since" {
+  tab = tab_with_overdue(3, 1)
+  for target in ["Repeat #3 to Heron", "Give up: #3 to Heron", "Undo"] { tab.click(target) }
+  expect tab.is_visible("That can't be undone, because the card has moved on since.")
+  open_card(tab, 3, 2)
+  expect tab.texts(css("#trail-1 small")) == ["Read 08:41, repeat needed", "Given up 09:02"]
+}
+
+// Another tab makes these clicks, and this one doesn't hear of them before its own is refused.
+fn expect_refusal(tab: BrowserTab, clicks: [Text], press: Str) {
+  other = open_tab("/", browser: "other")
+  other.store(:unsent, "desk", tab.stored(:unsent, "desk"))
+  for target in clicks { other.click(target) }
+  tab.store(:unsent, "desk", other.stored(:unsent, "desk"), is_heard: false)
+  tab.click(press)
+  expect tab.is_visible("That wasn't done, because the desk has changed meanwhile.")
+  expect tab.stored(:unsent, "desk") == other.stored(:unsent, "desk")
+}
+
+// What another tab does with #6, and what this one then presses.
+const races: List<(List<Text>, Text)> = [
+  (["Mark sent: #6 to Kestrel"], "Give up: #6 to Kestrel"),
+  (["Go on air", "Start reading #6"], "Give up: #6 to Kestrel"),
+  (["Open #6", "Correct", "Clear the deadline", "Issue correction"], "Give up: #6 to Kestrel"),
+  (["Give up: #6 to Kestrel"], "Give up: #6 to Kestrel"),
+  (["Give up: #6 to Kestrel"], "Mark sent: #6 to Kestrel"),
+]
+
+test "Give up is refused if another tab has moved the card on, and so is a move after it" {
+  set_time_limit(120s)
+  (clicks, press) = races[each(0..races.size)]
+  expect_refusal(tab_with_overdue(6, 0), clicks, press)
+}
+
+test "so is Queue again" {
+  set_time_limit(120s)
+  tab = tab_with_overdue(6, 0)
+  tab.click("Give up: #6 to Kestrel")
+  open_from_list(tab, 6)
+  clicks = each<List<Text>>(["Queue again: #6 to Kestrel"], ["Cancel message", "Cancel it"])
+  expect_refusal(tab, ["Messages", "Open #6"] + clicks, "Queue again: #6 to Kestrel")
+}
+
 // Measuring the page makes this run in Chromium, where a press can miss a button that's covered.
 test "each button can be pressed on a phone's screen" {
   set_time_limit(120s)

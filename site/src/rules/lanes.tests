@@ -70,10 +70,17 @@ type Step =
   | reroute(message: Slot, station: Slot)
   | reschedule(message: Slot, hour: Slot)
   | cancel(message: Slot)
+  | give_up(message: Slot, station: Slot)
+  | queue_again(message: Slot, station: Slot)
   | contact(station: Slot, reply: Reply)
 
-// What the sender wants the stations to know.
-data Truth { text: Text, to: List<StationId>, is_canceled: Bool = false }
+// What the sender wants the stations to know, and which of them it has given up on.
+data Truth {
+  text: Text,
+  to: List<StationId>,
+  is_canceled: Bool = false,
+  given_up: List<StationId> = [],
+}
 
 // What a station has written down for one message, and whether it has said so.
 data Note { text: Text, is_confirmed: Bool = false }
@@ -149,22 +156,36 @@ test "stations that only listen end up with the truth about every message" (step
   for i, step in steps {
     match step {
       :contact(id, reply) => call(edit desk, edit pads[id], id, reply)
-      :correct(at) | :reroute(at, _) | :reschedule(at, _) | :cancel(at)
+      :correct(at) | :reroute(at, _) | :reschedule(at, _) | :cancel(at) | :give_up(at, _)
         if truths[at].is_canceled => {}
       :correct(at) => {
         truths[at].text = "Change {i}"
+        truths[at].given_up = []
         tell_desk(edit desk, first + at, truths[at])
       }
       :reroute(at, id) => {
         edit to = truths[at].to
         if not to.has(id) { to.push(id) } else if to.size > 1 { to.retain(it => it != id) }
+        if not to.has(id) { truths[at].given_up.retain(it => it != id) }
         tell_desk(edit desk, first + at, truths[at])
       }
       // No station hears of a deadline, even one that has passed.
       :reschedule(at, hour) => set_deadline(edit desk, first + at, noon + 1h * hour - 1h)
       :cancel(at) => {
         truths[at].is_canceled = true
+        truths[at].given_up = []
         desk.cancel(first + at, noon)
+      }
+      :give_up(at, id) => {
+        set_deadline(edit desk, first + at, noon)
+        if desk.may_give_up(first + at, id, noon) {
+          desk.give_up(first + at, id, copy desk.messages[first + at - 1], noon)
+          truths[at].given_up.push(id)
+        }
+      }
+      :queue_again(at, id) => if truths[at].given_up.has(id) {
+        desk.queue_again(first + at, id, copy desk.messages[first + at - 1], noon)
+        truths[at].given_up.retain(it => it != id)
       }
     }
 
@@ -172,6 +193,9 @@ test "stations that only listen end up with the truth about every message" (step
       confirmed = Note { text: truth.text, is_confirmed: true }
       all_have_it = truth.to.all(id => pads[id].notes.get(first + at) == confirmed)
       expect is_delivered(desk.messages[first + at - 1]) == (all_have_it and not truth.is_canceled)
+      expect truth.given_up.all(
+        id => lane_for(desk, id).line.all(it => it.card.number != first + at)
+      )
     }
   }
 
@@ -181,12 +205,15 @@ test "stations that only listen end up with the truth about every message" (step
     for _ in truths { call(edit desk, edit pads[id], id, :acknowledges) }
     expect lane_for(desk, id).line.is_empty()
     for at, truth in truths {
+      // A station that's been given up may have nothing, but it never has the wrong words.
+      if truth.given_up.has(id) and not pads[id].notes.has(first + at) { continue }
       is_meant = truth.to.has(id) and not truth.is_canceled
       expect pads[id].notes.get(first + at)?.text == if is_meant { some(truth.text) } else { none }
     }
   }
 
   for at, truth in truths {
-    expect is_delivered(desk.messages[first + at - 1]) != truth.is_canceled
+    expect is_delivered(desk.messages[first + at - 1])
+      == (not truth.is_canceled and truth.given_up.is_empty())
   }
 }
