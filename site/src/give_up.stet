@@ -5,7 +5,7 @@ import ./state
 import ./timetable
 
 pub view GiveUp(card: Card, label: Str) {
-  live is_offered = state.desk.may_give_up(card.number, card.station, timetable.now)
+  live is_offered = timetable.may_give_up(card)
 
   if @is_offered and state.desk.message(card.number) is some(message) {
     <button class="small" aria-label={label} on.click={state.give_up(card, message)}>

@@ -34,3 +34,12 @@ live outlooks_by_card = Map.of(@outlooks, it => ((it.card.number, it.card.statio
 
 // It's none unless the card is in Queued or Sent.
 pub fn outlook_for(card: Card) -> Outlook? { @outlooks_by_card.get((card.number, card.station)) }
+
+// This is worked out once for all the cards, so that each needn't follow the clock by itself.
+live cards_to_give_up = Set.of(
+  @outlooks
+    .map(it => (it.card.number, it.card.station))
+    .filter(((number, station)) => state.desk.may_give_up(number, station, @now))
+)
+
+pub fn may_give_up(card: Card) -> Bool { @cards_to_give_up.has((card.number, card.station)) }
