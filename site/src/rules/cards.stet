@@ -3,7 +3,7 @@
 import ./deadline { earliest, is_no_later }
 import ./message {
   Answer, Content, Form, Message, Reading, StationId, is_last_to_its_station, may_record_replaced,
-  takes_answer, was_read_replaced, was_requeued, was_revised,
+  takes_answer, was_given_up, was_queued_again, was_read_replaced, was_requeued, was_revised,
 }
 import ./urgency { Urgency }
 
@@ -81,6 +81,11 @@ pub fn card_for(message: Message, number: Int, station: StationId) -> Card? {
   claim may_be_misled(message, station) == (result is some(card) and card.purpose != :original)
   claim if result is some(card) {
     (card.purpose == :cancellation) == (card.content == :cancellation)
+  }
+
+  // Giving up never leaves a station with the wrong words.
+  claim if may_be_misled(message, station) {
+    result?.stage is some(:queued | :sent | :acknowledged)
   }
 
   // Each intended station has a card for the current wording, and is never told to disregard it.
@@ -225,9 +230,10 @@ pub fn is_delivered(message: Message) -> Bool {
     and message.to.all(station => stage_of(message, station) == :acknowledged)
 }
 
-// A correction leaves every intended station with the new wording queued, and undoes delivery.
-pub proof fn a_correction_chases(before: Message, after: Message, station: StationId) {
-  require after.phase == :released and after.readings == before.readings
+// A correction leaves every intended station with the new wording queued, even one that had been
+// given up, and undoes delivery.
+pub proof fn a_correction_chases(before: Message, after: Message, form: Form, station: StationId) {
+  require after.phase == :released and was_revised(before, after, form)
   require after.wordings.size > before.wordings.size
 
   spec was_sent = before.readings.any(reading => reading.station == station)
@@ -271,6 +277,52 @@ pub proof fn only_a_sent_card_is_requeued(
     some(card) if station == called and card.stage == :sent =>
       some(Card { ..card, stage: :queued, got_no_answer: true })
     other => other
+  }
+}
+
+// Giving up a card changes only its stage, and no other card. It never delivers a message.
+pub proof fn only_one_card_is_given_up(
+  before: Message,
+  after: Message,
+  chosen: StationId,
+  station: StationId,
+  now: Moment,
+) {
+  require was_given_up(before, after, chosen, now)
+
+  claim after.wordings == before.wordings and not is_delivered(after)
+  claim card_for(after, 1, station) == match card_for(before, 1, station) {
+    some(card) if station == chosen => some(Card { ..card, stage: :given_up, got_no_answer: false })
+    other => other
+  }
+}
+
+// It comes back to Queued with its words, its urgency and its age, and no other card changes.
+pub proof fn only_one_card_is_queued_again(
+  before: Message,
+  after: Message,
+  chosen: StationId,
+  station: StationId,
+) {
+  require before.given_up.has(chosen) and was_queued_again(before, after, chosen)
+
+  spec got_no_answer = ends_with(before, chosen, :wording(before.wordings.size - 1), :awaited)
+
+  claim after.wordings == before.wordings
+  claim card_for(after, 1, station) == match card_for(before, 1, station) {
+    some(card) if station == chosen => some(Card { ..card, stage: :queued, got_no_answer })
+    other => other
+  }
+}
+
+// A press from a screen that's out of date reaches only the card that it showed, where it showed
+// it.
+pub proof fn a_card_that_moved_is_noticed(message: Message, seen: Message, station: StationId) {
+  require message.phase == :released and seen.phase == :released
+
+  claim if message.stands_like(seen, station) {
+    card_for(message, 1, station)?.content == card_for(seen, 1, station)?.content
+      and card_for(message, 1, station)?.stage == card_for(seen, 1, station)?.stage
   }
 }
 

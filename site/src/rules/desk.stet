@@ -3,9 +3,10 @@ import json { Json }
 import ./cards { card_for, is_delivered }
 import ./log { Entry }
 import ./message {
-  Answer, Content, Form, Message, Reading, Refusal, StationId, continues, is_new_draft,
-  keeps_answers, may_record_replaced, takes_answer, was_answered, was_given_up, was_moved_to,
-  was_queued_again, was_read_replaced, was_released, was_requeued, was_revised, was_sent,
+  Answer, Content, Form, Message, Reading, Refusal, StationId, continues, gives_nothing_up,
+  is_new_draft, keeps_answers, may_record_replaced, takes_answer, was_answered, was_given_up,
+  was_moved_to, was_queued_again, was_read_replaced, was_released, was_requeued, was_revised,
+  was_sent,
 }
 import ./script
 import ./station { Station, is_on_the_calendar }
@@ -44,6 +45,11 @@ pub type Desk {
   claim every method { takes_nothing_back(old self, self) }
   // Nothing is acknowledged until the operator records that it was, and delivery rests on that.
   claim every method except [answer] { records_no_answer(old self, self) }
+  // Neither the clock nor a contact gives up a card, or brings one back.
+  claim every method except [give_up] { gives_up_no_card(old self, self) }
+  claim every method except [give_up, queue_again, revise, cancel] {
+    every i, was in old @messages { @messages[i].given_up == was.given_up }
+  }
   // Each operation that's listed in these three says exactly what it changes.
   claim every method except [
     draft,
@@ -101,6 +107,16 @@ pub spec fn records_no_answer(before: Desk, after: Desk) -> Bool {
       keeps_answers(before.messages[i], message)
     } else {
       message.readings.all(reading => reading.answer == :awaited)
+    }
+  }
+}
+
+spec fn gives_up_no_card(before: Desk, after: Desk) -> Bool {
+  every i, message in after.messages {
+    if i < before.messages.size {
+      gives_nothing_up(before.messages[i], message)
+    } else {
+      message.given_up.is_empty()
     }
   }
 }
@@ -363,6 +379,16 @@ pub fn Desk.answer(
 }
 
 pub fn Desk.may_give_up(self, number: Int, station: StationId, now: Moment) -> Bool {
+  // It's just the cards that are overdue, apart from follow-ups and the one that's on the air.
+  claim result
+    == (@message(number) is some(message)
+      and card_for(message, number, station) is some(card)
+      and card.stage is :queued | :sent
+      and card.needed_by is some(deadline)
+      and deadline <= now
+      and card.purpose == :original
+      and (@contact?.station != station or @contact?.reading?.number != number))
+
   is_being_read = @contact?.station == station and @contact?.reading?.number == number
   not is_being_read and @message(number) is some(message) and message.may_give_up(station, now)
 }

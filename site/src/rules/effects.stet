@@ -41,6 +41,8 @@ pub fn effects_of(
 }
 
 fn queued_card(message: Message, number: Int, station: StationId) -> Card? {
+  claim result?.content == message.queued_for(station)
+
   card = try card_for(message, number, station)
   if card.stage == :queued { card } else { none }
 }

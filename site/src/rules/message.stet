@@ -90,6 +90,7 @@ pub type Message {
   }
   claim every method { continues(old self, self) }
   claim every method except [answer] { keeps_answers(old self, self) }
+  claim every method except [give_up] { gives_nothing_up(old self, self) }
   claim every method {
     if fails { identical(self, old self) }
   }
@@ -122,6 +123,10 @@ pub spec fn keeps_answers(before: Message, after: Message) -> Bool {
   every i, reading in after.readings {
     reading.answer == (before.readings.get(i)?.answer else Answer.awaited)
   }
+}
+
+pub spec fn gives_nothing_up(before: Message, after: Message) -> Bool {
+  every station, at in after.given_up { before.given_up.get(station) == at }
 }
 
 pub spec fn is_last_to_its_station(message: Message, index: Int) -> Bool {
