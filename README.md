@@ -102,13 +102,14 @@ worked out from that record.
   wording.** An answer to one wording never counts for another. Only recording an answer marks a
   reading as acknowledged, and it marks just the last reading of that message to that station.
 - **When a contact opens or ends, every card that its station hasn't acknowledged is in its queue,**
-  drafts apart. A card that's queued again keeps its words, urgency and age, and no other changes.
+  unless it's a draft or has been given up. A card that's queued again keeps its words, urgency and
+  age, and no other changes.
 - Recording that replaced words were read from paper leaves the card queued as a correction, with
   nothing to acknowledge or repeat. It puts nothing on the air, and uses none of a contact's time.
 - Drafting, discarding, queuing, correcting, canceling, recording a reading and answering each
   succeed just when they should, do their job on the message named, and leave the other messages
-  alone. Only those and opening or ending a contact touch a message, and one that's refused changes
-  nothing.
+  alone. Only those, giving up, queuing again and opening or ending a contact touch a message, and
+  one that's refused changes nothing.
 - An answer from the page goes only on the reading that the page showed, and a station is changed
   only from what its form began with. Only an answer, moving on or signing off ends the reading that
   is on the air.
@@ -116,9 +117,9 @@ worked out from that record.
   revives a canceled message.
 - A script names its own message. It has that card's words, or else says to disregard that number,
   and only a correction says that it is one.
-- Every card that isn't acknowledged is in a lane of the board, even if its station has stood down.
-  A lane's line has just its cards in Queued and Sent, by urgency and then by age, and times each by
-  its whole script at that station's pace.
+- Every card that isn't acknowledged or given up is in a lane of the board, even if its station has
+  stood down. A lane's line has just its cards in Queued and Sent, by urgency and then by age, and
+  times each by its whole script at that station's pace.
 - A plan fills what the clock has left of the contact, after what remains of a reading under way. It
   takes in the cards in Sent unless the station is on the air. A card is left out only if it doesn't
   fit after those ahead of it. The plan overfills a contact only by its first card, alone, and only
@@ -136,6 +137,14 @@ worked out from that record.
   that it chases, back to and including the last reading that its station acknowledged.
 - **Changing only a queued message's deadline makes no wording, and changes neither its delivery
   nor anything else about its cards.** Cards and delivery are worked out without the clock.
+- **Only giving up makes a card given up, and only when it's overdue.** It succeeds just when the
+  card is also not a follow-up, not being read on the air, and as the page showed it. A station that
+  may have the wrong words is never given up.
+- **Giving up a card, or queuing it again, changes no other card.** Queuing again puts it in Queued
+  with its words, urgency and age, and is refused if the card isn't as the page showed it.
+- A card that's given up is in no plan, has no expected time or mark, and can't be read or answered.
+  It stays so until it's queued again, its wording is replaced, its station is dropped or its
+  message is canceled.
 - A typed deadline is that time's next occurrence, and one that's kept is the message's own moment.
 - The other stations to name on the air are just those that are listening and have an Emergency,
   at-risk or overdue card in Queued or Sent.
@@ -162,6 +171,7 @@ that are added later:
 - Only the Cancel dialog cancels. Only a card's buttons, Mark sent's question, the console's buttons
   for a card, the keys and an Undo can record a reading or an answer, apart from the practice desk's
   sample traffic. Only that question can record a reading of replaced words.
+- Only the Give up button gives up a card, and only a station's row on the sheet queues one again.
 - No change to the desk panics, and nor does working out the lanes or their plans. Timing a script
   and filling a contact are excused, though they can overflow only on more words than a browser can
   hold.
@@ -178,8 +188,9 @@ that are added later:
 - At a panic anywhere else, since a claim says nothing of a call that panics.
 
 **Checked at run time:** a saved desk or a backup is refused if a message or the contact names a
-station that it doesn't have, or if it has a reading of a wording that it doesn't have. Otherwise
-its record is believed, and its log isn't checked.
+station that it doesn't have, if it has a reading of a wording that it doesn't have, or if it has
+given up a card that is a follow-up or wouldn't otherwise be in Queued. Otherwise its record is
+believed, and its log isn't checked.
 
 **Only tested:** all that the proofs stop at, and also that tidying spaces loses no word, the dial,
 the counts, what the log says, saving, backups and their warning, and that a desk that can't be read
@@ -230,7 +241,8 @@ tabs at work on one message, and desks of 500 messages, both acknowledged and qu
   console, and has to come before you cancel the message or drop the station.
 - A backup that's behind the desk is allowed, after a warning that names the messages at risk. It
   knows nothing of later readings or corrections, so the rules hold only up to it. It can queue a
-  replaced wording again, forget who heard it, and use a message's number twice.
+  replaced wording again, forget who heard it, and use a message's number twice. The
+  warning doesn't cover cards that have been given up or queued again since.
 - Several tabs may work at once. But the browser's storage has no lock, so if two save within a few
   milliseconds, one change is lost without a warning, and it may be a reading or a correction.
 - A half-filled form isn't saved. The browser asks before you leave it, but a phone may not, and a
