@@ -88,114 +88,141 @@ follow-up or is being read on the air. Nothing but that press gives a card up.
 ## The rules, and what's proved
 
 No queue is stored. A message records its wordings and each reading of them, and its cards are
-worked out from that record.
+worked out from that record. The rules below are proved for every desk, in `site/src/rules/`, except
+where they say otherwise. "Where the proofs stop" has the gaps that they share.
 
-**Proved for every desk,** in `site/src/rules/`:
+**Corrections and delivery**
 
 - **A replaced message is never queued again.** A queued card has the current wording of a message
   that still stands, or else word to disregard it. Nothing else can be put on the air.
 - **Every station that was sent the old wording gets a follow-up,** whether or not it acknowledged,
   and no other station does. The follow-up is the new wording if the message is still meant for
-  that station, and otherwise a cancellation. It's as urgent as its message or what it chases,
-  whichever is more.
+  that station, and otherwise a cancellation.
 - **A message is delivered just when all its intended stations have acknowledged the current
-  wording.** An answer to one wording never counts for another. Only recording an answer marks a
-  reading as acknowledged, and it marks just the last reading of that message to that station.
+  wording.** An answer to one wording never counts for another.
+- A follow-up has its message's urgency, or the highest at which that station was read any other
+  version, if that's more. This counts even a version that has since been put right.
+- A message's status shows an open follow-up just while some station hasn't acknowledged its own.
+- The preview of a correction or a cancellation lists just the stations whose queued words change.
+- A script names its own message. It has that card's words, or else says to disregard that number.
+  Only a correction says that it is one.
+
+**Readings and answers**
+
+- Only recording an answer marks a reading as acknowledged, and it marks just the last reading of
+  that message to that station.
 - **When a contact opens or ends, every card that its station hasn't acknowledged is in its queue,**
-  unless it's a draft or has been given up. A card that's queued again keeps its words, urgency and
-  age, and no other changes.
-- Recording that replaced words were read from paper leaves the card queued as a correction, with
-  nothing to acknowledge or repeat. It puts nothing on the air, and uses none of a contact's time.
+  unless it's a draft or has been given up. It keeps its words, urgency and age.
+- If you record that replaced words were read from paper, the card stays queued as a correction,
+  with nothing to acknowledge or repeat. None of a contact's time is used.
+- A reading stays on the air until you record its answer, move on or sign off.
+
+**The record**
+
 - Drafting, discarding, queuing, correcting, canceling, recording a reading and answering each
-  succeed just when they should, do their job on the message named, and leave the other messages
-  alone. Only those, giving up, queuing again and opening or ending a contact touch a message, and
-  one that's refused changes nothing.
-- An answer from the page goes only on the reading that the page showed, and a station is changed
-  only from what its form began with. Only an answer, moving on or signing off ends the reading that
-  is on the air.
-- No operation forgets a reading or a line of the log, changes a wording that has been queued, or
-  revives a canceled message.
-- A script names its own message. It has that card's words, or else says to disregard that number,
-  and only a correction says that it is one.
-- Every card that isn't acknowledged or given up is in a lane of the board, even if its station has
-  stood down. A lane's line has just its cards in Queued and Sent, by urgency and then by age, and
-  times each by its whole script at that station's pace.
-- A plan fills what the clock has left of the contact, after what remains of a reading under way. It
-  takes in the cards in Sent unless the station is on the air. A card is left out only if it doesn't
-  fit after those ahead of it. The plan overfills a contact only by its first card, alone, and only
-  until a reading has begun.
-- Filling a contact again, while the card that's up next is read in its estimate or once it has
-  been, plans just the same other cards.
-- A card that's booked into a later contact gets a scheduled one, and seconds that no other booked
-  card has. It isn't put off while an earlier contact in use has room for it. An expected time is
-  the reading's end rounded up to a minute, and is withheld just when that is over 24 hours away.
-  **That each card is really read by its expected time is only tested,** by working through
-  generated desks as the console offers them. So is that no contact or card is skipped in booking.
+  succeed just when they should, and change only the message named. A refusal changes nothing.
+- Nothing else changes a message, apart from giving up, queuing again and opening or ending a
+  contact.
+- No step forgets a reading or a line of the log, changes a wording that has been queued, or revives
+  a canceled message.
+- An answer is refused if its reading has changed since you saw it. A station's form is refused if
+  the station has changed since you opened it.
+
+**Filling a contact**
+
+- Every card is on the board until it's acknowledged or given up, even if its station has stood
+  down.
+- A station's cards in Queued and Sent go in order of urgency, and then of age. Each is timed by its
+  whole script at that station's pace.
+- A plan fills the time that's left in the contact, after the rest of a reading under way. It
+  includes the cards in Sent, unless the station is on the air.
+- A card is left out only if it doesn't fit after those ahead of it. Only the first card, alone, may
+  overfill a contact, and only until a reading has begun.
+- If the card that's up next takes just its estimate, the same other cards stay planned.
+
+**Deadlines**
+
 - **Every card in Queued or Sent is overdue from its deadline on, and before that is at risk unless
-  it's expected by then.** No other is marked, and each is once in the list that's counted.
-- A card is needed by the earliest of its message's deadline and those recorded with the readings
-  that it chases, back to and including the last reading that its station acknowledged.
-- **Changing only a queued message's deadline makes no wording, and changes neither its delivery
-  nor anything else about its cards.** Cards and delivery are worked out without the clock.
-- **Only giving up makes a card given up, and only when it's overdue.** It succeeds just when the
-  card is also not a follow-up, not being read on the air, and as the page showed it. A station that
-  may have the wrong words is never given up.
-- **Giving up a card, or queuing it again, changes no other card.** Queuing again puts it in Queued
-  with its words, urgency and age, and is refused if the card isn't as the page showed it.
+  it's expected by then.** No other card is marked.
+- **The expected times are only tested, and At risk relies on them.** Just two steps toward them are
+  proved: booking cards into later contacts without overlap, and rounding a time up to its minute.
+- A card is needed by its message's deadline. A follow-up is needed sooner if a reading that it
+  chases had an earlier one, looking back as far as the last that its station acknowledged.
+- **Changing only a queued message's deadline makes no new wording, and changes neither its delivery
+  nor anything else about its cards.** The passing of time changes no card's stage.
+- A deadline that you type is that time's next occurrence. One that you leave alone doesn't move.
+
+**Giving up**
+
+- **Only giving up makes a card given up, and only when it's overdue.** Any overdue card can be
+  given up, unless it's a follow-up or is being read on the air. So a station that may have the
+  wrong words is never given up.
+- **Giving up a card, or queuing it again, changes no other card.** Either is refused if the card's
+  words or stage have changed since you saw it.
 - A card that's given up is in no plan, has no expected time or mark, and can't be read or answered.
   It stays so until it's queued again, its wording is replaced, its station is dropped or its
   message is canceled.
-- A typed deadline is that time's next occurrence, and one that's kept is the message's own moment.
-- The other stations to name on the air are just those that are listening and have an Emergency,
-  at-risk or overdue card in Queued or Sent.
-- A station's next contact is the first in its schedule that hasn't ended or been signed off from,
-  for dates before the year 10000.
+- Queuing it again puts it in Queued with its words, urgency and age.
+
+**Whom to call**
+
+- A station's next contact is the first in its schedule that hasn't ended or been signed off from.
 - The station to call is one that's listening now, or else one whose contact starts soonest. Among
   several, it's the one with the most urgent card in Queued or Sent, and one with no such card comes
-  last. Ties go to the contact that ends first, and then to the order of the board. That the console
-  and `G` offer this station is only tested.
-- The preview of a correction or a cancellation lists just the stations whose queued copy changes.
-- Unless a queued message is among those that a backup is found to cut short, the backup queues none
-  of its replaced or canceled words, and knows each station that was read it.
-- A message's status has an open follow-up just while some station hasn't acknowledged its own.
+  last. Ties go to the contact that ends first, and then to the order of the board.
+- While you're on the air, the other stations to name are just those that are listening and have an
+  Emergency, at-risk or overdue card in Queued or Sent.
 
-**Proved of the page,** in `site/src/app.stet` and `site/src/state.stet`, which covers handlers
-that are added later:
+**Backups**
+
+- The check behind a backup's warning finds every message for which the backup would queue a
+  replaced or canceled wording, or forget that a station was read it.
+- **That's all that is proved, so a backup with no warning may still be behind.** It may undo a
+  change of stations, urgency or deadline, or lose an answer, a draft or a giving up.
+
+**Proved of the page,** in `site/src/app.stet` and `site/src/state.stet`, including any code that's
+added later:
 
 - The page writes to storage in two ways only. Starting over and opening a backup replace the whole
-  desk, and only after you've said yes. Every other change is proved not to lose a message, a
-  station or a reading, change a queued wording or revive a canceled message.
+  desk, and only after you've said yes. No other change loses a message, a station or a reading,
+  changes a queued wording or revives a canceled message.
 - Each function that changes a message asks the desk for that change to that message, and changes
   no other message. Saving a draft doesn't queue it.
 - The functions behind Acknowledged, Repeat and Needs a repeat each ask for their own answer.
-- Only the Cancel dialog cancels. Only a card's buttons, Mark sent's question, the console's buttons
-  for a card, the keys and an Undo can record a reading or an answer, apart from the practice desk's
-  sample traffic. Only that question can record a reading of replaced words.
-- Only the Give up button gives up a card, and only a station's row on the sheet queues one again.
-- No change to the desk panics, and nor does working out the lanes or their plans. Timing a script
-  and filling a contact are excused, though they can overflow only on more words than a browser can
-  hold.
+- Only the Cancel dialog cancels. Only the Give up button gives up a card, and only a station's row
+  on the sheet queues one again.
+- Only a card's buttons, Mark sent's question, the console, the keys and an Undo can record a
+  reading or an answer, apart from the practice desk's sample traffic. Only that question can record
+  a reading of replaced words.
+- No change to the desk panics, and nor does working out the lanes or their plans. The exception is
+  a count of more words than a browser can hold.
 
 **Where the proofs stop:**
 
-- At the store. `save_change` and `replace_desk` are a few lines each, and no claim sees what they
-  give to Stet's storage, or what the browser does with it. The page's claims also take Stet's
-  experimental page runtime on trust.
-- At the controls. No claim says what's drawn, that a button or a key does what its label says,
-  when Mark sent asks its question, which answer Undo puts back, or when the deadline's field counts
-  as touched.
+- At the record. A station was "sent" a wording only if that reading was recorded on this desk.
+  Opening an older backup puts the record back, and the rules then hold only of what it has.
+- At the store. No claim sees what `save_change` and `replace_desk` give to Stet's storage, or what
+  the browser does with it, so two tabs that save at once can lose a change. The page's claims also
+  take Stet's experimental page runtime on trust.
+- At what the page tells the rules. No claim says that it gives them the right time, or the card,
+  reading or station as you saw it.
+- At the controls. No claim says what's drawn, counted or offered, or that a button or a key acts
+  only when pressed and does what its label says. Nor does one say when Mark sent asks its question,
+  which answer Undo puts back, or when the deadline's field counts as touched.
 - At splitting text into words. Times are proved for whatever words Stet's `unicode.words` finds.
-- At a panic anywhere else, since a claim says nothing of a call that panics.
+- At dates from the year 10000 on, and at a panic anywhere else, since a claim says nothing of a
+  call that panics.
 
 **Checked at run time:** a saved desk or a backup is refused if a message or the contact names a
 station that it doesn't have, if it has a reading of a wording that it doesn't have, or if it has
 given up a card that is a follow-up or wouldn't otherwise be in Queued. Otherwise its record is
 believed, and its log isn't checked.
 
-**Only tested:** all that the proofs stop at, and also that tidying spaces loses no word, the dial,
-the counts, what the log says, saving, backups and their warning, and that a desk that can't be read
-isn't saved over. The tests include a model of stations that know only the words that they hear, two
-tabs at work on one message, and desks of 500 messages, both acknowledged and queued.
+**Only tested:** what the page draws, what it tells the rules, the controls, expected times, the
+dial, the counts, what the log says, saving, backups and their warning. So is that tidying spaces
+loses no word, and that a desk that can't be read isn't saved over. The tests include a model of
+stations that know only the words that they hear, generated desks that are worked through to check
+each expected time, two tabs at work on one message, and desks of 500 messages.
 
 ## Where the brief was silent
 
