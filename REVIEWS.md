@@ -72,3 +72,73 @@ I saw each of these. README.md allows all but the last, but they could hurt.
 - **An older backup brings back a card that was given up,** and doesn't name it.
 - **The practice desk never names the messages that a backup would lose,** even once you've
   corrected one there.
+
+## 2027-01-09, a second look, of commit 1dc0a06
+
+I looked where the review above didn't, again with the built page in Chromium. I found two bugs,
+both with text that isn't English, and no way to break the brief's three rules. The code hasn't
+changed since that review, so I didn't try its bugs again.
+
+**Tried, and found right:** whom to call, and whom the console names for an Emergency, on 300 random
+desks compared with a separate model. They had overlapping and all-day contacts, sign-offs, stations
+that had stood down, and midnight. Also double taps on a phone and a tablet, Caps Lock, Escape
+pressed over and over, bad numbers in a station's form, sorting Messages, the diff of punctuation
+and markup, a reload at "Stop reading", another time zone, blocked storage, and a desk emptied in
+another tab during a correction. With 40 stations, 4,000 queued cards and a message of 60 wordings,
+the slowest click took 1.2 seconds.
+
+### Bugs, worst first
+
+Each begins on a fresh practice desk at 09:00 UTC.
+
+**1. A right-to-left message that has a Latin name in it is shown out of order, and can read as its
+opposite.**
+
+- Input: queue an Emergency for Otter, call Otter, and start reading it. Its words are the Arabic
+  for "Send the trucks to Millbrook and not to Ashby":
+
+      أرسلوا الشاحنات إلى Millbrook وليس إلى Ashby
+
+- Right: read from the right, the script has the words in the order in which they were typed. The
+  operator says what the screen shows, and README.md rules out no language.
+- Seen: read from the right, it says "Ashby and not to Millbrook send the trucks to". The form shows
+  it in the same order. Only the moving highlight gives the true one.
+- A sender in Arabic upsets the heading too. The count of words is drawn before the name, as in
+  "from 9 ,NAME words."
+
+**2. The downloaded log lacks the mark that Excel needs for accents and curly quotes.**
+
+- Input: correct #5 to "Tell José Muñoz that Zoë’s safe". Open Log, and press Download log.
+- Right: a spreadsheet shows those names. `stet doc csv.Writer.for_people` says that the file has to
+  begin with a byte-order mark, or Excel shows such letters incorrectly.
+- Seen: radio-log.csv is UTF-8 and begins "Time (UTC)", with no mark. Read as Windows-1252, the row
+  says "Tell JosÃ© MuÃ±oz that ZoÃ«â€™s safe". I had no Excel here, so I checked only the bytes.
+
+### For the owner to decide
+
+I saw each of these. None breaks a written rule, but they could hurt.
+
+- **An Emergency read from paper can be chased as Routine.** Correct #6 to "Helicopter is not
+  coming", as Routine, and then mark wording 1 sent. The correction is Routine and waits until
+  09:35. Mark it sent first, and the correction is an Emergency, expected by 09:05. An earlier
+  ticket asked for "the message's present urgency", but README.md doesn't say so. Should replaced
+  words keep their urgency, as they now keep their deadline?
+- **The desk can't be opened without the site that serves it.** Reload with no network, and you get
+  the browser's error page, with no way to the saved desk or a backup. Opened from a file, the page
+  says that it needs a web server. README.md says "no server", and doesn't give this limit.
+- **A time typed as four digits can be 12 hours out** where the browser uses AM and PM. Type 1230
+  for a new daily station, and its contact is at 00:30. Type 1130 over a deadline of 14:00, and it
+  becomes 23:30. The field does show AM or PM, but the rest of the desk uses 24 hours.
+- **The Undo notice can cover Issue correction and Queue message.** In a window of 1024 by 700,
+  acknowledge Heron's #3, and press Correct #3. Undo lies over Issue correction, and stays while the
+  pointer is there, so that click takes back the answer. A phone's Queue message is covered too.
+- **A reading's time has no day.** Three days on, Heron's #3 still says "Read 08:41, no answer",
+  beside "Expected by 09:13", as if it were this morning's. Only the log has the date.
+- **Mark sent during that station's contact starts a live reading.** At 09:04 go on air with
+  Kestrel, and mark #4 sent, which you read from paper earlier. The console prompts you to read it,
+  and #5 moves to 09:35 while that reading is open.
+- **A station that has stood down is still counted on.** Let Marten acknowledge #2, and stand it
+  down. With only the draft of #7, it's still offered as the next contact. Queue that draft, and
+  it's "Expected by 09:38" there, with no question.
+- **The log isn't a fixed or full record.** Rename Kestrel, and its past entries, too, take the new
+  call sign. Change an urgency and a deadline together, and no line mentions the deadline.
