@@ -1,5 +1,5 @@
 import test_tabs { BrowserTab, css, open_tab, wait }
-import ./pages { begin_correction, lane, pile }
+import ./pages { begin_correction, lane, open_card, pile, set_deadline, wait_until }
 
 with test_tabs
 
@@ -206,4 +206,113 @@ test "the warning names just the messages whose record a backup would cut short"
   expect tab.is_visible("Replace desk")
   expect tab.has_text(css("body"), "This backup lacks") == not named.is_empty()
   if not named.is_empty() { expect tab.has_text(css("body"), "the record of {named}.") }
+}
+
+fn download_as(tab: BrowserTab, name: Str) {
+  for target in ["Your desk", "Download a backup", "Close"] { tab.click(target) }
+  tab.add_file(name, "application/json", (tab.downloads().last()?.text() else "").bytes)
+}
+
+fn open_file(tab: BrowserTab, name: Str) {
+  tab.click("Your desk")
+  tab.type(css("input[type=file]"), name)
+}
+
+// The messages that the question about a backup names, as in "#3, #5".
+fn named_in_warning(tab: BrowserTab) -> Text {
+  expect tab.is_visible("Replace desk")
+  (_, some(rest)) = tab.screen().cut_text("This backup lacks part of the record of ") else return ""
+  rest.cut('.').0
+}
+
+fn keep_this_one(tab: BrowserTab) {
+  for target in ["Keep this one", "Close"] { tab.click(target) }
+}
+
+// Makes these choices in the form of a message that has been queued.
+fn change(tab: BrowserTab, number: Int, lane_id: Int, choices: List<Text>) {
+  open_card(tab, number, lane_id)
+  for target in ["Correct"] + choices + ["Issue correction"] { tab.click(target) }
+}
+
+test "the warning names a message whose stations have been dropped since the backup" {
+  tab = tab_with_backup()
+  change(tab, 3, 0, ["To Kestrel", "To Otter"])
+  open_file(tab, "old.json")
+  expect named_in_warning(tab) == "#3"
+  keep_this_one(tab)
+  expect tab.texts(css("#lane-0 .queued #card-3-0 .text"))
+    == ["Disregard message 3. Do not act on it."]
+}
+
+test "the warning names a new station, urgency, deadline, answer or draft, and an edited draft" {
+  tab = tab_with_backup()
+  change(tab, 1, 1, ["To Otter"])
+  change(tab, 4, 0, ["Priority"])
+  set_deadline(tab, 5, 0, "09:30")
+  tab.click("Acknowledged: #3 by Heron")
+  open_card(tab, 7, 2)
+  tab.click("Edit draft")
+  tab.type("Words to read", "Fifty tarpaulins.")
+  for target in ["Save draft", "New message", "To Otter"] { tab.click(target) }
+  tab.type("Words to read", "Boil all water.")
+  tab.click("Save draft")
+  open_file(tab, "old.json")
+  expect named_in_warning(tab) == "#1, #3, #4, #5, #7, #8"
+}
+
+test "the warning names a giving up, but not a message that has only been read further" {
+  set_time_limit(120s)
+  tab = tab_with_backup()
+  set_deadline(tab, 6, 0, "09:02")
+  download_as(tab, "second.json")
+  open_file(tab, "second.json")
+  expect named_in_warning(tab) == ""
+  keep_this_one(tab)
+  wait_until("09:02:00")
+  tab.click("Give up: #6 to Kestrel")
+  open_file(tab, "second.json")
+  expect named_in_warning(tab) == "#6"
+  keep_this_one(tab)
+
+  open_file(tab, "old.json")
+  tab.click("Replace desk")
+  tab.click("Mark sent: #4 to Kestrel")
+  download_as(tab, "third.json")
+  open_file(tab, "old.json")
+  expect named_in_warning(tab) == "#4"
+  tab.click("Replace desk")
+  open_file(tab, "third.json")
+  expect named_in_warning(tab) == ""
+}
+
+test "the practice desk names no message, whatever has been done on it" {
+  tab = open_tab("/")
+  download_as(tab, "old.json")
+  change(tab, 3, 0, ["To Kestrel", "To Otter"])
+  open_file(tab, "old.json")
+  expect named_in_warning(tab) == ""
+}
+
+test "the warning names what another tab has changed, even if this one slept through it" {
+  tab = tab_with_backup()
+  changed = (tab.stored(:unsent, "desk") else "").replace("Sixty tarpaulins", "Fifty tarpaulins")
+  tab.store(:unsent, "desk", changed, is_heard: false)
+  open_file(tab, "old.json")
+  expect named_in_warning(tab) == "#7"
+}
+
+test "a change in another tab while the question is open isn't lost without a second question" {
+  (tab, other) = (tab_with_backup(), open_tab("/"))
+  tab.click("Mark sent: #4 to Kestrel")
+  open_file(tab, "old.json")
+  wait(1s)
+  other.click("Mark sent: #3 to Otter")
+  wait(1s)
+  expect named_in_warning(tab) == "#4"
+  tab.click("Replace desk")
+  expect named_in_warning(tab) == "#3, #4" and pile(other, 2, "sent") == "#3"
+  wait(1s)
+  tab.click("Replace desk")
+  expect pile(tab, 2, "sent") == "" and not tab.is_visible("Replace desk")
 }
