@@ -4,9 +4,9 @@ import ./cards { card_for, is_delivered }
 import ./log { Entry }
 import ./message {
   Answer, Content, Form, Message, Reading, Refusal, StationId, continues, gives_nothing_up,
-  is_new_draft, keeps_answers, may_record_replaced, takes_answer, was_answered, was_given_up,
-  was_moved_to, was_queued_again, was_read_replaced, was_released, was_requeued, was_revised,
-  was_sent,
+  is_new_draft, keeps_answers, loses_nothing, may_record_replaced, takes_answer, was_answered,
+  was_given_up, was_moved_to, was_queued_again, was_read_replaced, was_released, was_requeued,
+  was_revised, was_sent,
 }
 import ./script
 import ./station { Station, is_on_the_calendar }
@@ -156,6 +156,20 @@ pub fn Desk.message(self, number: Int) -> read Message? {
 
 // Returns the numbers of the queued messages of which a backup would take something back.
 pub fn Desk.forgotten_by(self, backup: Desk) -> List<Int> {
+  // It's just those of which the backup may lose anything. A message knows a station only by its
+  // place, where another desk may have another station.
+  claim every i, known in @messages {
+    is_safe = backup.messages.get(i) is some(kept)
+      and loses_nothing(known, kept)
+      and every id in 0..@stations.size {
+        if known.to.has(id) or known.readings.any(reading => reading.station == id) {
+          backup.stations.get(id)?.call_sign == @stations[id].call_sign
+        }
+      }
+
+    result.has(i + 1) == not is_safe
+  }
+
   // For any other, the backup queues no words that have been replaced or canceled here, and it
   // knows of each station that has been read the message.
   claim every i, known in @messages {
