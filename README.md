@@ -85,6 +85,19 @@ follow-up or is being read on the air. Nothing but that press gives a card up.
   first.
 - Neither button changes any other card, and each is refused if another tab has moved the card on.
 
+## Opening a backup
+
+**The warning names every message of which the backup would lose anything,** or names ten and counts
+the rest. That includes a message's stations, urgency or deadline, an answer, a "no answer", a
+giving up and a draft. The practice desk names none.
+
+- Where the desk can't tell which is newer, it names the message. So a newer backup goes unnamed
+  only if it differs by what can't be undone: queuing, canceling, or a later wording, reading or
+  "no answer".
+- A message is also named if one of its stations has another call sign in the backup, since that may
+  be another station.
+- If another tab changes what would be named while the question is open, you're asked again.
+
 ## The rules, and what's proved
 
 No queue is stored. A message records its wordings and each reading of them, and its cards are
@@ -175,10 +188,11 @@ where they say otherwise. "Where the proofs stop" has the gaps that they share.
 
 **Backups**
 
-- The check behind a backup's warning finds every message for which the backup would queue a
-  replaced or canceled wording, or forget that a station was read it.
-- **That's all that is proved, so a backup with no warning may still be behind.** It may undo a
-  change of stations, urgency or deadline, or lose an answer, a draft or a giving up.
+- **The check behind a backup's warning finds just the messages of which it may lose anything.** It
+  has all of any other message, with the same call signs, and differs only by what can't be undone.
+- So for any other message, it queues no replaced or canceled wording, and forgets no station that
+  was read it.
+- That the page shows what the check found, and asks again if that changes, is only tested.
 
 **Proved of the page,** in `site/src/app.stet` and `site/src/state.stet`, including any code that's
 added later:
@@ -268,8 +282,8 @@ each expected time, two tabs at work on one message, and desks of 500 messages.
   console, and has to come before you cancel the message or drop the station.
 - A backup that's behind the desk is allowed, after a warning that names the messages at risk. It
   knows nothing of later readings or corrections, so the rules hold only up to it. It can queue a
-  replaced wording again, forget who heard it, and use a message's number twice. The
-  warning doesn't cover cards that have been given up or queued again since.
+  replaced wording again, forget who heard it, and use a message's number twice. The warning is
+  about messages, and says nothing of the log, the contact on the air or a station's schedule.
 - Several tabs may work at once. But the browser's storage has no lock, so if two save within a few
   milliseconds, one change is lost without a warning, and it may be a reading or a correction.
 - A half-filled form isn't saved. The browser asks before you leave it, but a phone may not, and a

@@ -17,17 +17,22 @@ pub fn download_backup() {
 }
 
 // This is the one way to lose the record of who has heard what, so it always asks first.
-fn offer_to_replace(question: Str, desk: Desk, is_practice: Bool = false, warning: Str = "") {
-  detail =
-    "{warning}It replaces the desk that is open, with its record of which station has heard what."
-  if not await dialog.confirm(
-    question,
-    detail: detail,
-    accept: "Replace desk",
-    decline: "Keep this one",
-    is_destructive: true,
-  ) {
-    return
+fn offer_to_replace(question: Str, desk: Desk, is_practice: Bool = false, is_backup: Bool = false) {
+  loop {
+    named = if is_backup { state.forgotten_by(desk) } else { [] }
+    detail = "{warning_about(named)}It replaces the desk that is open, with its record of which station has heard what."
+    if not await dialog.confirm(
+      question,
+      detail: detail,
+      accept: "Replace desk",
+      decline: "Keep this one",
+      is_destructive: true,
+    ) {
+      return
+    }
+
+    // Another tab may have changed a message while the question was open.
+    if not is_backup or state.forgotten_by(desk) == named { break }
   }
 
   state.replace_desk(desk, is_practice)
@@ -59,12 +64,11 @@ action open_backup(file: File) {
     return
   }
 
-  await offer_to_replace("Go back to this backup?", desk, warning: warning_about(desk))
+  await offer_to_replace("Go back to this backup?", desk, is_backup: true)
 }
 
-fn warning_about(backup: Desk) -> Text {
-  numbers = state.desk.forgotten_by(backup)
-  if numbers.is_empty() or state.is_practice { return "" }
+fn warning_about(numbers: [Int]) -> Text {
+  if numbers.is_empty() { return "" }
   named = numbers[..min(numbers.size, most_named)].map(number => "#{number}").join(", ")
   others = if numbers.size > most_named { " and {numbers.size - most_named} more" } else { "" }
   "This backup lacks part of the record of {named}{others}. It may queue words that have been replaced, miss a station that needs a correction, or use a number again. "

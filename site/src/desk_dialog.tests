@@ -191,7 +191,7 @@ test "the operator is warned of a backup that would queue a replaced wording aga
 // What is done after the backup, and the messages that the backup then can't answer for.
 const since_backup: List<(List<Text>, Text)> = [
   (["Go on air", "Sign off"], ""),
-  (["Call Heron now", "Sign off"], ""),
+  (["Call Heron now", "Sign off"], "#3"),  // Its card is queued again, marked "no answer".
   (["Mark sent: #5 to Heron", "Mark sent: #3 to Otter"], "#3, #5"),
   (["Open #6", "Cancel message", "Cancel it", "Close message"], "#6"),
   (["Repeat #1 to Heron", "Mark sent: #1 to Heron"], "#1"),

@@ -31,6 +31,12 @@ pub live has_save_failed = @store.has_failed
 
 pub fn call_sign(id: StationId) -> Text { @desk.stations.get(id)?.call_sign else "" }
 
+// The messages of which a backup may lose something. The practice desk has none worth a warning.
+pub fn forgotten_by(backup: Desk) -> List<Int> {
+  @store.read_again()  // A tab that has been asleep may have missed a save.
+  if @is_practice { [] } else { @desk.forgotten_by(backup) }
+}
+
 // This and `replace_desk` are all that may write to the store. No claim can see inside it, so keep
 // each of them this short.
 fn save_change<E>(make_change: pure fn(edit Desk) fails E) {

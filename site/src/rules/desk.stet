@@ -154,7 +154,7 @@ pub fn Desk.message(self, number: Int) -> read Message? {
   if 1 <= number <= @messages.size { @messages[number - 1] } else { none }
 }
 
-// Returns the numbers of the queued messages of which a backup would take something back.
+// Returns the numbers of the messages to name in the warning about a backup.
 pub fn Desk.forgotten_by(self, backup: Desk) -> List<Int> {
   // It's just those of which the backup may lose anything. A message knows a station only by its
   // place, where another desk may have another station.
@@ -186,12 +186,18 @@ pub fn Desk.forgotten_by(self, backup: Desk) -> List<Int> {
 
   var numbers = List<Int>()
   for i, known in @messages {
-    if known.phase is :draft | :discarded { continue }
-    if backup.messages.get(i) is some(kept) and continues(known, kept) { continue }
-    numbers.push(i + 1)
+    is_kept = backup.messages.get(i) is some(kept)
+      and known.is_kept_in(kept)
+      and known.to.all(id => @has_call_sign_in(backup, id))
+      and known.readings.all(reading => @has_call_sign_in(backup, reading.station))
+    if not is_kept { numbers.push(i + 1) }
   }
 
   numbers
+}
+
+fn Desk.has_call_sign_in(self, other: Desk, id: StationId) -> Bool {
+  other.stations.get(id)?.call_sign == @stations[id].call_sign
 }
 
 fn Desk.place_of(self, number: Int) -> Size {
