@@ -1,0 +1,79 @@
+// Typing a time, key by key, in a browser that uses AM and PM.
+import test_tabs { BrowserTab, css, open_tab }
+import ./pages { needed, open_card, set_deadline }
+
+with test_tabs
+
+const contact_field = "One contact is at (UTC)"
+const deadline_field = "Needed by (UTC)"
+
+fn real_tab() -> BrowserTab {
+  tab = open_tab("/")
+  expect not tab.overflows_horizontally(css("html"))  // This moves the test to a real browser.
+  tab
+}
+
+// Types over whatever the field has, without rubbing that out first.
+fn key_in(tab: BrowserTab, field: Str, keys: Str) {
+  tab.focus(field)
+  for key in keys.chars { tab.press("{key}") }
+}
+
+fn begin_daily_station(tab: BrowserTab) {
+  tab.click("Add station")
+  tab.type("Call sign", "Plover")
+  tab.type("It repeats", "Once a day")
+}
+
+fn begin_correcting_six(tab: BrowserTab) {
+  open_card(tab, 6, 0)
+  tab.click("Correct")
+}
+
+test "1230 for a new station is half past noon, and its form shows that again" {
+  set_time_limit(120s)
+  tab = real_tab()
+  begin_daily_station(tab)
+  key_in(tab, contact_field, "1230")
+  tab.click("Save station")
+  expect tab.texts(css("#lane-4 .contact-time b")) == ["12:30"]
+  tab.click("Edit Plover")
+  expect tab.value(contact_field) == "12:30" and tab.attribute(contact_field, "type") != "time"
+}
+
+test "a deadline is the time that was typed, whatever the field had" {
+  set_time_limit(120s)
+  (was, keys, deadline) =
+    each(("14:00", "1130", "11:30"), ("14:00", "11:30", "11:30"), ("", "0930", "09:30"))
+
+  tab = real_tab()
+  if not was.is_empty() { set_deadline(tab, 6, 0, was) }
+  begin_correcting_six(tab)
+  key_in(tab, deadline_field, keys)
+  expect tab.texts(css("#deadline-meaning")) == ["Needed by {deadline}"]
+  tab.click("Issue correction")
+  expect needed(tab, 6, 0) == deadline
+}
+
+test "what isn't a time is refused with a sentence, and nothing is saved" {
+  set_time_limit(120s)
+  tab = real_tab()
+  set_deadline(tab, 6, 0, "14:00")
+  saved = tab.stored(:unsent, "desk")
+  keys = each("2460", "12")
+  if each(true, false) {
+    begin_correcting_six(tab)
+    key_in(tab, deadline_field, keys)
+    tab.click("Issue correction")
+    expect tab.texts(css("dialog .alert"))
+      == ["Type the deadline in 24-hour time, as 1230 or 12:30, or leave it blank."]
+  } else {
+    begin_daily_station(tab)
+    key_in(tab, contact_field, keys)
+    tab.click("Save station")
+    expect tab.texts(css("dialog .alert"))
+      == ["Type the time of one contact in 24-hour time, as 1230 or 12:30."]
+  }
+
+  expect tab.stored(:unsent, "desk") == saved
+}
