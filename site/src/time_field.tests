@@ -77,3 +77,31 @@ test "what isn't a time is refused with a sentence, and nothing is saved" {
 
   expect tab.stored(:unsent, "desk") == saved
 }
+
+// Each is typed over the one before, which is in the other half of the day.
+fn times_round_the_clock() -> List<Text> {
+  List.filled_by(24, i => "{(i / 2 + i % 2 * 12).zero_pad(2)}:{(i * 59 / 23).zero_pad(2)}")
+}
+
+test "every hour of the day comes out as it was typed, in both fields" {
+  set_time_limit(240s)
+  colon = each("", ":")
+  tab = real_tab()
+  begin_daily_station(tab)
+  for clock in times_round_the_clock() {
+    key_in(tab, contact_field, clock.replace(":", colon))
+    tab.press("enter")
+    expect tab.texts(css("#lane-4 .contact-time b")) == [clock]
+    tab.click("Edit Plover")
+    expect tab.value(contact_field) == clock
+  }
+
+  tab.click("Close")
+  begin_correcting_six(tab)
+  for clock in times_round_the_clock() {
+    tab.focus("From")
+    key_in(tab, deadline_field, clock.replace(":", colon))
+    day = if clock <= "09:00" { " tomorrow" } else { "" }
+    expect tab.texts(css("#deadline-meaning")) == ["Needed by {clock}{day}"]
+  }
+}
