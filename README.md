@@ -36,6 +36,9 @@ The first visit opens a practice desk. Press **Correct #3** to see a correction 
    **Mark a paper reading before you cancel its message or drop its station.** Either withdraws the
    unsent copy, and then there's no card to mark, so that station isn't chased.
 
+**Type a time as 1230 or 12:30.** Both a contact's time and a deadline take and show 24-hour time in
+every browser. Anything else is refused, though a deadline may be blank.
+
 **Messages** and **Log** are tables to search, **Your desk** has backups, and `?` lists the keys.
 
 ## Will it get there in time?
@@ -164,6 +167,9 @@ where they say otherwise. "Where the proofs stop" has the gaps that they share.
 - **Changing only a queued message's deadline makes no new wording, and changes neither its delivery
   nor anything else about its cards.** The passing of time changes no card's stage.
 - A deadline that you type is that time's next occurrence. One that you leave alone doesn't move.
+- Each 24-hour time is read as that time, from 1230 or 12:30, and nothing else is read as a time.
+  A deadline that can't be read is never saved as no deadline. That a station's form reads its time
+  in the same way is only tested.
 
 **Giving up**
 

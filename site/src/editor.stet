@@ -21,12 +21,14 @@ pub view Editor(job: Job) {
   live at_first = if job is :revise(_, seen) { Entries.from_message(seen) } else { Entries {} }
   var entries = @at_first
   var has_tried = false
-  var wants_it_queued = false
 
   live number = if job is :revise(known, _) { known } else { state.desk.messages.size + 1 }
   live saved: Message? = state.desk.message(@number)
   live filled_in = @entries.form(timetable.now)
-  live preview = if @filled_in is some(form) { preview_of(@saved, form) } else { none }
+
+  // The preview shows no deadline, so it needn't go while one is half typed.
+  live undated = Entries { ..@entries, needed_by: :typed("") }.form(timetable.now)
+  live preview = if @undated is some(form) { preview_of(@saved, form) } else { none }
   live is_correction = job is :revise(_, seen) and seen.phase == :released
   live is_outdated =
     job is :revise(_, seen) and @saved is some(latest) and not latest.reads_like(seen)
@@ -78,7 +80,7 @@ pub view Editor(job: Job) {
     aria-label={@title}
     on.close={leave()}
   >
-    <form on.submit={save(@wants_it_queued and not @is_correction)}>
+    <form on.submit={save(false)}>
       <h2>{@title}</h2>
       if @is_outdated and @saved is some(latest) {
         <ChangedElsewhere latest={latest} on.go_on={go_on_from(latest)}/>
@@ -110,9 +112,8 @@ pub view Editor(job: Job) {
             "Issue correction"
           </button>
         } else {
-          // Both of these submit the form, so that a half-typed deadline stops them.
-          <button disabled={@is_outdated} on.click={@wants_it_queued = false}>"Save draft"</button>
-          <button class="primary" disabled={@is_outdated} on.click={@wants_it_queued = true}>
+          <button disabled={@is_outdated}>"Save draft"</button>
+          <button type="button" class="primary" disabled={@is_outdated} on.click={save(true)}>
             "Queue message"
           </button>
         }

@@ -138,7 +138,7 @@ test "a half-typed deadline stops the message, until it is finished or cleared" 
 
   if is_finished {
     tab.focus("Needed by (UTC)")
-    for key in ["right", "3", "0", "a"] { tab.press(key) }
+    for key in ["end", "3", "0"] { tab.press(key) }
   } else {
     tab.click("Clear the deadline")
   }
@@ -155,7 +155,7 @@ test "a deadline that is rubbed out from the keys is gone" {
   for target in ["Open #6", "Correct"] { tab.click(target) }
   expect not tab.overflows_horizontally(css("dialog"))  // This moves the test to a real browser.
   tab.focus("Needed by (UTC)")
-  for key in ["backspace", "right", "backspace", "right", "backspace"] { tab.press(key) }
+  tab.press("backspace")
   tab.click("Issue correction")
   expect tab.count(role(:dialog)) == 0 and needed(tab, 6, 0) == ""
 }
@@ -167,7 +167,7 @@ test "one part of a deadline can be rubbed out and typed again" {
   begin_correction(tab, 6, 0, "No helicopter.")
   expect not tab.overflows_horizontally(css("dialog"))  // This moves the test to a real browser.
   tab.focus("Needed by (UTC)")
-  tab.press("backspace")
+  for key in ["home", "delete", "delete"] { tab.press(key) }
   wait(2s)
   for key in ["1", "1"] { tab.press(key) }
   tab.click("Issue correction")

@@ -3,6 +3,7 @@
 textarea { min-height: 5.5rem; font-size: 1.1rem }
 
 .deadline { display: flex; flex-wrap: wrap; align-items: end; gap: 0.3rem 0.5rem }
+.deadline :global(input) { width: 8rem }
 .deadline small { padding-bottom: 0.5rem; color: var(--muted-foreground) }
 
 .choices {

@@ -1,13 +1,14 @@
 // The fields of the editor.
-import time
 import ./format
 import ./rules/cards { card_for }
+import ./rules/clock { how_to_type }
 import ./rules/entries { Entries, NeededBy }
 import ./rules/message { Message, StationId }
 import ./rules/script { seconds_for, word_count }
 import ./rules/station { Station }
 import ./rules/urgency { Urgency }
 import ./state
+import ./time_field { TimeField }
 import ./timetable
 import ./timing { Deadline }
 
@@ -57,33 +58,27 @@ view UrgencyChoice(edit urgency: Urgency) {
 }
 
 view DeadlineField(edit needed_by: NeededBy) {
-  var times_cleared = 0  // A half-typed time has no value, so only a new field is rid of it.
-
-  fn clear() {
-    @needed_by = :blank
-    @times_cleared += 1
-  }
-
-  fn enter(typed: time.TimeOfDay?) {
-    @needed_by = if typed is some(of_day) { :typed(of_day) } else { :blank }
+  live text: Text = match @needed_by {
+    :kept(at) => format.clock(at)
+    :typed(typed) => typed
   }
 
   <div class="deadline">
     <label>
       "Needed by (UTC)"
-      <input
-        key={@times_cleared}
-        type="time"
-        aria-describedby="deadline-meaning"
-        value={@needed_by.time_of_day()}
-        on.input={enter(value)}
-      />
+      <TimeField aria-describedby="deadline-meaning" text={@text} on.type={@needed_by = :typed(value)}/>
     </label>
-    <button type="button" class="ghost" aria-label="Clear the deadline" on.click={clear()}>
+    <button type="button" class="ghost" aria-label="Clear the deadline" on.click={@needed_by = :typed("")}>
       "Clear"
     </button>
     <small id="deadline-meaning">
-      if @needed_by.moment(timetable.now) is some(at) { <Deadline at={at}/> } else { "No deadline" }
+      if @needed_by.moment(timetable.now) is some(at) {
+        <Deadline at={at}/>
+      } else if @needed_by.is_blank() {
+        "No deadline"
+      } else {
+        {how_to_type}
+      }
     </small>
   </div>
 }

@@ -1,8 +1,9 @@
 // How times are written. A radio net keeps UTC, so that every station's clock agrees.
 import time
 
-pub fn clock(at: Moment) -> Text {
-  of_day = time.time_of_day(at)
+pub fn clock(at: Moment) -> Text { time_of_day(time.time_of_day(at)) }
+
+pub fn time_of_day(of_day: time.TimeOfDay) -> Text {
   "{of_day.hour.zero_pad(2)}:{of_day.minute.zero_pad(2)}"
 }
 

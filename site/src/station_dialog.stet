@@ -1,18 +1,20 @@
 // The form for adding a station or changing one.
-import time
 import unicode
 import widgets/dialog
+import ./format
 import ./leaving { AskBeforeLeaving, may_discard_typing }
 import ./panels
+import ./rules/clock { how_to_type, read_clock }
 import ./rules/message { StationId }
 import ./rules/script { tidy }
 import ./rules/station { Interval, Minutes, Pace, Schedule, Station }
 import ./state
+import ./time_field { TimeField }
 
 data Entries {
   call_sign: Text = "",
   place: Text = "",
-  at: time.TimeOfDay? = time.TimeOfDay.of(0, 0, 0),
+  at: Text = "00:00",
   interval: Interval = :hourly,
   minutes: Minutes? = 3,
   pace: Pace? = 40,
@@ -24,7 +26,7 @@ data Problem { text: Text }
 fn Entries.from_station(station: Station) -> Entries {
   Station { call_sign, place, schedule, pace, has_stood_down } = copy station
   Schedule { at, interval, minutes } = schedule
-  Entries { call_sign, place, at, interval, minutes, pace, has_stood_down }
+  Entries { call_sign, place, at: format.time_of_day(at), interval, minutes, pace, has_stood_down }
 }
 
 fn Entries.station(self, taken: [Text]) -> Station {
@@ -34,7 +36,7 @@ fn Entries.station(self, taken: [Text]) -> Station {
     fail Problem { text: "Another station has that call sign." }
   }
 
-  at = @at else fail Problem { text: "Give the time of one contact." }
+  at = read_clock(@at) else fail Problem { text: "Type the time of one contact in {how_to_type}." }
   minutes = @minutes else fail Problem { text: "Say how many minutes a contact lasts." }
   pace = @pace else fail Problem { text: "Say how many words a minute the station can copy." }
   if minutes > @interval.minutes {
@@ -83,7 +85,9 @@ pub view StationDialog(id: StationId?) {
       <div class="pairs">
         <label>"Call sign" <input autofocus value={edit @entries.call_sign}/></label>
         <label>"Place" <input placeholder="Optional" value={edit @entries.place}/></label>
-        <label>"One contact is at (UTC)" <input type="time" value={edit @entries.at}/></label>
+        <label>
+          "One contact is at (UTC)" <TimeField text={@entries.at} on.type={@entries.at = value}/>
+        </label>
         <label>
           "It repeats"
           <select value={edit @entries.interval}>

@@ -25,6 +25,10 @@ test "each mistake in the form gets a sentence" {
   tab.click("Save station")
   expect tab.is_visible("Another station has that call sign.")
   tab.type("Call sign", "Plover")
+  tab.type("One contact is at (UTC)", "")
+  tab.click("Save station")
+  expect tab.is_visible("Type the time of one contact in 24-hour time, as 1230 or 12:30.")
+  tab.type("One contact is at (UTC)", "0915")
   tab.type("Minutes in a contact", "61")
   tab.click("Save station")
   expect tab.is_visible("A contact has to end before the next begins.")

@@ -1,6 +1,6 @@
 // Typing a time, key by key, in a browser that uses AM and PM.
 import test_tabs { BrowserTab, css, open_tab }
-import ./pages { needed, open_card, set_deadline }
+import ./pages { begin_correction, needed, open_card, set_deadline }
 
 with test_tabs
 
@@ -53,6 +53,20 @@ test "a deadline is the time that was typed, whatever the field had" {
   expect tab.texts(css("#deadline-meaning")) == ["Needed by {deadline}"]
   tab.click("Issue correction")
   expect needed(tab, 6, 0) == deadline
+}
+
+test "a click in the field lets a time be typed over it, and the preview stays meanwhile" {
+  set_time_limit(120s)
+  tab = real_tab()
+  set_deadline(tab, 6, 0, "14:00")
+  begin_correction(tab, 6, 0, "No helicopter.")
+  tab.click(deadline_field)
+  for key in ["1", "1", "3"] { tab.press(key) }
+  expect tab.texts(css("#deadline-meaning")) == ["24-hour time, as 1230 or 12:30"]
+  expect tab.texts(css(".effect")) == ["Unsent copy withdrawn, new wording queued"]
+  tab.press("0")
+  tab.click("Issue correction")
+  expect needed(tab, 6, 0) == "11:30"
 }
 
 test "what isn't a time is refused with a sentence, and nothing is saved" {

@@ -1,31 +1,27 @@
 // What has been typed in the editor so far, which may not yet make a Form.
-import time
+import ./clock { how_to_type, read_clock }
 import ./deadline { next_occurrence }
 import ./message { Form, Message, StationId, Wording }
 import ./script { tidy, word_count }
 import ./urgency { Urgency }
 
 // A deadline keeps its moment until its field is touched, even if the same time is then typed.
-pub type NeededBy = blank | kept(Moment) | typed(time.TimeOfDay)
+pub type NeededBy = kept(Moment) | typed(Text)
 
-pub fn NeededBy.time_of_day(self) -> time.TimeOfDay? {
-  match self {
-    :blank => none
-    :kept(at) => time.time_of_day(at)
-    :typed(of_day) => of_day
-  }
+pub fn NeededBy.is_blank(self) -> Bool { self is :typed(text) and word_count(text) == 0 }
+
+pub fn NeededBy.is_mistyped(self) -> Bool {
+  self is :typed(text) and not @is_blank() and read_clock(text) is none
 }
 
 // The deadline, if the form is saved `now`.
 pub fn NeededBy.moment(self, now: Moment) -> Moment? {
-  claim (result is none) == (self == :blank)
   claim if self is :kept(at) { result == at }
-  claim if self is :typed(of_day) { result == next_occurrence(of_day, now) }
+  claim if self is :typed(text) { result == read_clock(text).map(it => next_occurrence(it, now)) }
 
   match self {
-    :blank => none
     :kept(at) => at
-    :typed(of_day) => next_occurrence(of_day, now)
+    :typed(text) => next_occurrence(try read_clock(text), now)
   }
 }
 
@@ -34,7 +30,7 @@ pub data Entries {
   text: Text = "",
   urgency: Urgency = :routine,
   to: List<StationId> = [],
-  needed_by: NeededBy = :blank,
+  needed_by: NeededBy = :typed(""),
 }
 
 pub fn Entries.from_message(message: Message) -> Entries {
@@ -49,7 +45,7 @@ pub fn Entries.from_message(message: Message) -> Entries {
     text: wording.text,
     urgency: message.urgency,
     to: message.to,
-    needed_by: if message.needed_by is some(at) { :kept(at) } else { :blank },
+    needed_by: if message.needed_by is some(at) { :kept(at) } else { :typed("") },
   }
 }
 
@@ -75,12 +71,16 @@ pub fn Entries.merged_with(self, base: Entries, theirs: Entries) -> Entries {
 
 pub fn Entries.problem(self) -> Text? {
   if word_count(@text) == 0 { return "Write the words that are to be read." }
+  if @needed_by.is_mistyped() { return "Type the deadline in {how_to_type}, or leave it blank." }
   if @to.is_empty() { return "Choose at least one station." }
   none
 }
 
 pub fn Entries.form(self, now: Moment) -> Form? {
-  claim (result is none) == (word_count(@text) == 0 or @to.is_empty())
+  claim (result is none) == (word_count(@text) == 0 or @to.is_empty() or @needed_by.is_mistyped())
+
+  // A deadline that can't be read is never saved as no deadline.
+  claim if result is some(form) and form.needed_by is none { @needed_by.is_blank() }
 
   // The message goes to just the stations that were chosen, with the words that were typed.
   claim if result is some(form) {
