@@ -1,6 +1,6 @@
 // Mark sent, for a card that was read from paper.
 import test_tabs { BrowserTab, css, open_tab, wait }
-import ./pages { begin_correction, choose_wording, lane, open_card, pile }
+import ./pages { begin_correction, choose_wording, expected, gauge, lane, open_card, pile }
 
 with test_tabs
 
@@ -140,4 +140,24 @@ test "if another tab withdraws the card meanwhile, the operator is told that not
   choose_wording(operator, each(1, 2))
   expect operator.is_visible("That wasn't done, because the desk has changed meanwhile.")
   expect lane(operator, 2) == "#7 |  |  |  | "
+}
+
+test "an emergency that was read from paper is chased as one, though its correction is routine" {
+  tab = open_tab("/")
+  begin_correction(tab, 6, 0, "Helicopter is not coming")
+  for target in ["Routine", "Issue correction"] { tab.click(target) }
+  expect tab.texts(css("#lane-0 .queued .serial")) == ["#5", "#4", "#6"]
+  tab.reload()
+  tab.click("Mark sent: #6 to Kestrel")
+
+  if each(true, false) {
+    choose_wording(tab, 1)
+    expect tab.texts(css("#card-6-0 :is(.urgency, .follow-up, .length)"))
+      == ["Emergency", "Correction", "0:33"]
+    expect expected(tab, 0, [6, 5, 4]) == "09:05 09:06 09:35"
+    expect gauge(tab, 0) == "1:09 of 2:00 filled"
+  } else {
+    choose_wording(tab, 2)
+    expect pile(tab, 0, "sent") == "#6" and tab.texts(css("#card-6-0 .urgency")) == ["Routine"]
+  }
 }
