@@ -4,6 +4,7 @@ import ./deadline { earliest, is_no_later }
 import ./message {
   Answer, Content, Form, Message, Reading, StationId, is_last_to_its_station, may_record_replaced,
   takes_answer, was_given_up, was_queued_again, was_read_replaced, was_requeued, was_revised,
+  was_sent,
 }
 import ./urgency { Urgency }
 
@@ -236,13 +237,13 @@ pub proof fn a_correction_chases(before: Message, after: Message, form: Form, st
   require after.phase == :released and was_revised(before, after, form)
   require after.wordings.size > before.wordings.size
 
-  spec was_sent = before.readings.any(reading => reading.station == station)
+  spec was_read = before.readings.any(reading => reading.station == station)
 
   claim not is_delivered(after)
   claim if after.to.has(station) {
     card_for(after, 1, station) is some(card)
       and card.stage == :queued
-      and card.purpose == if was_sent { Purpose.correction } else { Purpose.original }
+      and card.purpose == if was_read { Purpose.correction } else { Purpose.original }
   }
 }
 
@@ -346,6 +347,28 @@ pub proof fn replaced_words_are_chased(
     not takes_answer(after, station, content, :acknowledged)
       and not takes_answer(after, station, content, :needs_repeat)
   }
+}
+
+// A correction is as urgent if the old words are marked sent after it as if they were just before.
+pub proof fn marking_late_is_as_urgent(
+  first: Message,
+  sent: Message,
+  sent_then_corrected: Message,
+  corrected: Message,
+  corrected_then_sent: Message,
+  form: Form,
+  station: StationId,
+  now: Moment,
+) {
+  require first.phase == :released and first.wordings.last() != form.wording()
+  require was_sent(first, sent, station, :wording(first.current()), now)
+  require was_revised(sent, sent_then_corrected, form)
+  require was_revised(first, corrected, form)
+  require was_read_replaced(corrected, corrected_then_sent, station, first.current(), now)
+
+  claim card_for(corrected_then_sent, 1, station) is some(late)
+    and card_for(sent_then_corrected, 1, station) is some(early)
+    and late.urgency == early.urgency
 }
 
 // What may be sent is just what the board shows as queued.

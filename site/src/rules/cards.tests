@@ -200,6 +200,33 @@ test "replaced words that were read from paper are chased by the deadline that t
   expect [0, 1].map(id => hours_for(message, id)) == [1, 2]
 }
 
+data Change { is_reworded: Bool, urgency: Urgency }
+
+fn make(edit message: Message, changes: [Change]) {
+  for change in changes {
+    text = "{message.wording().text}{if change.is_reworded { "!" } else { "" }}"
+    message.revise(Form { ..message.form(), text, urgency: change.urgency })
+  }
+}
+
+test "however much later old words are marked sent, their correction is as urgent" (
+  before: List<Change>,
+  corrected_as: Urgency,
+  after: List<Change>,
+) {
+  var early = released("Ten tents", [0], urgency: :emergency)
+  make(edit early, before)
+  var late = copy early
+  index = early.current()
+  since = [Change { is_reworded: true, urgency: corrected_as }] + after
+
+  early.send(0, :wording(index), noon)
+  make(edit early, since)
+  make(edit late, since)
+  late.record_replaced(0, index, noon)
+  expect card_for(late, 1, 0)?.urgency == card_for(early, 1, 0)?.urgency
+}
+
 // It's needed by noon, and both of the stations that haven't acknowledged it are then given up.
 fn given_up() -> Message {
   var message = half_delivered()
