@@ -33,6 +33,8 @@ The first visit opens a practice desk. Press **Correct #3** to see a correction 
    You see who will be told before you decide.
 5. **Press Mark sent** on a card that you read from paper. If its message has had more than one
    wording, you're asked which you read, and an earlier one leaves the card queued as a correction.
+   Replaced words take the higher of the message's urgency and the one that it had when they were
+   replaced. Where a desk that an earlier version saved doesn't say, they take the message's.
    **Mark a paper reading before you cancel its message or drop its station.** Either withdraws the
    unsent copy, and then there's no card to mark, so that station isn't chased.
 
@@ -131,6 +133,8 @@ where they say otherwise. "Where the proofs stop" has the gaps that they share.
   unless it's a draft or has been given up. It keeps its words, urgency and age.
 - If you record that replaced words were read from paper, the card stays queued as a correction,
   with nothing to acknowledge or repeat. None of a contact's time is used.
+- **A correction is as urgent if you mark the old words sent straight after it as if you had just
+  before.** That this stays so through later changes to the message is only tested.
 - A reading stays on the air until you record its answer, move on or sign off.
 
 **The record**

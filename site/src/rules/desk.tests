@@ -141,6 +141,16 @@ test "a desk that an earlier version saved still opens, and its sent card is que
   expect json.try_decode<Desk>(json.encode(desk)) == desk
 }
 
+test "words that an earlier version replaced are read from paper at their message's urgency" {
+  corrected = earlier_desk
+    .replace(`"text":"Ten tents"}`, `"text":"Ten tents"},{"from":"Clinic","text":"Two tents"}`)
+    .replace(`"released","urgency":"routine"`, `"released","urgency":"welfare"`)
+
+  var desk = json.decode<Desk>(corrected)
+  desk.record_replaced(1, 0, 0, noon)
+  expect desk.messages[0].last_read_to(0)?.urgency == :welfare
+}
+
 test "a reading of replaced words is logged, and leaves the contact as it was" {
   var desk = three_stations()
   queue(edit desk, "Ten tents", [0])

@@ -5,7 +5,7 @@
 // given it up. So there is no old copy that a correction could overlook.
 import json { Json }
 import ./deadline { earliest }
-import ./urgency { Urgency }
+import ./urgency { Urgency, higher }
 
 part outcomes
 
@@ -69,8 +69,10 @@ pub type Message {
   // When it was released, or when it was drafted if it hasn't been. Its age counts from here.
   pub readonly filed_at: Moment,
   pub readonly needed_by: Moment? = none,
-  // The deadline that each wording had when it was replaced, in case it's read from paper.
+  // The deadline and the urgency that each wording had when it was replaced, in case it's read from
+  // paper. A desk that was saved by an earlier version may not have them.
   pub readonly replaced_deadlines: Map<Size, Moment> = Map(),
+  pub readonly replaced_urgencies: Map<Size, Urgency> = Map(),
   // When each station's card was given up, for as long as it stays so.
   pub readonly given_up: Map<StationId, Moment> = Map(),
 } where not wordings.is_empty() and not to.is_empty()
@@ -194,8 +196,8 @@ pub fn Message.stands_like(self, other: Message, station: StationId) -> Bool {
     and @given_up.get(station) == other.given_up.get(station)
 }
 
-// Whether `other` has all of this message. If they differ in anything that can be changed back, such
-// as an answer, there's no telling which is the newer, so that counts as a loss.
+// Whether `other` has all of this message. If they differ in anything that can be changed back,
+// such as an answer, there's no telling which is the newer, so that counts as a loss.
 pub fn Message.is_kept_in(self, other: Message) -> Bool {
   claim result == loses_nothing(self, other)
 
@@ -208,11 +210,14 @@ pub fn Message.is_kept_in(self, other: Message) -> Bool {
   if not has_its_place or not other.wordings.starts_with(@wordings) { return false }
   for index in 0..@current() {
     if other.replaced_deadlines.get(index) != @replaced_deadlines.get(index) { return false }
+    if other.replaced_urgencies.get(index) != @replaced_urgencies.get(index) { return false }
   }
 
   for i, reading in @readings {
     kept = other.readings.get(i) else return false
-    if kept != (Reading { ..reading, has_lapsed: reading.has_lapsed or kept.has_lapsed }) { return false }
+    if kept != (Reading { ..reading, has_lapsed: reading.has_lapsed or kept.has_lapsed }) {
+      return false
+    }
   }
 
   (@urgency, @needed_by) == (other.urgency, other.needed_by)
@@ -278,6 +283,7 @@ pub fn Message.revise(edit self, form: Form) {
     :draft => @wordings = [form.wording()]
     :released => if form.wording() != @wording() {
       if @needed_by is some(deadline) { @replaced_deadlines[@current()] = deadline }
+      @replaced_urgencies[@current()] = @urgency
       @wordings.push(form.wording())
       @given_up.clear()
     }
@@ -321,7 +327,7 @@ pub fn Message.send(edit self, station: StationId, content: Content, now: Moment
 
 // Records that a station whose copy is queued was read an earlier wording, from paper. The reading
 // has lapsed from the start, since no answer to those words is of any use. It may have come before
-// the correction or after it, so it has the earlier of the two deadlines.
+// the correction or after it, so it has the earlier deadline and the higher urgency.
 pub fn Message.record_replaced(edit self, station: StationId, index: Size, now: Moment) {
   claim succeeds == may_record_replaced(old self, station, index)
   claim if succeeds { was_read_replaced(old self, self, station, index, now) }
@@ -331,7 +337,7 @@ pub fn Message.record_replaced(edit self, station: StationId, index: Size, now: 
   @readings.push(Reading {
     station,
     content: :wording(index),
-    urgency: @urgency,
+    urgency: higher(@urgency, @replaced_urgencies.get(index) else @urgency),
     at: now,
     answer: :awaited,
     has_lapsed: true,

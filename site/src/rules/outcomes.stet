@@ -11,6 +11,7 @@ pub spec fn is_new_draft(message: Message, form: Form, now: Moment) -> Bool {
     and message.filed_at == now
     and message.needed_by == form.needed_by
     and message.replaced_deadlines.is_empty()
+    and message.replaced_urgencies.is_empty()
     and message.given_up.is_empty()
 }
 
@@ -33,15 +34,18 @@ pub spec fn was_revised(before: Message, after: Message, form: Form) -> Bool {
     after.wordings == before.wordings + [wording]
   }
 
-  // The wording that's replaced keeps the deadline that it had.
-  has_right_deadlines = every index: Size {
+  // The wording that's replaced keeps the deadline and the urgency that it had.
+  keeps_what_it_had = every index: Size {
     is_replaced = index == before.wordings.size - 1 and after.wordings.size > before.wordings.size
-    after.replaced_deadlines.get(index)
-      == if is_replaced and before.needed_by is not none {
-        before.needed_by
-      } else {
-        before.replaced_deadlines.get(index)
-      }
+    deadline = if is_replaced and before.needed_by is not none {
+      before.needed_by
+    } else {
+      before.replaced_deadlines.get(index)
+    }
+
+    urgency = if is_replaced { some(before.urgency) } else { before.replaced_urgencies.get(index) }
+    after.replaced_deadlines.get(index) == deadline
+      and after.replaced_urgencies.get(index) == urgency
   }
 
   // A card stays given up until it's replaced, or its station is dropped.
@@ -51,7 +55,7 @@ pub spec fn was_revised(before: Message, after: Message, form: Form) -> Bool {
   }
 
   has_right_wordings
-    and has_right_deadlines
+    and keeps_what_it_had
     and has_right_given_up
     and after == (Message {
       ..before,
@@ -60,6 +64,7 @@ pub spec fn was_revised(before: Message, after: Message, form: Form) -> Bool {
       to: form.to,
       needed_by: form.needed_by,
       replaced_deadlines: after.replaced_deadlines,
+      replaced_urgencies: after.replaced_urgencies,
       given_up: after.given_up,
     })
 }
@@ -98,7 +103,7 @@ pub spec fn was_read_replaced(
   reading = Reading {
     station,
     content: :wording(index),
-    urgency: before.urgency,
+    urgency: higher(before.urgency, before.replaced_urgencies.get(index) else before.urgency),
     at: now,
     answer: :awaited,
     has_lapsed: true,
@@ -184,6 +189,7 @@ pub spec fn loses_nothing(known: Message, kept: Message) -> Bool {
   has_each_wording = known.wordings.is_prefix_of(kept.wordings)
     and every index in 0..known.wordings.size - 1 {
       kept.replaced_deadlines.get(index) == known.replaced_deadlines.get(index)
+        and kept.replaced_urgencies.get(index) == known.replaced_urgencies.get(index)
     }
 
   has_each_reading = every i, reading in known.readings {
@@ -203,5 +209,6 @@ pub spec fn loses_nothing(known: Message, kept: Message) -> Bool {
       readings: kept.readings,
       filed_at: if was_queued { kept.filed_at } else { known.filed_at },
       replaced_deadlines: kept.replaced_deadlines,
+      replaced_urgencies: kept.replaced_urgencies,
     })
 }

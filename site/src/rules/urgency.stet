@@ -13,3 +13,9 @@ pub table Urgency | rank: Int | label: Str  | meaning: Str {
 claim Urgency.emergency.rank < Urgency.priority.rank < Urgency.welfare.rank < Urgency.routine.rank
 
 pub Urgency is Json
+
+pub fn higher(urgency: Urgency, other: Urgency) -> Urgency {
+  claim result.rank == min(urgency.rank, other.rank)
+
+  if other.rank < urgency.rank { other } else { urgency }
+}
