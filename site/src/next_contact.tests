@@ -1,4 +1,5 @@
 import test_tabs { BrowserTab, css, open_tab, wait }
+import ./pages { expected, wait_until }
 
 with test_tabs
 
@@ -120,4 +121,40 @@ test "of two emergencies the contact that ends first is offered, and either beat
   expect offered(tab) == "Kestrel"
   wait(7m)
   expect offered(tab) == "Base"
+}
+
+test "signing off leaves a contact that began during the call, until that too is called" {
+  set_time_limit(120s)
+  tab = open_tab("/")
+  wait_until("09:03:00")
+  tab.click("Call Kestrel now")
+  wait_until("09:04:01")
+  tab.click("Sign off")
+  for _ in 0..2 {
+    expect offered(tab) == "Kestrel" and tab.texts(css(".countdown *")) == ["Listening for", "1:59"]
+    expect tab.texts(css(".next .gauge p")) == ["1:16 of 1:59 filled, 1 left for later"]
+    expect expected(tab, 0, [6, 5, 4]) == "09:05 09:06 09:35"
+    tab.reload()
+  }
+
+  tab.click("Go on air")
+  wait_until("09:04:10")
+  tab.click("Sign off")
+  expect offered(tab) == "Heron" and expected(tab, 0, [6]) == "09:35"
+}
+
+test "a call that ends in the second that a contact starts leaves all of that contact" {
+  set_time_limit(120s)
+  tab = open_tab("/")
+  wait_until("09:02:00")
+  for target in ["Call Kestrel now", "Start reading #6"] { tab.click(target) }
+  wait_until("09:02:40")
+  for target in ["They acknowledged", "Start reading #5"] { tab.click(target) }
+  wait_until("09:03:16")
+  tab.click("They acknowledged")
+  wait_until("09:04:00")
+  expect expected(tab, 0, [4]) == "09:05"
+  tab.click("Sign off")
+  expect expected(tab, 0, [4]) == "09:05" and offered(tab) == "Kestrel"
+  expect tab.texts(css(".next .gauge p")) == ["0:54 of 2:00 filled"]
 }
