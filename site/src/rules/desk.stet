@@ -508,6 +508,24 @@ pub fn Desk.sign_off(edit self, now: Moment) {
     @messages == old @messages
   }
 
+  // A contact that began after the operator went on air isn't skipped at any time before it ends.
+  claim if old @contact is some(was) {
+    schedule = @stations[was.station].schedule
+    every start: Int {
+      every later: Moment {
+        is_open = schedule.begins_at(start)
+          and was.opened_at.seconds() < start
+          and later.seconds() < start + schedule.minutes * 60
+        if is_open and is_on_the_calendar(later) { @next_start(was.station, later).seconds() <= start }
+      }
+    }
+  }
+
+  // One that had begun by then is given up.
+  claim if old @contact is some(was) and is_on_the_calendar(now) {
+    @next_start(was.station, now).seconds() > min(was.opened_at, now).seconds()
+  }
+
   claim if old @contact is some(was) { @signed_off_at.get(was.station) == now }
   claim every other: StationId {
     other == old @contact?.station or @signed_off_at.get(other) == old @signed_off_at.get(other)

@@ -103,9 +103,10 @@ fn work_through(edit desk: Desk, from: Moment) -> Map<Int, Moment> {
     } else if plan.planned().first() is some(item) {
       desk.send(item.card.number, 0, item.card.content, now)
     } else {
-      // The contact ends with its time, and a sign-off just as the next opens would skip that one.
+      // The contact ends with its time, and the next is one that can still open on time.
       now = max(now, now + 1s * (plan.seconds - plan.gone))
-      desk.sign_off(now - 1ms)
+      desk.sign_off(now)
+      now = Moment.from_seconds(desk.stations[0].schedule.start_from(now.seconds()))
     }
   }
 
