@@ -53,6 +53,8 @@ every browser. Anything else is refused, though a deadline may be blank.
 - The first card in line is always planned, until a reading has begun in that contact.
 - A card in Sent holds its place in the plan for its station's next contact, though not in the one
   on the air.
+- Signing off gives up only a scheduled contact that had begun when you went on air. One that began
+  later is still offered, planned and counted on, for the time that it has left.
 
 **Each card in Queued or Sent says when it's expected:** when its reading should end, rounded up to
 a minute, or "Not within 24 hours". The station's contacts are filled one after another, as if each
@@ -189,7 +191,8 @@ where they say otherwise. "Where the proofs stop" has the gaps that they share.
 
 **Whom to call**
 
-- A station's next contact is the first in its schedule that hasn't ended or been signed off from.
+- A station's next contact is the first in its schedule that hasn't ended or been given up.
+- **Signing off gives up a contact that had begun when you went on air, and never a later one.**
 - The station to call is one that's listening now, or else one whose contact starts soonest. Among
   several, it's the one with the most urgent card in Queued or Sent, and one with no such card comes
   last. Ties go to the contact that ends first, and then to the order of the board.
@@ -286,8 +289,8 @@ each expected time, two tabs at work on one message, and desks of 500 messages.
 - Each station's expected times are worked out alone, even where contacts overlap. You can be on the
   air with only one, so a card may be later than it says, and be marked only as its contact slips
   by.
-- Signing off in the second that a station's next contact starts, or during it, gives that contact
-  up, and its cards are then expected later. **Call now** still opens one.
+- While you're on the air, a scheduled contact that starts before the call is due to end isn't
+  counted on. Signing off leaves the rest of it, so some cards may then be expected sooner.
 - The desk knows only what you record. **Mark sent** is for a card that you read without the
   console, and has to come before you cancel the message or drop the station.
 - A backup that's behind the desk is allowed, after a warning that names the messages at risk. It

@@ -11,7 +11,7 @@ pub var now = Clock.now()
 pub live today = time.date(@now)
 
 task keep_time {
-  // A sign-off that is later than `now` would be ignored until the next tick.
+  // A sign-off from a call that opened later than `now` would be ignored until the next tick.
   restart on state.desk.contact
 
   loop {

@@ -36,7 +36,8 @@ pub type Desk {
   pub readonly messages: List<Message>,
   pub readonly contact: Contact? = none,
   pub readonly log: List<Entry> = [],
-  signed_off_at: Map<StationId, Moment> = Map(),
+  // When the operator went on air for the last call to each station that has been signed off from.
+  last_called_at: Map<StationId, Moment> = Map(),
 }
   // Every station that a message concerns is on the desk, so each follow-up has a lane to go in.
   claim every message in @messages { is_within(message, @stations.size) }
@@ -71,7 +72,7 @@ pub type Desk {
     @contact == old @contact
   }
   // No contact is skipped unless the operator has signed off from it.
-  claim every method except [sign_off] { @signed_off_at == old @signed_off_at }
+  claim every method except [sign_off] { @last_called_at == old @last_called_at }
   // The card that is being read stays on the air until the operator ends its reading.
   claim every method except [answer, move_on, sign_off] {
     if old @contact?.reading is some(reading) { @contact?.reading == reading }
@@ -88,7 +89,7 @@ pub type Desk {
     if fails { identical(self, old self) }
   }
 
-pub Desk is Json
+pub Desk is Json { last_called_at as "signed_off_at" }
 
 spec fn is_within(message: Message, station_count: Int) -> Bool {
   message.to.all(station => station < station_count)
@@ -450,10 +451,10 @@ pub fn Desk.queue_again(edit self, number: Int, station: StationId, seen: Messag
 
 pub fn Desk.next_start(self, id: StationId, now: Moment) -> Moment {
   claim if is_on_the_calendar(now) {
-    @stations[id].schedule.is_next(result.seconds(), now, @signed_off_at.get(id))
+    @stations[id].schedule.is_next(result.seconds(), now, @last_called_at.get(id))
   }
 
-  @stations[id].schedule.next_start(now, @signed_off_at.get(id))
+  @stations[id].schedule.next_start(now, @last_called_at.get(id))
 }
 
 // This is done only as a contact opens or ends, so that no card is read over and over in one.
@@ -516,7 +517,9 @@ pub fn Desk.sign_off(edit self, now: Moment) {
         is_open = schedule.begins_at(start)
           and was.opened_at.seconds() < start
           and later.seconds() < start + schedule.minutes * 60
-        if is_open and is_on_the_calendar(later) { @next_start(was.station, later).seconds() <= start }
+        if is_open and is_on_the_calendar(later) {
+          @next_start(was.station, later).seconds() <= start
+        }
       }
     }
   }
@@ -526,13 +529,13 @@ pub fn Desk.sign_off(edit self, now: Moment) {
     @next_start(was.station, now).seconds() > min(was.opened_at, now).seconds()
   }
 
-  claim if old @contact is some(was) { @signed_off_at.get(was.station) == now }
+  claim if old @contact is some(was) { @last_called_at.get(was.station) == min(was.opened_at, now) }
   claim every other: StationId {
-    other == old @contact?.station or @signed_off_at.get(other) == old @signed_off_at.get(other)
+    other == old @contact?.station or @last_called_at.get(other) == old @last_called_at.get(other)
   }
 
   contact = @contact.take() else return
-  @signed_off_at[contact.station] = now
+  @last_called_at[contact.station] = min(contact.opened_at, now)  // The clock can be set back.
   @log.push(Entry { at: now, event: :off_air, station: contact.station })
   @requeue_sent(contact.station, now)
 }

@@ -37,6 +37,27 @@ test "a contact that's opened late is shorter, and signing off moves on to the n
   expect desk.contact?.seconds == 120
 }
 
+test "signing off gives up only a contact that had begun when the operator went on air" {
+  (opened, ended, next) = each(
+    (10m - 1ms, 11m, 10m),
+    (10m, 11m, 40m),
+    (10m, 41m, 40m),
+    (41m, 11m, 40m),  // The clock was set back during this call.
+  )
+
+  var desk = three_stations()
+  desk.open_contact(0, noon + opened)
+  desk.sign_off(noon + ended)
+  expect desk.next_start(0, noon + ended) == noon + next
+  expect desk.next_start(0, noon + 41m) == noon + 40m
+}
+
+test "a sign-off that an earlier version saved still ends its contact" {
+  signed_off = `"signed_off_at":[[0,"2027-01-15T12:00:30.000Z"]]`
+  desk = json.decode<Desk>(earlier_desk.replace(`"signed_off_at":[]`, signed_off))
+  expect desk.next_start(0, noon + 1m) == noon + 30m
+}
+
 test "only what is read to the station on the air uses up its contact" {
   var desk = three_stations()
   queue(edit desk, "Ten tents", [0, 1])

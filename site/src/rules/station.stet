@@ -45,16 +45,16 @@ pub spec fn Schedule.begins_at(self, second: Int) -> Bool {
   (second - @at.hour * 3600 - @at.minute * 60).floor_mod(@interval.minutes * 60) == 0
 }
 
-spec fn Schedule.is_over(self, start: Int, now: Moment, signed_off_at: Moment?) -> Bool {
+spec fn Schedule.is_over(self, start: Int, now: Moment, last_called_at: Moment?) -> Bool {
   start + @minutes * 60 <= now.seconds()
-    or (signed_off_at is some(at) and start <= at.seconds() and at <= now)
+    or (last_called_at is some(at) and start <= at.seconds() and at <= now)
 }
 
 // The next contact isn't over, and the one before it is, so none is skipped.
-pub spec fn Schedule.is_next(self, start: Int, now: Moment, signed_off_at: Moment?) -> Bool {
+pub spec fn Schedule.is_next(self, start: Int, now: Moment, last_called_at: Moment?) -> Bool {
   @begins_at(start)
-    and not @is_over(start, now, signed_off_at)
-    and @is_over(start - @interval.minutes * 60, now, signed_off_at)
+    and not @is_over(start, now, last_called_at)
+    and @is_over(start - @interval.minutes * 60, now, last_called_at)
 }
 
 // Returns the start of the first contact that begins after `moment`.
@@ -77,13 +77,13 @@ pub fn Schedule.start_from(self, second: Int) -> Int {
   second + (@at.hour * 3600 + @at.minute * 60 - second).floor_mod(@interval.minutes * 60)
 }
 
-// Returns the start of the contact that is under way, or else of the next one. A contact is over
-// once the operator has signed off from it, even if it has time left.
-pub fn Schedule.next_start(self, now: Moment, signed_off_at: Moment?) -> Moment {
-  claim if is_on_the_calendar(now) { @is_next(result.seconds(), now, signed_off_at) }
+// Returns the start of the contact that is under way, or else of the next one. A contact is over,
+// even if it has time left, once the operator has signed off from a call that was opened in it.
+pub fn Schedule.next_start(self, now: Moment, last_called_at: Moment?) -> Moment {
+  claim if is_on_the_calendar(now) { @is_next(result.seconds(), now, last_called_at) }
 
   start = @start_after(now - @length())
-  if signed_off_at is some(at) and start <= at <= now { @start_after(at) } else { start }
+  if last_called_at is some(at) and start <= at <= now { @start_after(at) } else { start }
 }
 
 // Returns the start of each contact that falls, at least in part, between two moments.
