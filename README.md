@@ -291,6 +291,10 @@ each expected time, two tabs at work on one message, and desks of 500 messages.
   by.
 - While you're on the air, a scheduled contact that starts before the call is due to end isn't
   counted on. Signing off leaves the rest of it, so some cards may then be expected sooner.
+- Wherever the page shows a message's words, they run in the direction of their first letter. So a
+  message in Arabic that begins with a Latin name runs from the left, and may read out of order.
+  A sender or a call sign never reorders the words around it. The downloaded log is plain text,
+  whose direction is up to the program that opens it.
 - The desk knows only what you record. **Mark sent** is for a card that you read without the
   console, and has to come before you cancel the message or drop the station.
 - A backup that's behind the desk is allowed, after a warning that names the messages at risk. It

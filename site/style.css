@@ -30,6 +30,8 @@ h1, h2, h3, h4, p { margin: 0 }
   font-weight: 700;
   letter-spacing: 0.07em;
   text-transform: uppercase;
+  text-align: left;
+  unicode-bidi: plaintext;
   overflow-wrap: anywhere;
 }
 

@@ -1,6 +1,7 @@
 // The board has a lane for each station, and a column for each stage.
 import icons { Icon }
 import ./card { CardView }
+import ./direction { Name }
 import ./format
 import ./gauge { Gauge }
 import ./panels
@@ -27,7 +28,7 @@ pub view Board() {
       for id, station in state.desk.stations key id {
         if state.lanes.any(lane => lane.id == id) { continue }
         <button class="ghost" on.click={panels.change_station(id)}>
-          "{station.call_sign} (stood down)"
+          <span><Name name={station.call_sign}/>" (stood down)"</span>
         </button>
       }
     </footer>

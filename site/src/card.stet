@@ -38,7 +38,7 @@ pub view CardView(card: Card, seconds: Int? = none) {
         <span class="read-at">"read {format.clock(reading.at)}"</span>
       }
     </header>
-    <p class="text">{script_for(card, message).body}</p>
+    <p class="text" dir="auto">{script_for(card, message).body}</p>
     <Timing card={card}/>
     <GiveUp card={card} label="Give up: #{card.number} to {state.call_sign(card.station)}"/>
     <footer>

@@ -1,17 +1,23 @@
 // Shows a change to a message: which words differ, and who has to be told.
 import extra/diff_view
 import extra/prose_diff
+import ./direction { runs_from_right }
 import ./rules/effects { effects_of }
 import ./rules/message { Message, StationId, Wording }
 import ./state
 
 pub view WordingChange(before: Wording, after: Wording) {
-  <diff_view.Prose
-    class="wording-change"
-    before={paragraphs(before, after)}
-    after={paragraphs(after, before)}
-    whole_text={true}
-  />
+  <diff_view.ProseRows class="wording-change" rows={compared(before, after)} whole_text={true}/>
+}
+
+// A row runs in one direction, so wordings that run opposite ways can't share one.
+fn compared(before: Wording, after: Wording) -> List<prose_diff.Row> {
+  (removed, added) = (paragraphs(before, after), paragraphs(after, before))
+  if runs_from_right(before.text) == runs_from_right(after.text) {
+    prose_diff.compare(removed, added)
+  } else {
+    prose_diff.compare(removed, []) + prose_diff.compare([], added)
+  }
 }
 
 // The sender is shown only if that is one of the things that changed.

@@ -141,7 +141,10 @@ view ChangedElsewhere(latest: Message, on.go_on) {
     if latest.phase is :canceled | :discarded {
       <p>"This message has been {latest.phase.name} in another tab."</p>
     } else {
-      <p>"This message has been changed in another tab. It now reads: “{latest.wording().text}”"</p>
+      <p>
+        "This message has been changed in another tab. It now reads: “"
+        <bdi>{latest.wording().text}</bdi>"”"
+      </p>
       <button type="button" class="small" on.click={on.go_on()}>"Go on with mine"</button>
     }
   </div>

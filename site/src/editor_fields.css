@@ -1,6 +1,8 @@
 .words { position: relative }
 .words small { position: absolute; top: 0; inset-inline-end: 0; color: var(--muted-foreground) }
-textarea { min-height: 5.5rem; font-size: 1.1rem }
+
+/* Its lines are saved as one, so they all run in the direction of the first. */
+textarea { min-height: 5.5rem; font-size: 1.1rem; unicode-bidi: isolate }
 
 .deadline { display: flex; flex-wrap: wrap; align-items: end; gap: 0.3rem 0.5rem }
 .deadline :global(input) { width: 8rem }

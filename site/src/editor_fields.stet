@@ -15,11 +15,13 @@ import ./timing { Deadline }
 // A station that has stood down is offered only if it's chosen, or was `addressed` already.
 pub view Fields(edit entries: Entries, number: Int, preview: Message?, addressed: [StationId]) {
   <div class="words">
-    <label>"Words to read" <textarea autofocus value={edit @entries.text}></textarea></label>
+    <label>
+      "Words to read" <textarea autofocus dir="auto" value={edit @entries.text}></textarea>
+    </label>
     <small id="word-count">{word_count(@entries.text).with_noun("word", "words")}</small>
   </div>
   <label>
-    "From" <input placeholder="Optional, such as Water team" value={edit @entries.from}/>
+    "From" <input dir="auto" placeholder="Optional, such as Water team" value={edit @entries.from}/>
   </label>
   <UrgencyChoice urgency={edit @entries.urgency}/>
   <DeadlineField needed_by={edit @entries.needed_by}/>
@@ -66,9 +68,18 @@ view DeadlineField(edit needed_by: NeededBy) {
   <div class="deadline">
     <label>
       "Needed by (UTC)"
-      <TimeField aria-describedby="deadline-meaning" text={@text} on.type={@needed_by = :typed(value)}/>
+      <TimeField
+        aria-describedby="deadline-meaning"
+        text={@text}
+        on.type={@needed_by = :typed(value)}
+      />
     </label>
-    <button type="button" class="ghost" aria-label="Clear the deadline" on.click={@needed_by = :typed("")}>
+    <button
+      type="button"
+      class="ghost"
+      aria-label="Clear the deadline"
+      on.click={@needed_by = :typed("")}
+    >
       "Clear"
     </button>
     <small id="deadline-meaning">

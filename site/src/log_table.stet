@@ -4,6 +4,7 @@ import csv
 import fields
 import icons { Icon }
 import extra/data_table { DataTable }
+import ./direction { Name }
 import ./format
 import ./rules/desk { Desk }
 import ./rules/log { Entry }
@@ -62,6 +63,15 @@ pub view LogTable() {
   live table = data_table.table(rows_of(state.desk).reversed(), row => "{row.line}", @columns)
 
   <DataTable table={@table} label="Log" empty="Nothing has happened yet.">
+    view cell(row, field) {
+      match field {
+        "station" if not row.station.is_empty() => <Name name={row.station}/>
+        "words" if row.words.cut_text(": ") is (label, some(text)) => <span>
+          "{label}: " <bdi>{text}</bdi>
+        </span>
+        else => "{@table.cell_text(row, field)}"
+      }
+    }
     view buttons() {
       <button on.click={download()}><Icon name={icons.download}/>"Download log"</button>
     }

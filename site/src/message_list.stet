@@ -2,6 +2,7 @@
 import fields
 import extra/data_table { DataTable }
 import ./badges { ProgressBadge, UrgencyBadge }
+import ./direction { Name, isolated }
 import ./panels
 import ./rules/desk { Desk }
 import ./rules/progress { Progress, Status, progress_of }
@@ -29,7 +30,7 @@ fn rows_of(desk: Desk) -> List<Row> {
       urgency: message.urgency,
       text: message.wording().text,
       from: message.wording().from,
-      to: message.to.map(id => desk.stations[id].call_sign).join(", "),
+      to: message.to.map(id => isolated(desk.stations[id].call_sign)).join(", "),
       status: progress.status,
       progress,
     })
@@ -63,6 +64,8 @@ pub view MessageList() {
           "#{row.number}"
         </button>
         "urgency" => <UrgencyBadge urgency={row.urgency}/>
+        "text" => <div dir="auto">{row.text}</div>
+        "from" if not row.from.is_empty() => <Name name={row.from}/>
         "status" => <ProgressBadge progress={row.progress}/>
         else => "{@table.cell_text(row, field)}"
       }

@@ -5,6 +5,7 @@ import widgets/toasts
 import ./badges { ProgressBadge, UrgencyBadge }
 import ./cancel_dialog { CancelDialog }
 import ./changes { WordingChange }
+import ./direction { Name }
 import ./format
 import ./panels
 import ./rules/cards { card_for }
@@ -37,9 +38,9 @@ pub view MessageSheet(number: Int) {
       data-urgency={message.urgency.name}
       class.void={message.phase is :canceled | :discarded}
     >
-      <blockquote>{wording.text}</blockquote>
+      <blockquote dir="auto">{wording.text}</blockquote>
       <figcaption>
-        if not wording.from.is_empty() { "From {wording.from} · " }
+        if not wording.from.is_empty() { "From " <Name name={wording.from}/> " · " }
         "{word_count(wording.text).with_noun("word", "words")} · {format.day_and_clock(message.filed_at)} UTC"
         if message.needed_by is some(at) { " · " <Deadline at={at}/> }
       </figcaption>

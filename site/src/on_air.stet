@@ -1,5 +1,6 @@
 // The console during a contact. It takes the operator through the plan, a card at a time.
 import ./badges { NoAnswerBadge, PurposeBadge, UrgencyBadge }
+import ./direction { Name }
 import ./format
 import ./gauge { Gauge }
 import ./give_up { GiveUp }
@@ -59,7 +60,9 @@ view AlsoListening() {
   if not @stations.is_empty() {
     <p class="also-listening" role="alert">
       "Listening now, with an Emergency, at-risk or overdue card:"
-      for id in @stations { " " <b class="call-sign">{state.call_sign(id)}</b> }
+      for id in @stations {
+        " " <b class="call-sign"><Name name={state.call_sign(id)}/></b>
+      }
     </p>
   }
 }
@@ -84,7 +87,9 @@ view Reading(lane: Lane, reading: OnAir) {
     <div class="stop" role="alert">
       <h3>"Stop reading"</h3>
       <p>
-        "#{reading.number} changed while you were reading it. {lane.station.call_sign} may have heard part of it, so a follow-up is queued."
+        "#{reading.number} changed while you were reading it. "
+        <Name name={lane.station.call_sign}/>
+        " may have heard part of it, so a follow-up is queued."
       </p>
     </div>
     <div class="row">
@@ -102,7 +107,7 @@ view UpNext(plan: Plan, left: Int) {
         <Title card={item.card}/>
       </p>
       <Timing card={item.card}/>
-      <p class="preview">{script_for(item.card, message).body}</p>
+      <p class="preview" dir="auto">{script_for(item.card, message).body}</p>
     </div>
     <div class="row">
       <button class="primary" aria-keyshortcuts="R" on.click={state.send(item.card)}>

@@ -2,6 +2,7 @@
 import json { Json }
 import storage
 import widgets/toasts
+import ./direction { isolated }
 import ./rules/cards { Card }
 import ./rules/desk { Desk, keeps_the_others, takes_nothing_back }
 import ./rules/example
@@ -190,7 +191,11 @@ pub fn read_again(card: Card) {
 pub fn acknowledge(card: Card) {
   claim answer_with_undo(card: card, given: :acknowledged) called
 
-  answer_with_undo(card, :acknowledged, "{call_sign(card.station)} acknowledged #{card.number}.")
+  answer_with_undo(
+    card,
+    :acknowledged,
+    "{isolated(call_sign(card.station))} acknowledged #{card.number}.",
+  )
 }
 
 pub fn repeat(card: Card) {
@@ -199,7 +204,7 @@ pub fn repeat(card: Card) {
   answer_with_undo(
     card,
     :needs_repeat,
-    "#{card.number} is queued again for {call_sign(card.station)}.",
+    "#{card.number} is queued again for {isolated(call_sign(card.station))}.",
   )
 }
 

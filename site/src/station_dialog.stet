@@ -1,6 +1,7 @@
 // The form for adding a station or changing one.
 import unicode
 import widgets/dialog
+import ./direction { isolated }
 import ./format
 import ./leaving { AskBeforeLeaving, may_discard_typing }
 import ./panels
@@ -53,7 +54,11 @@ pub view StationDialog(id: StationId?) {
   live at_first = if @seen is some(station) { Entries.from_station(station) } else { Entries {} }
   var entries = @at_first
   var problem: Text? = none
-  live title = if @seen is some(station) { "Edit {station.call_sign}" } else { "New station" }
+  live title = if @seen is some(station) {
+    "Edit {isolated(station.call_sign)}"
+  } else {
+    "New station"
+  }
 
   fn save() {
     var taken = state.desk.stations.map(station => station.call_sign)
@@ -83,7 +88,7 @@ pub view StationDialog(id: StationId?) {
     <form on.submit={save()} on.input={@problem = none}>
       <h2>{@title}</h2>
       <div class="pairs">
-        <label>"Call sign" <input autofocus value={edit @entries.call_sign}/></label>
+        <label>"Call sign" <input autofocus dir="auto" value={edit @entries.call_sign}/></label>
         <label>"Place" <input placeholder="Optional" value={edit @entries.place}/></label>
         <label>
           "One contact is at (UTC)" <TimeField text={@entries.at} on.type={@entries.at = value}/>

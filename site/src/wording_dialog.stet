@@ -1,6 +1,7 @@
 // Asks which wording of a corrected message was read from paper.
 import widgets/dialog
 import ./card { focus_on }
+import ./direction { Name, isolated }
 import ./panels
 import ./rules/cards { Card }
 import ./state
@@ -8,7 +9,8 @@ import ./state
 // The wordings follow the desk, since another tab may correct the message again meanwhile.
 pub view WordingDialog(card: Card) {
   message = state.desk.message(card.number) else return
-  title = "Which wording of #{card.number} did you read to {state.call_sign(card.station)}?"
+  call_sign = isolated(state.call_sign(card.station))
+  title = "Which wording of #{card.number} did you read to {call_sign}?"
 
   <dialog.AlertDialog aria-label={title} on.close={panels.close_question()}>
     <div class="stack">
@@ -20,8 +22,10 @@ pub view WordingDialog(card: Card) {
           <li>
             <button class="plain" on.click={choose(card, index, is_current)}>
               <b>"Wording {index + 1}, {if is_current { "current" } else { "replaced" }}"</b>
-              <span class="words">{wording.text}</span>
-              if not wording.from.is_empty() { <small class="muted">"From {wording.from}"</small> }
+              <span class="words" dir="auto">{wording.text}</span>
+              if not wording.from.is_empty() {
+                <small class="muted">"From " <Name name={wording.from}/></small>
+              }
             </button>
           </li>
         }

@@ -17,7 +17,9 @@ pub fn NeededBy.is_mistyped(self) -> Bool {
 // The deadline, if the form is saved `now`.
 pub fn NeededBy.moment(self, now: Moment) -> Moment? {
   claim if self is :kept(at) { result == at }
-  claim if self is :typed(text) { result == read_clock(text).map(it => next_occurrence(it, now)) }
+  claim if self is :typed(text) {
+    result == read_clock(text).map(it => next_occurrence(it, now))
+  }
 
   match self {
     :kept(at) => at
@@ -71,7 +73,10 @@ pub fn Entries.merged_with(self, base: Entries, theirs: Entries) -> Entries {
 
 pub fn Entries.problem(self) -> Text? {
   if word_count(@text) == 0 { return "Write the words that are to be read." }
-  if @needed_by.is_mistyped() { return "Type the deadline in {how_to_type}, or leave it blank." }
+  if @needed_by.is_mistyped() {
+    return "Type the deadline in {how_to_type}, or leave it blank."
+  }
+
   if @to.is_empty() { return "Choose at least one station." }
   none
 }

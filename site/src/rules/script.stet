@@ -7,7 +7,8 @@ import ./station { Pace }
 // This allows for the station to answer before the next message begins.
 pub const seconds_to_answer = 10
 
-pub data Script { heading: Text, body: Text, ending: Text }
+// The heading names the `sender`, if there is one.
+pub data Script { heading: Text, body: Text, ending: Text, sender: Text = "" }
 
 pub fn word_count(text: Str) -> Size { unicode.words(text).size }
 
@@ -65,6 +66,7 @@ pub fn script_for(card: Card, message: Message) -> Script {
     } else {
       "Over."
     },
+    sender: wording.from,
   }
 }
 
