@@ -12,13 +12,6 @@ whose pages are experimental, and has been tried only in Chromium.
     stet prove          # proves the claims
     stet release        # writes the site to site/dist
 
-## A question for the owner
-
-Should an overdue correction or cancellation have **Give up**? For now it doesn't. The ticket gives
-the button to any overdue card, but the brief says that every station that was sent the old wording
-gets a correction, and giving one up would leave that station acting on the wrong words. So a
-follow-up stays overdue until it's acknowledged.
-
 ## Using it
 
 The first visit opens a practice desk. Press **Correct #3** to see a correction go out, and
@@ -80,6 +73,9 @@ the form. If you leave the field untouched, it keeps its moment, even a past one
 
 **An overdue card has Give up,** on the board and in the console's running order, unless it's a
 follow-up or is being read on the air. Nothing but that press gives a card up.
+
+**A follow-up never has Give up,** since its station would be left acting on the wrong words. It
+stays overdue until it's acknowledged.
 
 - The card leaves the board and the console, takes no time in any plan, and isn't counted as
   overdue. Its message's sheet and status say that it was given up, and the message isn't delivered.
