@@ -1,4 +1,5 @@
 // What has been typed in the editor so far, which may not yet make a Form.
+import unicode
 import ./clock { how_to_type, read_clock }
 import ./deadline { next_occurrence }
 import ./message { Form, Message, StationId, Wording }
@@ -8,7 +9,7 @@ import ./urgency { Urgency }
 // A deadline keeps its moment until its field is touched, even if the same time is then typed.
 pub type NeededBy = kept(Moment) | typed(Text)
 
-pub fn NeededBy.is_blank(self) -> Bool { self is :typed(text) and word_count(text) == 0 }
+pub fn NeededBy.is_blank(self) -> Bool { self is :typed(text) and unicode.trim(text).is_empty() }
 
 pub fn NeededBy.is_mistyped(self) -> Bool {
   self is :typed(text) and not @is_blank() and read_clock(text) is none
@@ -16,6 +17,7 @@ pub fn NeededBy.is_mistyped(self) -> Bool {
 
 // The deadline, if the form is saved `now`.
 pub fn NeededBy.moment(self, now: Moment) -> Moment? {
+  claim (result is none) == (@is_blank() or @is_mistyped())
   claim if self is :kept(at) { result == at }
   claim if self is :typed(text) {
     result == read_clock(text).map(it => next_occurrence(it, now))
