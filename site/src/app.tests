@@ -70,6 +70,21 @@ test "a desk with 500 messages can still be worked and saved" {
   expect tab.texts(css(".tally span")) == ["1 follow-up open", "490 of 499 delivered"]
 }
 
+test "a backup that's behind on hundreds of messages names ten, and counts the rest" {
+  set_time_limit(120s)
+  backup = busy_desk()
+  var desk = copy backup
+  for number in 101..=500 { set_deadline(edit desk, number, noon) }
+
+  tab = open_tab("/")
+  tab.store(:unsent, "desk", `{"desk":` + json.encode(desk) + "}")
+  tab.add_file("old.json", "application/json", json.encode(backup).bytes)
+  tab.click("Your desk")
+  tab.type(css("input[type=file]"), "old.json")
+  expect tab.has_text(css("body"), "the record of #101, #102, #103,")
+  expect tab.has_text(css("body"), "#109, #110 and 390 more.")
+}
+
 // Each of 500 messages is queued for three of ten stations, which all listen on the hour and the
 // half hour. Two cards fit in a contact, and every message is needed by `deadline` after 09:00.
 fn backed_up_desk(deadline: Duration = 31m) -> Desk {
