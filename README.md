@@ -74,11 +74,10 @@ the form. If you leave the field untouched, it keeps its moment, even a past one
 **An overdue card has Give up,** on the board and in the console's running order, unless it's a
 follow-up or is being read on the air. Nothing but that press gives a card up.
 
-**A follow-up never has Give up,** since its station would be left acting on the wrong words. It
-stays overdue until it's acknowledged.
-
-- The card leaves the board and the console, takes no time in any plan, and isn't counted as
-  overdue. Its message's sheet and status say that it was given up, and the message isn't delivered.
+- **A follow-up never has Give up,** since its station would be left acting on the wrong words. It
+  stays overdue until it's acknowledged.
+- A card that's given up leaves the board and the console, takes no time in any plan, and isn't
+  counted as overdue. Its message's sheet and status say so, and the message isn't delivered.
 - It stays given up through later contacts and a change of deadline or urgency. A new wording is a
   new card, and so is the card of a station that's dropped and then put back.
 - A station that had been read the card still gets a follow-up if the message is corrected or
@@ -241,11 +240,11 @@ station that it doesn't have, if it has a reading of a wording that it doesn't h
 given up a card that is a follow-up or wouldn't otherwise be in Queued. Otherwise its record is
 believed, and its log isn't checked.
 
-**Only tested:** what the page draws, what it tells the rules, the controls, expected times, the
-dial, the counts, what the log says, saving, backups and their warning. So is that tidying spaces
-loses no word, and that a desk that can't be read isn't saved over. The tests include a model of
-stations that know only the words that they hear, generated desks that are worked through to check
-each expected time, two tabs at work on one message, and desks of 500 messages.
+**Only tested:** what the page draws and in which direction, what it tells the rules, the controls,
+expected times, the dial, the counts, what the log says, saving and backups. So is that tidying
+spaces loses no word, and that a desk that can't be read isn't saved over. The tests include a model
+of stations that know only the words that they hear, generated desks that are worked through to
+check each expected time, two tabs at work on one message, and desks of 500 messages.
 
 ## Where the brief was silent
 
