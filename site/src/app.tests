@@ -1,6 +1,6 @@
 import json
 import test_tabs { css, open_tab, wait }
-import ./pages { expected, open_card, pile }
+import ./pages { add_backup, expected, open_card, open_file, pile }
 import ./rules/desk { Desk }
 import ./rules/helpers { noon, queue, set_deadline, station }
 
@@ -78,9 +78,8 @@ test "a backup that's behind on hundreds of messages names ten, and counts the r
 
   tab = open_tab("/")
   tab.store(:unsent, "desk", `{"desk":` + json.encode(desk) + "}")
-  tab.add_file("old.json", "application/json", json.encode(backup).bytes)
-  tab.click("Your desk")
-  tab.type(css("input[type=file]"), "old.json")
+  add_backup(tab, "old.json", json.encode(backup))
+  open_file(tab, "old.json")
   expect tab.has_text(css("body"), "the record of #101, #102, #103,")
   expect tab.has_text(css("body"), "#109, #110 and 390 more.")
 }

@@ -150,7 +150,7 @@ test "going on with a correction keeps the urgency and the station that another 
 
 type Part = words | sender | urgency | added_station | dropped_station
 
-fn change(tab: BrowserTab, part: Part) {
+fn edit_part(tab: BrowserTab, part: Part) {
   match part {
     :words => tab.type("Words to read", "No ferry.")
     :sender => tab.type("From", "Harbor")
@@ -168,7 +168,7 @@ test "whichever parts of a message two tabs change, both changes are kept" {
   for (tab, part) in [(writer, mine), (other, theirs)] {
     open_card(tab, 7, 2)
     tab.click("Edit draft")
-    change(tab, part)
+    edit_part(tab, part)
   }
 
   other.click("Save draft")

@@ -1,5 +1,8 @@
 import test_tabs { BrowserTab, css, open_tab, wait }
-import ./pages { begin_correction, lane, open_card, pile, set_deadline, wait_until }
+import ./pages {
+  add_backup, backup_of, begin_correction, download_as, lane, open_card, open_file, pile,
+  set_deadline, wait_until,
+}
 
 with test_tabs
 
@@ -39,21 +42,14 @@ test "an empty desk is set up from nothing, and its messages count from 1" {
 test "a backup hands the desk to another browser, and a damaged one is refused" {
   tab = open_tab("/")
   tab.click("Mark sent: #3 to Otter")
-  tab.click("Your desk")
-  tab.click("Download a backup")
-  backup = tab.downloads()[0].text()
+  backup = backup_of(tab)
 
   relief = open_tab("/", browser: "relief")
-  relief.add_file(
-    "bad.json",
-    "application/json",
-    backup.replace(`"station":2`, `"station":9`).bytes,
-  )
-  relief.add_file("good.json", "application/json", backup.bytes)
-  relief.click("Your desk")
-  relief.type(css("input[type=file]"), "bad.json")
+  add_backup(relief, "bad.json", backup.replace(`"station":2`, `"station":9`))
+  add_backup(relief, "good.json", backup)
+  open_file(relief, "bad.json")
   expect relief.is_visible("That file isn't a backup of a desk, or it's damaged.")
-  relief.type(css("input[type=file]"), "good.json")
+  open_file(relief, "good.json")
   relief.click("Replace desk")
   expect pile(relief, 2, "sent") == "#3"
 }
@@ -88,11 +84,9 @@ test "when the browser can't save, the page says so, and still remembers what wa
 
 test "a message that has lost its words in a backup can still be corrected" {
   tab = open_tab("/")
-  tab.click("Your desk")
-  tab.click("Download a backup")
   words = "Tell Amara Osei that her son Kofi is safe at Ridge Road."
-  tab.add_file("blank.json", "application/json", tab.downloads()[0].text().replace(words, "").bytes)
-  tab.type(css("input[type=file]"), "blank.json")
+  add_backup(tab, "blank.json", backup_of(tab).replace(words, ""))
+  open_file(tab, "blank.json")
   tab.click("Replace desk")
   expect tab.texts(css("#card-5-1 .text")) == [""]
 
@@ -103,14 +97,10 @@ test "a message that has lost its words in a backup can still be corrected" {
 
 test "each way to replace the desk can be declined, and then nothing is lost" {
   tab = open_tab("/")
-  tab.click("Your desk")
-  tab.click("Download a backup")
-  tab.add_file("old.json", "application/json", tab.downloads()[0].text().bytes)
-  tab.click("Close")
+  download_as(tab, "old.json")
   tab.click("Mark sent: #3 to Otter")
 
-  tab.click("Your desk")
-  tab.type(css("input[type=file]"), "old.json")
+  open_file(tab, "old.json")
   tab.click("Keep this one")
   for button in ["Empty desk", "Practice desk"] {
     tab.click(button)
@@ -170,10 +160,8 @@ test "a desk can be started over one that can't be read, even if the browser can
 // The tab's desk has been opened from old.json, so it's no longer the practice desk.
 fn tab_with_backup() -> BrowserTab {
   tab = open_tab("/")
-  tab.click("Your desk")
-  tab.click("Download a backup")
-  tab.add_file("old.json", "application/json", tab.downloads()[0].text().bytes)
-  tab.type(css("input[type=file]"), "old.json")
+  download_as(tab, "old.json")
+  open_file(tab, "old.json")
   expect not tab.has_text(css("body"), "This backup lacks")
   tab.click("Replace desk")
   tab
@@ -183,8 +171,7 @@ test "the operator is warned of a backup that would queue a replaced wording aga
   tab = tab_with_backup()
   begin_correction(tab, 3, 0, "No water.")
   tab.click("Issue correction")
-  tab.click("Your desk")
-  tab.type(css("input[type=file]"), "old.json")
+  open_file(tab, "old.json")
   expect tab.has_text(css("body"), "This backup lacks part of the record of #3.")
 }
 
@@ -201,21 +188,10 @@ test "the warning names just the messages whose record a backup would cut short"
   (clicks, named) = since_backup[each(0..since_backup.size)]
   tab = tab_with_backup()
   for target in clicks { tab.click(target) }
-  tab.click("Your desk")
-  tab.type(css("input[type=file]"), "old.json")
+  open_file(tab, "old.json")
   expect tab.is_visible("Replace desk")
   expect tab.has_text(css("body"), "This backup lacks") == not named.is_empty()
   if not named.is_empty() { expect tab.has_text(css("body"), "the record of {named}.") }
-}
-
-fn download_as(tab: BrowserTab, name: Str) {
-  for target in ["Your desk", "Download a backup", "Close"] { tab.click(target) }
-  tab.add_file(name, "application/json", (tab.downloads().last()?.text() else "").bytes)
-}
-
-fn open_file(tab: BrowserTab, name: Str) {
-  tab.click("Your desk")
-  tab.type(css("input[type=file]"), name)
 }
 
 // The messages that the question about a backup names, as in "#3, #5".
@@ -230,14 +206,14 @@ fn keep_this_one(tab: BrowserTab) {
 }
 
 // Makes these choices in the form of a message that has been queued.
-fn change(tab: BrowserTab, number: Int, lane_id: Int, choices: List<Text>) {
+fn correct_by_choosing(tab: BrowserTab, number: Int, lane_id: Int, choices: List<Text>) {
   open_card(tab, number, lane_id)
   for target in ["Correct"] + choices + ["Issue correction"] { tab.click(target) }
 }
 
 test "the warning names a message whose stations have been dropped since the backup" {
   tab = tab_with_backup()
-  change(tab, 3, 0, ["To Kestrel", "To Otter"])
+  correct_by_choosing(tab, 3, 0, ["To Kestrel", "To Otter"])
   open_file(tab, "old.json")
   expect named_in_warning(tab) == "#3"
   keep_this_one(tab)
@@ -247,8 +223,8 @@ test "the warning names a message whose stations have been dropped since the bac
 
 test "the warning names a new station, urgency, deadline, answer or draft, and an edited draft" {
   tab = tab_with_backup()
-  change(tab, 1, 1, ["To Otter"])
-  change(tab, 4, 0, ["Priority"])
+  correct_by_choosing(tab, 1, 1, ["To Otter"])
+  correct_by_choosing(tab, 4, 0, ["Priority"])
   set_deadline(tab, 5, 0, "09:30")
   tab.click("Acknowledged: #3 by Heron")
   open_card(tab, 7, 2)
@@ -289,7 +265,7 @@ test "the warning names a giving up, but not a message that has only been read f
 test "the practice desk names no message, whatever has been done on it" {
   tab = open_tab("/")
   download_as(tab, "old.json")
-  change(tab, 3, 0, ["To Kestrel", "To Otter"])
+  correct_by_choosing(tab, 3, 0, ["To Kestrel", "To Otter"])
   open_file(tab, "old.json")
   expect named_in_warning(tab) == ""
 }

@@ -1,7 +1,8 @@
 // Giving up on an overdue card, and queuing it again. Each test begins at 09:00:00.
 import test_tabs { BrowserTab, css, open_tab }
 import ./pages {
-  begin_correction, counted, expected, gauge, lane, mark, open_card, set_deadline, wait_until,
+  add_backup, backup_of, begin_correction, counted, expected, gauge, lane, mark, open_card,
+  open_file, set_deadline, wait_until,
 }
 
 with test_tabs
@@ -155,11 +156,10 @@ test "an overdue correction has no Give up, though the same message's first copy
 
 test "a backup keeps what was given up" {
   tab = tab_with_overdue(6, 0)
-  for target in ["Give up: #6 to Kestrel", "Your desk", "Download a backup"] { tab.click(target) }
+  tab.click("Give up: #6 to Kestrel")
   relief = open_tab("/", browser: "relief")
-  relief.add_file("desk.json", "application/json", tab.downloads()[0].text().bytes)
-  relief.click("Your desk")
-  relief.type(css("input[type=file]"), "desk.json")
+  add_backup(relief, "desk.json", backup_of(tab))
+  open_file(relief, "desk.json")
   relief.click("Replace desk")
   open_from_list(relief, 6)
   expect relief.texts(css("#trail-0 small")) == ["Given up 09:02"]

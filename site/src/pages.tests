@@ -67,3 +67,21 @@ pub fn mark(tab: BrowserTab, number: Int, lane_id: Int) -> Text {
 }
 
 pub fn counted(tab: BrowserTab) -> List<Text> { tab.texts(css(".tally [data-mark]")) }
+
+pub fn backup_of(tab: BrowserTab) -> Text {
+  for target in ["Your desk", "Download a backup", "Close"] { tab.click(target) }
+  tab.downloads().last()?.text() else panic("nothing was downloaded")
+}
+
+// Puts a file on the tab's device, for `open_file` to find.
+pub fn add_backup(tab: BrowserTab, name: Str, text: Str) {
+  tab.add_file(name, "application/json", text.bytes)
+}
+
+pub fn download_as(tab: BrowserTab, name: Str) { add_backup(tab, name, backup_of(tab)) }
+
+// Opens a file as a backup, and leaves the question unanswered.
+pub fn open_file(tab: BrowserTab, name: Str) {
+  if not tab.is_visible("Download a backup") { tab.click("Your desk") }
+  tab.type(css("input[type=file]"), name)
+}
