@@ -1,5 +1,5 @@
 import test_tabs { css, open_tab, wait }
-import ./pages { lane, pile }
+import ./pages { expect_refusal, lane, pile, sleep_through }
 
 with test_tabs
 
@@ -96,12 +96,9 @@ test "an Undo doesn't count an old acknowledgment for a reading that another tab
 }
 
 test "nor does an Undo in a tab that hasn't heard of that reading" {
-  (first, second) = (open_tab("/"), open_tab("/", browser: "other"))
-  first.click("Repeat #1 to Heron")
-  second.store(:unsent, "desk", first.stored(:unsent, "desk"))
-  second.click("Mark sent: #1 to Heron")
-  first.store(:unsent, "desk", second.stored(:unsent, "desk"), is_heard: false)
-  first.click("Undo")
-  expect pile(first, 1, "sent") == "#1 #3" and first.is_visible("0 of 6 delivered")
-  expect first.is_visible("That can't be undone, because the card has moved on since.")
+  tab = open_tab("/")
+  tab.click("Repeat #1 to Heron")
+  sleep_through(tab, other => other.click("Mark sent: #1 to Heron"))
+  expect_refusal(tab, "Undo", notice: "That can't be undone, because the card has moved on since.")
+  expect pile(tab, 1, "sent") == "#1 #3" and tab.is_visible("0 of 6 delivered")
 }

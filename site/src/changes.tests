@@ -1,5 +1,5 @@
 import test_tabs { BrowserTab, css, open_tab, wait }
-import ./pages { begin_correction, lane, open_card, pile }
+import ./pages { begin_correction, expect_refusal, lane, open_card, pile, sleep_through }
 
 with test_tabs
 
@@ -125,15 +125,14 @@ test "of two tabs that correct one message, the later has to see the earlier's w
 }
 
 test "a tab that hasn't heard of a correction can't send the old wording, and says so" {
-  other = open_tab("/", browser: "other")
-  begin_correction(other, 3, 0, "No water.")
-  other.click("Issue correction")
-
   tab = open_tab("/")
-  tab.store(:unsent, "desk", other.stored(:unsent, "desk"), is_heard: false)
+  sleep_through(tab, other => {
+    begin_correction(other, 3, 0, "No water.")
+    other.click("Issue correction")
+  })
+
   expect tab.has_text(css("#card-3-2 .text"), "Mill Bridge")
-  tab.click("Mark sent: #3 to Otter")
-  expect tab.is_visible("That wasn't done, because the desk has changed meanwhile.")
+  expect_refusal(tab, "Mark sent: #3 to Otter")
   expect pile(tab, 2, "sent") == "" and tab.texts(css("#card-3-2 .text")) == ["No water."]
 }
 

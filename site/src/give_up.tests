@@ -1,8 +1,8 @@
 // Giving up on an overdue card, and queuing it again. Each test begins at 09:00:00.
 import test_tabs { BrowserTab, css, open_tab }
 import ./pages {
-  add_backup, backup_of, begin_correction, counted, expected, gauge, lane, mark, open_card,
-  open_file, set_deadline, wait_until,
+  add_backup, backup_of, begin_correction, counted, expect_refusal, expected, gauge, lane, mark,
+  open_card, open_file, set_deadline, sleep_through, wait_until,
 }
 
 with test_tabs
@@ -173,17 +173,6 @@ test "an Undo can't move a card that has been given up since" {
   expect tab.texts(css("#trail-1 small")) == ["Read 08:41, repeat needed", "Given up 09:02"]
 }
 
-// Another tab makes these clicks, and this one doesn't hear of them before its own is refused.
-fn expect_refusal(tab: BrowserTab, clicks: [Text], press: Str) {
-  other = open_tab("/", browser: "other")
-  other.store(:unsent, "desk", tab.stored(:unsent, "desk"))
-  for target in clicks { other.click(target) }
-  tab.store(:unsent, "desk", other.stored(:unsent, "desk"), is_heard: false)
-  tab.click(press)
-  expect tab.is_visible("That wasn't done, because the desk has changed meanwhile.")
-  expect tab.stored(:unsent, "desk") == other.stored(:unsent, "desk")
-}
-
 // What another tab does with #6, and what this one then presses.
 const races: List<(List<Text>, Text)> = [
   (["Mark sent: #6 to Kestrel"], "Give up: #6 to Kestrel"),
@@ -196,7 +185,12 @@ const races: List<(List<Text>, Text)> = [
 test "Give up is refused if another tab has moved the card on, and so is a move after it" {
   set_time_limit(120s)
   (clicks, press) = races[each(0..races.size)]
-  expect_refusal(tab_with_overdue(6, 0), clicks, press)
+  tab = tab_with_overdue(6, 0)
+  sleep_through(tab, other => {
+    for target in clicks { other.click(target) }
+  })
+
+  expect_refusal(tab, press)
 }
 
 test "so is Queue again" {
@@ -205,7 +199,12 @@ test "so is Queue again" {
   tab.click("Give up: #6 to Kestrel")
   open_from_list(tab, 6)
   clicks = each<List<Text>>(["Queue again: #6 to Kestrel"], ["Cancel message", "Cancel it"])
-  expect_refusal(tab, ["Messages", "Open #6"] + clicks, "Queue again: #6 to Kestrel")
+  sleep_through(tab, other => {
+    open_from_list(other, 6)
+    for target in clicks { other.click(target) }
+  })
+
+  expect_refusal(tab, "Queue again: #6 to Kestrel")
 }
 
 // Measuring the page makes this run in Chromium, where a press can miss a button that's covered.

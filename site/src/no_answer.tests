@@ -1,6 +1,6 @@
 // A card that gets no answer, from one contact to the next.
 import test_tabs { BrowserTab, css, open_tab }
-import ./pages { begin_correction, lane, open_card, pile }
+import ./pages { begin_correction, expect_refusal, lane, open_card, pile, sleep_through }
 
 with test_tabs
 
@@ -88,14 +88,14 @@ test "a correction ends the offer of a late acknowledgment" {
 }
 
 test "it ends even in a tab that hasn't heard of the correction" {
-  (tab, other) = (open_tab("/"), open_tab("/", browser: "other"))
+  tab = open_tab("/")
   tab.click("Call Heron now")
-  other.store(:unsent, "desk", tab.stored(:unsent, "desk"))
-  begin_correction(other, 3, 1, "No water.")
-  other.click("Issue correction")
-  tab.store(:unsent, "desk", other.stored(:unsent, "desk"), is_heard: false)
-  tab.click("Acknowledged #3 now")
-  expect tab.is_visible("That wasn't done, because the desk has changed meanwhile.")
+  sleep_through(tab, other => {
+    begin_correction(other, 3, 1, "No water.")
+    other.click("Issue correction")
+  })
+
+  expect_refusal(tab, "Acknowledged #3 now")
   open_card(tab, 3, 1)
   expect tab.texts(css("#trail-1 small")) == ["Read 08:41, no answer", "Correction queued"]
 }

@@ -1,5 +1,5 @@
 // What the page tests share. They work on the practice desk, which is in rules/example.stet.
-import test_tabs { BrowserTab, css, wait }
+import test_tabs { BrowserTab, css, open_tab, wait }
 import time
 
 // The numbers on the cards in one pile of one lane, in order.
@@ -84,4 +84,24 @@ pub fn download_as(tab: BrowserTab, name: Str) { add_backup(tab, name, backup_of
 pub fn open_file(tab: BrowserTab, name: Str) {
   if not tab.is_visible("Download a backup") { tab.click("Your desk") }
   tab.type(css("input[type=file]"), name)
+}
+
+// Another tab takes these steps, and this one doesn't hear of them.
+pub fn sleep_through(tab: BrowserTab, steps: fn(BrowserTab)) {
+  other = open_tab("/", browser: "other")
+  other.store(:unsent, "desk", tab.stored(:unsent, "desk"))
+  steps(other)
+  tab.store(:unsent, "desk", other.stored(:unsent, "desk"), is_heard: false)
+}
+
+// The press gets this notice, and saves nothing.
+pub fn expect_refusal(
+  tab: BrowserTab,
+  press: Str,
+  notice: Str = "That wasn't done, because the desk has changed meanwhile.",
+) {
+  saved = tab.stored(:unsent, "desk")
+  tab.click(press)
+  expect tab.is_visible(notice)
+  expect tab.stored(:unsent, "desk") == saved
 }
