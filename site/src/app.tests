@@ -1,10 +1,49 @@
 import json
-import test_tabs { css, open_tab, wait }
+import test_tabs { BrowserTab, css, open_tab, wait }
 import ./pages { add_backup, expected, open_card, open_file, pile }
 import ./rules/desk { Desk }
 import ./rules/helpers { noon, queue, set_deadline, station }
 
 with test_tabs
+
+// Each of 500 messages is queued for three of ten stations, which all listen on the hour and the
+// half hour. Two cards fit in a contact.
+fn large_desk() -> Desk {
+  var desk = Desk()
+  for id in 0..10 { desk.add_station(station("Post {id}")) }
+  for number in 1..=500 {
+    queue(edit desk, "word ".repeat(25), [number % 8, number % 8 + 1, number % 8 + 2])
+  }
+
+  desk
+}
+
+// All but the last ten messages have been acknowledged.
+fn mostly_delivered_desk() -> Desk {
+  var desk = large_desk()
+  for number in 1..=490 {
+    for id in copy desk.messages[number - 1].to {
+      desk.send(number, id, :wording(0), noon)
+      desk.answer(number, id, :wording(0), :acknowledged, noon)
+    }
+  }
+
+  desk
+}
+
+// Every message is needed by this long after 09:00.
+fn large_desk_needed_in(time: Duration) -> Desk {
+  var desk = large_desk()
+  for number in 1..=500 {
+    set_deadline(edit desk, number, Clock.now().round_down(1h) + time)
+  }
+
+  desk
+}
+
+fn store_desk(tab: BrowserTab, desk: Desk) {
+  tab.store(:unsent, "desk", `{"desk":` + json.encode(desk) + "}")
+}
 
 test "nothing runs off a phone's screen, even a very long word" {
   tab = open_tab("/")
@@ -29,27 +68,10 @@ test "random clicks and keys do not break the page" {
   open_tab("/").run_random_steps(80)
 }
 
-// Each of 500 messages went to three of ten stations, and all but the last ten were acknowledged.
-fn busy_desk() -> Desk {
-  var desk = Desk()
-  for id in 0..10 { desk.add_station(station("Post {id}")) }
-  for number in 1..=500 {
-    to: List<Size> = [number % 8, number % 8 + 1, number % 8 + 2]
-    queue(edit desk, "word ".repeat(25), to)
-    if number > 490 { continue }
-    for id in to {
-      desk.send(number, id, :wording(0), noon)
-      desk.answer(number, id, :wording(0), :acknowledged, noon)
-    }
-  }
-
-  desk
-}
-
 test "a desk with 500 messages can still be worked and saved" {
   set_time_limit(120s)
   tab = open_tab("/")
-  tab.store(:unsent, "desk", `{"desk":` + json.encode(busy_desk()) + "}")
+  store_desk(tab, mostly_delivered_desk())
   tab.reload()
   expect tab.is_visible("490 of 500 delivered")
   tab.click("Mark sent: #496 to Post 0")
@@ -72,35 +94,22 @@ test "a desk with 500 messages can still be worked and saved" {
 
 test "a backup that's behind on hundreds of messages names ten, and counts the rest" {
   set_time_limit(120s)
-  backup = busy_desk()
+  backup = mostly_delivered_desk()
   var desk = copy backup
   for number in 101..=500 { set_deadline(edit desk, number, noon) }
 
   tab = open_tab("/")
-  tab.store(:unsent, "desk", `{"desk":` + json.encode(desk) + "}")
+  store_desk(tab, desk)
   add_backup(tab, "old.json", json.encode(backup))
   open_file(tab, "old.json")
   expect tab.has_text(css("body"), "the record of #101, #102, #103,")
   expect tab.has_text(css("body"), "#109, #110 and 390 more.")
 }
 
-// Each of 500 messages is queued for three of ten stations, which all listen on the hour and the
-// half hour. Two cards fit in a contact, and every message is needed by `deadline` after 09:00.
-fn backed_up_desk(deadline: Duration = 31m) -> Desk {
-  var desk = Desk()
-  for id in 0..10 { desk.add_station(station("Post {id}")) }
-  for number in 1..=500 {
-    queue(edit desk, "word ".repeat(25), [number % 8, number % 8 + 1, number % 8 + 2])
-    set_deadline(edit desk, number, Clock.now().round_down(1h) + deadline)
-  }
-
-  desk
-}
-
 test "a desk with 500 queued messages follows the clock" {
   set_time_limit(240s)
   tab = open_tab("/")
-  tab.store(:unsent, "desk", `{"desk":` + json.encode(backed_up_desk()) + "}")
+  store_desk(tab, large_desk_needed_in(31m))
   tab.reload()
   expect tab.texts(css(".tally [data-mark]")) == ["1,470 cards at risk"]
   expect expected(tab, 2, [1, 2, 8, 249, 256, 257])
@@ -115,7 +124,7 @@ test "a desk with 500 queued messages follows the clock" {
 test "one of 1,500 overdue cards can be given up" {
   set_time_limit(240s)
   tab = open_tab("/")
-  tab.store(:unsent, "desk", `{"desk":` + json.encode(backed_up_desk(deadline: 0m)) + "}")
+  store_desk(tab, large_desk_needed_in(0m))
   tab.reload()
   tab.click("Give up: #1 to Post 2")
   expect tab.texts(css(".tally [data-mark]")) == ["1,499 cards overdue"]
