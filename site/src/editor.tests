@@ -123,60 +123,25 @@ test "going on with a correction keeps another tab's deadline, unless this one t
   expect needed(writer, 6, 0) == kept
 }
 
-test "a half-typed deadline stops the message, until it is finished or cleared" {
-  set_time_limit(120s)
-  is_finished = each(true, false)
-  tab = open_tab("/")
-  tab.click("New message")
-  tab.type("Words to read", "Boil all water.")
-  tab.click("To Heron")
-  expect not tab.overflows_horizontally(css("dialog"))  // This moves the test to a real browser.
-  tab.focus("Needed by (UTC)")
-  for key in ["1", "0"] { tab.press(key) }
-  tab.click("Queue message")
-  expect tab.count(css("#card-8-1")) == 0
-
-  if is_finished {
-    tab.focus("Needed by (UTC)")
-    for key in ["end", "3", "0"] { tab.press(key) }
-  } else {
-    tab.click("Clear the deadline")
-  }
-
-  tab.click("Queue message")
-  expect pile(tab, 1, "planned") == "#2 #5 #8"
-  expect needed(tab, 8, 1) == if is_finished { "10:30" } else { "" }
-}
-
-test "a deadline that is rubbed out from the keys is gone" {
-  set_time_limit(120s)
-  tab = open_tab("/")
-  set_deadline(tab, 6, 0, "09:30")
-  for target in ["Open #6", "Correct"] { tab.click(target) }
-  expect not tab.overflows_horizontally(css("dialog"))  // This moves the test to a real browser.
-  tab.focus("Needed by (UTC)")
-  tab.press("backspace")
-  tab.click("Issue correction")
-  expect tab.count(role(:dialog)) == 0 and needed(tab, 6, 0) == ""
-}
-
-test "one part of a deadline can be rubbed out and typed again" {
-  set_time_limit(120s)
-  tab = open_tab("/")
-  set_deadline(tab, 6, 0, "09:30")
-  begin_correction(tab, 6, 0, "No helicopter.")
-  expect not tab.overflows_horizontally(css("dialog"))  // This moves the test to a real browser.
-  tab.focus("Needed by (UTC)")
-  for key in ["home", "delete", "delete"] { tab.press(key) }
-  wait(2s)
-  for key in ["1", "1"] { tab.press(key) }
-  tab.click("Issue correction")
-  expect needed(tab, 6, 0) == "11:30"
-}
-
 test "the form says what each urgency is for" {
   tab = open_tab("/")
   tab.click("New message")
   expect tab.texts(css("label:has([type=radio]) small"))
     == ["Life is at risk", "It can't wait long", "News of a person", "It can wait"]
+}
+
+test "nothing runs off the side of the form, for a new message or a correction" {
+  set_time_limit(120s)
+  tab = open_tab("/")
+  tab.click("New message")
+  tab.type("Words to read", "Boil all water.")
+  tab.click("To Heron")
+  expect not tab.overflows_horizontally(css("dialog"))
+  tab.click("Save draft")
+
+  set_deadline(tab, 6, 0, "09:30")
+  for target in ["Open #6", "Correct"] { tab.click(target) }
+  expect not tab.overflows_horizontally(css("dialog"))
+  tab.type("Words to read", "No helicopter.")
+  expect not tab.overflows_horizontally(css("dialog"))
 }

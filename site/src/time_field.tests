@@ -1,6 +1,6 @@
 // Typing a time, key by key, in a browser that uses AM and PM.
-import test_tabs { BrowserTab, css, open_tab }
-import ./pages { begin_correction, needed, open_card, set_deadline }
+import test_tabs { BrowserTab, css, open_tab, role, wait }
+import ./pages { begin_correction, needed, open_card, pile, set_deadline }
 
 with test_tabs
 
@@ -90,6 +90,53 @@ test "what isn't a time is refused with a sentence, and nothing is saved" {
   }
 
   expect tab.stored(:unsent, "desk") == saved
+}
+
+test "a half-typed deadline stops the message, until it is finished or cleared" {
+  set_time_limit(120s)
+  is_finished = each(true, false)
+  tab = real_tab()
+  tab.click("New message")
+  tab.type("Words to read", "Boil all water.")
+  tab.click("To Heron")
+  key_in(tab, deadline_field, "10")
+  tab.click("Queue message")
+  expect tab.count(css("#card-8-1")) == 0
+
+  if is_finished {
+    tab.focus(deadline_field)
+    for key in ["end", "3", "0"] { tab.press(key) }
+  } else {
+    tab.click("Clear the deadline")
+  }
+
+  tab.click("Queue message")
+  expect pile(tab, 1, "planned") == "#2 #5 #8"
+  expect needed(tab, 8, 1) == if is_finished { "10:30" } else { "" }
+}
+
+test "a deadline that is rubbed out from the keys is gone" {
+  set_time_limit(120s)
+  tab = real_tab()
+  set_deadline(tab, 6, 0, "09:30")
+  begin_correcting_six(tab)
+  tab.focus(deadline_field)
+  tab.press("backspace")
+  tab.click("Issue correction")
+  expect tab.count(role(:dialog)) == 0 and needed(tab, 6, 0) == ""
+}
+
+test "a deadline's hour can be rubbed out and typed again, though the clock ticks meanwhile" {
+  set_time_limit(120s)
+  tab = real_tab()
+  set_deadline(tab, 6, 0, "09:30")
+  begin_correction(tab, 6, 0, "No helicopter.")
+  tab.focus(deadline_field)
+  for key in ["home", "delete", "delete"] { tab.press(key) }
+  wait(2s)  // Each tick redraws the form, which has to keep the half-typed text and the cursor.
+  for key in ["1", "1"] { tab.press(key) }
+  tab.click("Issue correction")
+  expect needed(tab, 6, 0) == "11:30"
 }
 
 // Each is typed over the one before, which is in the other half of the day.
