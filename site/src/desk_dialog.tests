@@ -292,3 +292,23 @@ test "a change in another tab while the question is open isn't lost without a se
   tab.click("Replace desk")
   expect pile(tab, 2, "sent") == "" and not tab.is_visible("Replace desk")
 }
+
+fn edit_marten(tab: BrowserTab, field: Str, text: Str) {
+  tab.click("Edit Marten")
+  tab.type(field, text)
+  tab.click("Save station")
+}
+
+test "a station's new call sign has its messages named, though only by a backup's question" {
+  tab = tab_with_backup()
+  edit_marten(tab, "Words copied a minute", "30")
+  open_file(tab, "old.json")
+  expect named_in_warning(tab) == ""
+  keep_this_one(tab)
+
+  edit_marten(tab, "Call sign", "Merlin")
+  open_file(tab, "old.json")
+  expect named_in_warning(tab) == "#1, #2, #7"
+  for target in ["Keep this one", "Empty desk"] { tab.click(target) }
+  expect tab.is_visible("Start an empty desk?") and named_in_warning(tab) == ""
+}

@@ -145,3 +145,23 @@ test "nothing runs off the side of the form, for a new message or a correction" 
   tab.type("Words to read", "No helicopter.")
   expect not tab.overflows_horizontally(css("dialog"))
 }
+
+test "typing a deadline that is still to come over itself changes nothing" {
+  tab = open_tab("/")
+  set_deadline(tab, 6, 0, "14:00")
+  for target in ["Open #6", "Correct"] { tab.click(target) }
+  tab.type("Needed by (UTC)", "1400")
+  expect tab.is_disabled("Issue correction")
+  tab.click("Close")
+  expect not tab.is_visible("Keep writing") and not tab.is_visible("Issue correction")
+}
+
+test "a correction can't go on once another tab has canceled its message, but keeps its words" {
+  (writer, other) = (open_tab("/"), open_tab("/"))
+  begin_correction(writer, 6, 0, "No helicopter.")
+  for target in ["Open #6", "Cancel message", "Cancel it"] { other.click(target) }
+  wait(1s)
+  expect writer.is_visible("This message has been canceled in another tab.")
+  expect writer.value("Words to read") == "No helicopter."
+  expect writer.is_disabled("Issue correction") and not writer.is_visible("Go on with mine")
+}

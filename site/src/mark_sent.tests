@@ -1,6 +1,9 @@
 // Mark sent, for a card that was read from paper.
 import test_tabs { BrowserTab, css, open_tab, wait }
-import ./pages { begin_correction, choose_wording, expected, gauge, lane, open_card, pile }
+import ./pages {
+  begin_correction, choose_wording, download_as, expected, gauge, lane, needed, open_card,
+  open_file, pile, set_deadline,
+}
 
 with test_tabs
 
@@ -159,5 +162,25 @@ test "an emergency that was read from paper is chased as one, though its correct
   } else {
     choose_wording(tab, 2)
     expect pile(tab, 0, "sent") == "#6" and tab.texts(css("#card-6-0 .urgency")) == ["Routine"]
+  }
+}
+
+test "each replaced wording keeps its own urgency and deadline, even through a backup" {
+  tab = open_tab("/")
+  set_deadline(tab, 6, 0, "09:20")
+  begin_correction(tab, 6, 0, "Helicopter lands at noon")
+  for target in ["Priority", "Clear the deadline", "Issue correction"] { tab.click(target) }
+  begin_correction(tab, 6, 0, "Helicopter is not coming")
+  tab.type("Needed by (UTC)", "11:00")
+  for target in ["Routine", "Issue correction"] { tab.click(target) }
+  download_as(tab, "desk.json")
+  open_file(tab, "desk.json")
+  tab.click("Replace desk")
+
+  for (wording, urgency, deadline) in [(2, "Priority", "11:00"), (1, "Emergency", "09:20")] {
+    tab.click("Mark sent: #6 to Kestrel")
+    choose_wording(tab, wording)
+    expect tab.texts(css("#card-6-0 :is(.urgency, .follow-up)")) == [urgency, "Correction"]
+    expect needed(tab, 6, 0) == deadline
   }
 }

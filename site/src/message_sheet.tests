@@ -56,3 +56,16 @@ test "a discarded draft can be brought back" {
   tab.click("Undo")
   expect pile(tab, 2, "drafted") == "#7"
 }
+
+test "after a reload, it can still be brought back from Messages" {
+  tab = open_tab("/")
+  open_card(tab, 7, 2)
+  tab.click("Discard draft")
+  tab.reload()
+  tab.click("Messages")
+  expect tab.texts(css("td .progress"))[0] == "Discarded"
+  for target in ["Open #7", "Bring back"] { tab.click(target) }
+  expect tab.texts(css(".message .progress")) == ["Draft"]
+  for target in ["Close message", "Board"] { tab.click(target) }
+  expect pile(tab, 2, "drafted") == "#7" and pile(tab, 3, "drafted") == "#7"
+}

@@ -1,5 +1,5 @@
-import test_tabs { css, open_tab, wait }
-import ./pages { begin_correction, lane, open_card, pile }
+import test_tabs { BrowserTab, css, open_tab, wait }
+import ./pages { begin_correction, choose_wording, expected, lane, open_card, pile, wait_until }
 
 with test_tabs
 
@@ -128,4 +128,36 @@ test "marking another card sent doesn't change the card that is being read" {
   wait(76s)
   tab.press("a")
   expect lane(tab, 0) == " |  | #4 | #5 | #6 #3"
+}
+
+fn running_order(tab: BrowserTab) -> Text { tab.texts(css(".order .serial")).join(" ") }
+
+test "a stopped reading stays on the air until its message is answered, and takes no time" {
+  tab = open_tab("/")
+  for target in ["Go on air", "Start reading #6"] { tab.click(target) }
+  wait_until("09:00:10")
+  begin_correction(tab, 6, 0, "Helicopter is not coming")
+  tab.click("Issue correction")
+  expect tab.is_visible("Stop reading") and running_order(tab) == "#6 #5 #4"
+  expect tab.texts(css(".order .gauge p")) == ["1:19 of 2:00 filled, 1 left for later"]
+
+  tab.click("Mark sent: #6 to Kestrel")
+  choose_wording(tab, 2)
+  expect pile(tab, 0, "sent") == "#6"
+  expect tab.is_visible("Stop reading") and running_order(tab) == "#5 #4"
+  expect tab.texts(css(".order .gauge p")) == ["1:40 of 2:00 filled"]
+
+  tab.click("Acknowledged: #6 by Kestrel")
+  expect not tab.is_visible("Stop reading") and tab.texts(css(".up-next .serial")) == ["#5"]
+}
+
+test "a card that's marked sent during its station's contact goes on the air" {
+  set_time_limit(120s)
+  tab = open_tab("/")
+  wait_until("09:04:00")
+  for target in ["Go on air", "Mark sent: #4 to Kestrel"] { tab.click(target) }
+  expect tab.texts(css(".prompter p"))[0] == "Message 4, routine, from Pharmacy, 28 words."
+  expect expected(tab, 0, [4, 6, 5]) == "09:05 09:06 09:35"
+  tab.click("They acknowledged")
+  expect tab.texts(css(".up-next .serial")) == ["#6"] and expected(tab, 0, [5]) == "09:06"
 }
