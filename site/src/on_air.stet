@@ -155,7 +155,7 @@ view RunningOrder(lane: Lane, queue: [Turn], is_reading: Bool) {
       </li>
     }
     for card in lane.at_stage(:sent) key card.number {
-      if state.desk.contact?.reading?.number == card.number { continue }
+      if state.desk.is_on_air(card.number, lane.id) { continue }
       <li class="unanswered">
         <Title card={card}/>
         <small>"no answer yet"</small>

@@ -1,6 +1,6 @@
 // The desk: its stations and its messages. This is the one value that the page saves.
 import json { Json }
-import ./cards { card_for, is_delivered }
+import ./cards { Card, card_for, is_delivered }
 import ./log { Entry }
 import ./message {
   Answer, Content, Form, Message, Reading, Refusal, StationId, continues, gives_nothing_up,
@@ -27,8 +27,29 @@ pub data Contact {
 // Only a damaged backup can get here, and a contact that has spent this much is full anyway.
 const most_spent = 1 << 56
 
-// The card that is being read, until the station's answer is recorded.
+// The reading that has begun, until the operator records an answer, moves on or signs off.
 pub data OnAir { number: Int, content: Content, since: Moment }
+
+// A message can change while it's on the air, so "is this card being read?" has three meanings.
+// Each of these is narrower than the one before.
+
+// The reading is of this message to this station, even if its words have since been replaced. So an
+// answer to the message ends it, and meanwhile the card isn't given up or listed as unanswered.
+pub fn Desk.is_on_air(self, number: Int, station: StationId) -> Bool {
+  @contact?.station == station and @contact?.reading?.number == number
+}
+
+// This card of the called station's still has the words that are being read. If none has, the
+// console says "Stop reading".
+pub fn OnAir.has_words_of(self, card: Card) -> Bool {
+  card.number == @number and card.content == @content
+}
+
+// The card is also in Sent, so the rest of its reading counts against the contact. A cancellation
+// can be queued anew while it's on the air, and then takes its time in the queue instead.
+pub fn OnAir.takes_time_for(self, card: Card) -> Bool {
+  @has_words_of(card) and card.stage == :sent
+}
 
 // Nothing is ever removed from these lists, so a message's number is its place, counting from 1.
 pub type Desk {
@@ -396,7 +417,7 @@ pub fn Desk.answer(
     @log.push(Entry { at: now, event: :delivered, number })
   }
 
-  if @contact?.station == station and @contact?.reading?.number == number { @move_on() }
+  if @is_on_air(number, station) { @move_on() }
 }
 
 pub fn Desk.may_give_up(self, number: Int, station: StationId, now: Moment) -> Bool {
@@ -410,8 +431,9 @@ pub fn Desk.may_give_up(self, number: Int, station: StationId, now: Moment) -> B
       and card.purpose == :original
       and (@contact?.station != station or @contact?.reading?.number != number))
 
-  is_being_read = @contact?.station == station and @contact?.reading?.number == number
-  not is_being_read and @message(number) is some(message) and message.may_give_up(station, now)
+  not @is_on_air(number, station)
+    and @message(number) is some(message)
+    and message.may_give_up(station, now)
 }
 
 // `seen` is the message as the screen showed it, so that a card that has moved on is left alone.

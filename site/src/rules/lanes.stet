@@ -77,16 +77,16 @@ pub fn Lane.at_stage(self, stage: Stage) -> List<Card> {
 
 // It's none if the message has been corrected or canceled since the reading began.
 pub fn Lane.card_on_air(self, reading: OnAir) -> Card? {
-  spec is_on_air = any card in @cards {
+  spec has_its_words = any card in @cards {
     card.number == reading.number and card.content == reading.content
   }
 
-  claim (result is not none) == is_on_air
+  claim (result is not none) == has_its_words
   claim if result is some(card) {
     @cards.has(card) and card.number == reading.number and card.content == reading.content
   }
 
-  @cards.first_where(card => card.number == reading.number and card.content == reading.content)
+  @cards.first_where(card => reading.has_words_of(card))
 }
 
 // A station that has stood down keeps its lane for as long as it is owed anything.

@@ -59,6 +59,25 @@ test "an emergency that comes during a contact takes the time that is left" {
   expect queue_at(desk, 0) == [(3, 21, true), (2, 50, false)]
 }
 
+test "a cancellation that's queued anew while it's on the air is timed only once" {
+  var desk = three_stations()
+  queue(edit desk, "Ten tents", [0, 1])
+  desk.send(1, 0, :wording(0), noon)
+  desk.revise(1, copy desk.messages[0], form("Ten tents", [1]), noon)
+  desk.open_contact(0, noon)
+  desk.send(1, 0, :cancellation, noon)
+  expect plan_for(desk, lane_for(desk, 0), noon).remainder == 22
+
+  // The station is put back, read the message from paper, and dropped again.
+  desk.revise(1, copy desk.messages[0], form("Ten tents", [0, 1]), noon)
+  desk.send(1, 0, :wording(0), noon)
+  desk.revise(1, copy desk.messages[0], form("Ten tents", [1]), noon)
+  reading = desk.contact?.reading else panic("the reading has ended")
+  expect desk.is_on_air(1, 0) and lane_for(desk, 0).card_on_air(reading)?.stage == :queued
+  expect plan_for(desk, lane_for(desk, 0), noon).remainder == 0
+  expect queue_at(desk, 0) == [(1, 22, true)]
+}
+
 // The model below works on three messages, which come after these, so their numbers are 9 to 11.
 const earlier_drafts = 8
 

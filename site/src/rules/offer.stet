@@ -15,14 +15,16 @@ spec fn end_of(desk: Desk, lane: Lane, now: Moment) -> Int {
 }
 
 // Whether the lane has a card in Queued or Sent that is at least this urgent.
-spec fn is_owed(lane: Lane, urgency: Urgency) -> Bool {
+spec fn has_traffic_at(lane: Lane, urgency: Urgency) -> Bool {
   any card in lane.cards {
     card.stage is :queued | :sent and card.urgency.rank <= urgency.rank
   }
 }
 
 spec fn is_as_urgent(lane: Lane, other: Lane) -> Bool {
-  every urgency: Urgency { not is_owed(other, urgency) or is_owed(lane, urgency) }
+  every urgency: Urgency {
+    not has_traffic_at(other, urgency) or has_traffic_at(lane, urgency)
+  }
 }
 
 // `lanes` are those of the board, whose order is that of their ids.
@@ -62,10 +64,10 @@ pub fn lane_to_call(desk: Desk, lanes: [Lane], now: Moment) -> read Lane? {
 
 // A lane with no card in Queued or Sent ranks after every urgency.
 fn top_rank(lane: Lane) -> Int {
-  claim every urgency: Urgency { is_owed(lane, urgency) == (result <= urgency.rank) }
+  claim every urgency: Urgency { has_traffic_at(lane, urgency) == (result <= urgency.rank) }
   claim 0 <= result <= Urgency.routine.rank + 1
 
-  owed = lane.cards.filter(card => card.stage is :queued | :sent)
+  owed = lane.cards.filter(card => card.is_owed())
   owed.min_by(card => card.urgency.rank)?.urgency.rank else (Urgency.routine.rank + 1)
 }
 

@@ -85,11 +85,7 @@ fn plan_on_air(lane: Lane, contact: Contact, now: Moment) -> Plan {
 // A reading whose message has been corrected or canceled is stopped, so it takes no more time.
 fn under_way(lane: Lane, contact: Contact, now: Moment) -> (Card?, Int)? {
   reading = try contact.reading
-  item = try lane.line.first_where(
-    it => it.card.stage == :sent
-      and it.card.number == reading.number
-      and it.card.content == reading.content
-  )
+  item = try lane.line.first_where(it => reading.takes_time_for(it.card))
   (item.card, max(0, item.seconds - seconds_since(reading.since, now)))
 }
 
