@@ -3,6 +3,7 @@ import json { Json }
 import storage
 import widgets/toasts
 import ./direction { isolated }
+import ./rules/backup
 import ./rules/cards { Card }
 import ./rules/desk { Desk, keeps_the_others, takes_nothing_back }
 import ./rules/example
@@ -33,9 +34,9 @@ pub live has_save_failed = @store.has_failed
 pub fn call_sign(id: StationId) -> Text { @desk.stations.get(id)?.call_sign else "" }
 
 // The messages of which a backup may lose something. The practice desk has none worth a warning.
-pub fn forgotten_by(backup: Desk) -> List<Int> {
+pub fn forgotten_by(other: Desk) -> List<Int> {
   @store.read_again()  // A tab that has been asleep may have missed a save.
-  if @is_practice { [] } else { @desk.forgotten_by(backup) }
+  if @is_practice { [] } else { backup.forgotten_by(@desk, other) }
 }
 
 // This and `replace_desk` are all that may write to the store. No claim can see inside it, so keep

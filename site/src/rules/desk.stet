@@ -4,9 +4,9 @@ import ./cards { Card, card_for, is_delivered }
 import ./log { Entry }
 import ./message {
   Answer, Content, Form, Message, Reading, Refusal, StationId, continues, gives_nothing_up,
-  is_new_draft, keeps_answers, loses_nothing, may_record_replaced, takes_answer, was_answered,
-  was_given_up, was_moved_to, was_queued_again, was_read_replaced, was_released, was_requeued,
-  was_revised, was_sent,
+  is_new_draft, keeps_answers, may_record_replaced, takes_answer, was_answered, was_given_up,
+  was_moved_to, was_queued_again, was_read_replaced, was_released, was_requeued, was_revised,
+  was_sent,
 }
 import ./script
 import ./station { Station, is_on_the_calendar }
@@ -174,52 +174,6 @@ pub fn Desk.message(self, number: Int) -> read Message? {
   claim result == @messages.get(number - 1)
 
   if 1 <= number <= @messages.size { @messages[number - 1] } else { none }
-}
-
-// Returns the numbers of the messages to name in the warning about a backup.
-pub fn Desk.forgotten_by(self, backup: Desk) -> List<Int> {
-  // It's just those of which the backup may lose anything. A message knows a station only by its
-  // place, where another desk may have another station.
-  claim every i, known in @messages {
-    is_safe = backup.messages.get(i) is some(kept)
-      and loses_nothing(known, kept)
-      and every id in 0..@stations.size {
-        if known.to.has(id) or known.readings.any(reading => reading.station == id) {
-          backup.stations.get(id)?.call_sign == @stations[id].call_sign
-        }
-      }
-
-    result.has(i + 1) == not is_safe
-  }
-
-  // For any other, the backup queues no words that have been replaced or canceled here, and it
-  // knows of each station that has been read the message.
-  claim every i, known in @messages {
-    if known.phase is :released | :canceled and not result.has(i + 1) {
-      backup.messages.get(i) is some(kept)
-        and known.readings.all(heard => kept.last_read_to(heard.station) is not none)
-        and every station: StationId {
-          if kept.queued_for(station) is some(:wording(index)) {
-            known.phase == :released and index >= known.wordings.size - 1
-          }
-        }
-    }
-  }
-
-  var numbers = List<Int>()
-  for i, known in @messages {
-    is_kept = backup.messages.get(i) is some(kept)
-      and known.is_kept_in(kept)
-      and known.to.all(id => @has_call_sign_in(backup, id))
-      and known.readings.all(reading => @has_call_sign_in(backup, reading.station))
-    if not is_kept { numbers.push(i + 1) }
-  }
-
-  numbers
-}
-
-fn Desk.has_call_sign_in(self, other: Desk, id: StationId) -> Bool {
-  other.stations.get(id)?.call_sign == @stations[id].call_sign
 }
 
 fn Desk.place_of(self, number: Int) -> Size {

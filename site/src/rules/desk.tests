@@ -1,5 +1,4 @@
-import ./helpers { correct, form, noon, queue, set_deadline, three_stations }
-import ./urgency { Urgency }
+import ./helpers { correct, form, noon, overdue_desk, queue, set_deadline, three_stations }
 
 test "a message can't name a station that isn't on the desk" {
   var desk = three_stations()
@@ -184,14 +183,6 @@ test "a reading of replaced words is logged, and leaves the contact as it was" {
   expect desk.log[size].content == :wording(0) and desk.log[size + 1].content == :wording(1)
 }
 
-// #1 is for Alder and Birch, and is overdue from noon.
-fn overdue_desk() -> Desk {
-  var desk = three_stations()
-  queue(edit desk, "Ten tents", [0, 1])
-  set_deadline(edit desk, 1, noon)
-  desk
-}
-
 test "a card can't be given up while it's on the air, and no contact queues it again" {
   var desk = overdue_desk()
   desk.open_contact(0, noon)
@@ -245,103 +236,4 @@ test "a card that's given up is saved, but a backup can't have given up a follow
     expect json.try_decode<Desk>(saved.replace(`"given_up":[[1,`, `"given_up":[[` + "{station},"))
       is none
   }
-}
-
-type Few = Size where it < 3
-
-type Step =
-  | write
-  | discard(Bool)
-  | release
-  | reword(Few)
-  | address(List<Few>)
-  | rank(Urgency)
-  | need_by(Few?)
-  | cancel
-  | read(Few)
-  | read_from_paper(Few)
-  | reply(Few, Answer)
-  | call(Few)
-  | give_up(Few)
-  | queue_again(Few)
-
-// Fails if the desk refuses the step.
-fn take_step(edit desk: Desk, number: Int, step: Step) {
-  seen = copy (desk.message(number) else return)
-  match step {
-    :write => _ = desk.draft(seen.form(), noon)
-    :discard(is_discarded) => desk.set_discarded(number, is_discarded)
-    :release => desk.release(number, noon + 1m)
-    :reword(n) => correct(edit desk, number, "{n} tents")
-    :address(to) => if not to.is_empty() {
-      desk.revise(number, seen, Form { ..seen.form(), to: to.map(id => StationId(id)) }, noon)
-    }
-    :rank(urgency) => desk.revise(number, seen, Form { ..seen.form(), urgency }, noon)
-    :need_by(hours) => set_deadline(edit desk, number, hours.map(it => noon - 1h * it))
-    :cancel => desk.cancel(number, noon)
-    :read(id) => desk.send(number, id, seen.due_to(id) else return, noon)
-    :read_from_paper(id) => desk.record_replaced(number, id, 0, noon)
-    :reply(id, answer) =>
-      desk.answer(number, id, seen.last_read_to(id)?.content else return, answer, noon)
-    :call(id) => {
-      desk.open_contact(id, noon)
-      desk.sign_off(noon)
-    }
-    :give_up(id) => desk.give_up(number, id, seen, noon)
-    :queue_again(id) => desk.queue_again(number, id, seen, noon)
-  }
-}
-
-// #1 is overdue and has been read to Alder, and #2 is a draft.
-fn desk_to_back_up() -> Desk {
-  var desk = overdue_desk()
-  desk.send(1, 0, :wording(0), noon)
-  _ = desk.draft(form("Ten cots", [2]), noon)
-  desk
-}
-
-// This knows nothing of a message's parts, so it covers any that's added later.
-test "an older backup names just the messages that have changed since" (steps: List<(Few, Step)>) {
-  var desk = desk_to_back_up(), backups = List<Desk>()
-  for (place, step) in steps {
-    backups.push(desk)
-    take_step(edit desk, place + 1, step) catch _ { continue }
-    numbers = List.filled_by(desk.messages.size, i => i + 1)
-    for backup in backups {
-      expect desk.forgotten_by(backup) == numbers.filter(n => desk.message(n) != backup.message(n))
-    }
-  }
-}
-
-test "a newer backup names a message only if the desk can't tell that it's newer" {
-  (number, step, is_named) = each<(Int, Step, Bool)>(
-    (1, :read(1), false),
-    (1, :call(0), false),
-    (1, :reword(2), false),
-    (1, :cancel, false),
-    (1, :write, false),
-    (2, :release, false),
-    (1, :reply(0, :acknowledged), true),
-    (1, :give_up(1), true),
-    (1, :rank(:emergency), true),
-    (1, :address([0, 1, 2]), true),
-    (1, :need_by(none), true),
-    (2, :reword(2), true),
-    (2, :discard(true), true),
-  )
-
-  desk = desk_to_back_up()
-  var backup = copy desk
-  take_step(edit backup, number, step)
-  expect backup != desk
-  expect desk.forgotten_by(backup) == if is_named { [number] } else { [] }
-}
-
-test "a backup that has another call sign in a station's place names that station's messages" {
-  var desk = three_stations()
-  for id in 0..2 { queue(edit desk, "Ten tents", [id]) }
-  var backup = copy desk
-  backup.change_station(0, desk.stations[0], Station { ..desk.stations[0], pace: 30 })
-  backup.change_station(1, desk.stations[1], Station { ..desk.stations[1], call_sign: "Plover" })
-  expect desk.forgotten_by(backup) == [2]
 }

@@ -47,3 +47,11 @@ pub fn set_deadline(edit desk: Desk, number: Int, needed_by: Moment?) {
   seen = copy desk.messages[number - 1]
   desk.revise(number, seen, Form { ..seen.form(), needed_by }, noon)
 }
+
+// #1 is for Alder and Birch, and is overdue from noon.
+pub fn overdue_desk() -> Desk {
+  var desk = three_stations()
+  queue(edit desk, "Ten tents", [0, 1])
+  set_deadline(edit desk, 1, noon)
+  desk
+}

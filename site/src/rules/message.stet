@@ -196,35 +196,6 @@ pub fn Message.stands_like(self, other: Message, station: StationId) -> Bool {
     and @given_up.get(station) == other.given_up.get(station)
 }
 
-// Whether `other` has all of this message. If they differ in anything that can be changed back,
-// such as an answer, there's no telling which is the newer, so that counts as a loss.
-pub fn Message.is_kept_in(self, other: Message) -> Bool {
-  claim result == loses_nothing(self, other)
-
-  has_its_place = match (@phase, other.phase) {
-    (:draft, :released | :canceled) => true
-    (:released, :canceled) => @filed_at == other.filed_at
-    else => (@phase, @filed_at) == (other.phase, other.filed_at)
-  }
-
-  if not has_its_place or not other.wordings.starts_with(@wordings) { return false }
-  for index in 0..@current() {
-    if other.replaced_deadlines.get(index) != @replaced_deadlines.get(index) { return false }
-    if other.replaced_urgencies.get(index) != @replaced_urgencies.get(index) { return false }
-  }
-
-  for i, reading in @readings {
-    kept = other.readings.get(i) else return false
-    if kept != (Reading { ..reading, has_lapsed: reading.has_lapsed or kept.has_lapsed }) {
-      return false
-    }
-  }
-
-  (@urgency, @needed_by) == (other.urgency, other.needed_by)
-    and @to == other.to
-    and @given_up == other.given_up
-}
-
 pub fn Message.last_read_to(self, station: StationId) -> Reading? {
   claim (result is none) == @readings.all(reading => reading.station != station)
   claim every i, reading in @readings {

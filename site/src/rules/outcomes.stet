@@ -179,36 +179,3 @@ pub spec fn was_answered(
       after.readings[i] == if is_answered { Reading { ..was, answer } } else { was }
     }
 }
-
-// Putting `kept` in place of `known` loses nothing. It differs only by what can't be undone, and so
-// can't be the older of the two: queuing, canceling, and a later wording, reading or lapse.
-pub spec fn loses_nothing(known: Message, kept: Message) -> Bool {
-  was_queued = known.phase == :draft and kept.phase is :released | :canceled
-  was_canceled = known.phase == :released and kept.phase == :canceled
-
-  has_each_wording = known.wordings.is_prefix_of(kept.wordings)
-    and every index in 0..known.wordings.size - 1 {
-      kept.replaced_deadlines.get(index) == known.replaced_deadlines.get(index)
-        and kept.replaced_urgencies.get(index) == known.replaced_urgencies.get(index)
-    }
-
-  has_each_reading = every i, reading in known.readings {
-    kept.readings.get(i) == reading
-      or kept.readings.get(i) == (Reading { ..reading, has_lapsed: true })
-  }
-
-  (kept.phase == known.phase or was_queued or was_canceled)
-    and has_each_wording
-    and has_each_reading
-    and kept.to == known.to
-    and kept.given_up == known.given_up
-    and kept == (Message {
-      ..known,
-      phase: kept.phase,
-      wordings: kept.wordings,
-      readings: kept.readings,
-      filed_at: if was_queued { kept.filed_at } else { known.filed_at },
-      replaced_deadlines: kept.replaced_deadlines,
-      replaced_urgencies: kept.replaced_urgencies,
-    })
-}
