@@ -4,6 +4,7 @@ import widgets/dialog
 import widgets/tabs
 import widgets/toasts
 import widgets/tooltips
+import ./backups
 import ./board { Board }
 import ./cancel_dialog
 import ./card
@@ -30,7 +31,7 @@ import ./wording_dialog { WordingDialog }
 
 // The desk is never replaced without a yes from the operator.
 claim before state.replace_desk(_, _) { dialog.confirm returned true }
-claim never uses state.replace_desk except [desk_dialog.offer_to_replace]
+claim never uses state.replace_desk except [desk_dialog.offer_to_start, backups.offer_to_restore]
 
 // The only other way to write to storage is by a change that takes nothing back.
 claim never uses Storage.set except [state.save_change, state.replace_desk]

@@ -1,77 +1,34 @@
-// Backups, and starting over.
-import browser
+// The dialog "Your desk", which offers backups and starting over.
 import icons { Icon }
-import json
 import uploads
 import widgets/dialog
-import widgets/toasts
+import ./backups
+import ./leaving { may_replace_desk }
 import ./panels
 import ./rules/desk { Desk }
 import ./rules/example
 import ./state
 
-const most_named = 10
-
-pub fn download_backup() {
-  Files.download(File([json.encode(state.desk)], "radio-desk.json"))
-}
-
-// This is the one way to lose the record of who has heard what, so it always asks first.
-fn offer_to_replace(question: Str, desk: Desk, is_practice: Bool = false, is_backup: Bool = false) {
-  loop {
-    named = if is_backup { state.forgotten_by(desk) } else { [] }
-    detail = "{warning_about(named)}It replaces the desk that is open, with its record of which station has heard what."
-    if not await dialog.confirm(
-      question,
-      detail: detail,
-      accept: "Replace desk",
-      decline: "Keep this one",
-      is_destructive: true,
-    ) {
-      return
-    }
-
-    // Another tab may have changed a message while the question was open.
-    if not is_backup or state.forgotten_by(desk) == named { break }
-  }
-
-  state.replace_desk(desk, is_practice)
-  panels.close_all()
-}
-
 pub action start_empty() {
   skip if running
 
-  await offer_to_replace("Start an empty desk?", Desk())
+  await offer_to_start("Start an empty desk?", Desk())
 }
 
 action start_practice() {
   skip if running
 
-  await offer_to_replace(
+  await offer_to_start(
     "Start the practice desk?",
     example.practice_desk(Clock.now()),
     is_practice: true,
   )
 }
 
-action open_backup(file: File) {
-  skip if running
-
-  text = (await Files.read_text(file)) else ""
-  desk = json.try_decode<Desk>(text) else {
-    toasts.show("That file isn't a backup of a desk, or it's damaged.", kind: :error)
-    return
-  }
-
-  await offer_to_replace("Go back to this backup?", desk, is_backup: true)
-}
-
-fn warning_about(numbers: [Int]) -> Text {
-  if numbers.is_empty() { return "" }
-  named = numbers[..min(numbers.size, most_named)].map(number => "#{number}").join(", ")
-  others = if numbers.size > most_named { " and {numbers.size - most_named} more" } else { "" }
-  "This backup lacks part of the record of {named}{others}. It may queue words that have been replaced, miss a station that needs a correction, or use a number again. "
+fn offer_to_start(question: Str, desk: Desk, is_practice: Bool = false) {
+  if not await may_replace_desk(question) { return }
+  state.replace_desk(desk, is_practice)
+  panels.close_all()
 }
 
 pub view DeskDialog() {
@@ -82,12 +39,12 @@ pub view DeskDialog() {
         "The desk is kept in this browser alone. A backup keeps it safe, or hands it to the next operator."
       </p>
       <div class="row">
-        <button class="primary" on.click={download_backup()}>
+        <button class="primary" on.click={backups.download()}>
           <Icon name={icons.download}/>"Download a backup"
         </button>
         <uploads.FileButton
           accept=".json"
-          on.files={if value.first() is some(file) { open_backup(file) }}
+          on.files={if value.first() is some(file) { backups.open(file) }}
         >
           "Open a backup"
         </uploads.FileButton>

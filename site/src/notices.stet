@@ -1,5 +1,6 @@
 // What the page says above the board: trouble with saving, and how to begin.
 import icons { Icon }
+import ./backups
 import ./desk_dialog
 import ./leaving { AskBeforeLeaving }
 import ./panels
@@ -20,7 +21,7 @@ pub view Notices() {
       <span>
         "This browser couldn't save the desk. What you do now will be lost when the page is closed."
       </span>
-      <button class="small" on.click={desk_dialog.download_backup()}>
+      <button class="small" on.click={backups.download()}>
         "Download a backup now"
       </button>
     </p>
