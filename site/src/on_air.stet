@@ -71,7 +71,8 @@ view Reading(lane: Lane, reading: OnAir) {
   if lane.card_on_air(reading) is some(card) and state.desk.message(card.number) is some(message) {
     <Prompter
       key={reading.since}
-      script={script_for(card, message)}
+      card={card}
+      message={message}
       pace={lane.station.pace}
       since={reading.since}
     />

@@ -1,17 +1,19 @@
 // The script of the card that's being read. Its words light up at the station's pace.
 import unicode
 import ./direction { isolated }
-import ./rules/script { Script, word_count }
+import ./rules/cards { Card }
+import ./rules/message { Message }
+import ./rules/script { heading_for, script_for, word_count }
 import ./rules/station { Pace }
 
-pub view Prompter(script: Script, pace: Pace, since: Moment) {
+pub view Prompter(card: Card, message: Message, pace: Pace, since: Moment) {
   var now = Clock.now()
   live at = (@now - since).ms() * pace / 60_000
-  live heading =
-    script.heading.replace(" from {script.sender},", " from {isolated(script.sender)},")
+  live script = script_for(card, message)
+  live heading = heading_for(card, message, isolated)
 
   task keep_pace {
-    run while @at < script.words()
+    run while @at < @script.words()
 
     loop {
       await sleep(100ms)
@@ -21,9 +23,9 @@ pub view Prompter(script: Script, pace: Pace, since: Moment) {
 
   <div class="prompter">
     <p class="procedure"><Words text={@heading} at={@at}/></p>
-    <p class="body" dir="auto"><Words text={script.body} at={@at - word_count(script.heading)}/></p>
+    <p class="body" dir="auto"><Words text={@script.body} at={@at - word_count(@script.heading)}/></p>
     <p class="procedure">
-      <Words text={script.ending} at={@at - script.words() + word_count(script.ending)}/>
+      <Words text={@script.ending} at={@at - @script.words() + word_count(@script.ending)}/>
     </p>
   </div>
 }

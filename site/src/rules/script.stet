@@ -7,8 +7,7 @@ import ./station { Pace }
 // This allows for the station to answer before the next message begins.
 pub const seconds_to_answer = 10
 
-// The heading names the `sender`, if there is one.
-pub data Script { heading: Text, body: Text, ending: Text, sender: Text = "" }
+pub data Script { heading: Text, body: Text, ending: Text }
 
 pub fn word_count(text: Str) -> Size { unicode.words(text).size }
 
@@ -47,27 +46,25 @@ pub fn script_for(card: Card, message: Message) -> Script {
         == if is_correction { "Discard the earlier wording. Over." } else { "Over." }
   }
 
+  heading = heading_for(card, message, name => name)
   :wording(index) = card.content else return Script {
-    heading: "Cancel message {card.number}.",
+    heading,
     body: "Disregard message {card.number}. Do not act on it.",
     ending: "Over.",
   }
 
+  ending = if card.purpose == :correction { "Discard the earlier wording. Over." } else { "Over." }
+  Script { heading, body: message.wordings[index].text, ending }
+}
+
+// `written` gives the sender's name as it's to appear, since a screen has to set it apart.
+pub fn heading_for(card: Card, message: Message, written: fn(Str) -> Text) -> Text {
+  :wording(index) = card.content else return "Cancel message {card.number}."
   wording = message.wordings[index]
   kind = if card.purpose == :correction { "Correction to message" } else { "Message" }
-  sender = if wording.from.is_empty() { "" } else { " from {wording.from}," }
+  sender = if wording.from.is_empty() { "" } else { " from {written(wording.from)}," }
   length = word_count(wording.text).with_noun("word", "words")
-
-  Script {
-    heading: "{kind} {card.number}, {card.urgency.name},{sender} {length}.",
-    body: wording.text,
-    ending: if card.purpose == :correction {
-      "Discard the earlier wording. Over."
-    } else {
-      "Over."
-    },
-    sender: wording.from,
-  }
+  "{kind} {card.number}, {card.urgency.name},{sender} {length}."
 }
 
 pub fn Script.words(self) -> Int {
