@@ -7,7 +7,6 @@ import extra/data_table { DataTable }
 import ./direction { Name }
 import ./format
 import ./rules/desk { Desk }
-import ./rules/log { Entry }
 import ./state
 
 data Row { line: Int, time: Text, event: Text, message: Int?, station: Text, words: Text }
@@ -26,19 +25,29 @@ fn rows_of(desk: Desk) -> List<Row> {
       } else {
         ""
       },
-      words: words_of(desk, entry) else "",
+      words: quote_at(desk, line)?.joined() else "",
     })
   }
 
   rows
 }
 
+// What a line of the log is about. A cancellation has no `text`.
+data Quote { label: Text, text: Text? = none }
+
 // These are the words as they were then, which may have been replaced since.
-fn words_of(desk: Desk, entry: Entry) -> Text? {
+fn quote_at(desk: Desk, line: Int) -> Quote? {
+  entry = try desk.log.get(line)
   message = try desk.message(try entry.number)
-  :wording(index) = try entry.content else return "Cancellation"
-  wording = try message.wordings.get(index)
-  "Wording {index + 1}: {wording.text}"
+  content = try entry.content
+  :wording(index) = content else return Quote { label: content.label() }
+  Quote { label: content.label(), text: (try message.wordings.get(index)).text }
+}
+
+// This is what is searched and downloaded. A cell draws the parts, so that it can set the text
+// apart.
+fn Quote.joined(self) -> Text {
+  if @text is some(text) { "{@label}: {text}" } else { @label }
 }
 
 fn download() {
@@ -66,9 +75,10 @@ pub view LogTable() {
     view cell(row, field) {
       match field {
         "station" if not row.station.is_empty() => <Name name={row.station}/>
-        "words" if row.words.cut_text(": ") is (label, some(text)) => <span>
-          "{label}: " <bdi>{text}</bdi>
-        </span>
+        "words"
+          if quote_at(state.desk, row.line) is some(Quote { label, text: some(text) }) => <span>
+            "{label}: " <bdi>{text}</bdi>
+          </span>
         else => "{@table.cell_text(row, field)}"
       }
     }

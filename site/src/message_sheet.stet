@@ -9,7 +9,7 @@ import ./direction { Name }
 import ./format
 import ./panels
 import ./rules/cards { card_for }
-import ./rules/message { Content, Message, Reading, StationId }
+import ./rules/message { Message, Reading, StationId }
 import ./rules/progress { progress_of }
 import ./rules/script { word_count }
 import ./state
@@ -99,13 +99,13 @@ view Trail(number: Int, message: Message, id: StationId, call_sign: Str) {
     <ol>
       for i, reading in readings key i {
         <li data-answer={reading.answer.name} class.outdated={reading.content != card.content}>
-          <b>{name_of(reading.content)}</b>
+          <b>{reading.content.label()}</b>
           <small>{outcome_of(reading)}</small>
         </li>
       }
       if card.stage is :drafted | :queued {
         <li class="pending" class.chasing={card.purpose != :original}>
-          <b>{name_of(card.content)}</b>
+          <b>{card.content.label()}</b>
           <small>
             if card.purpose == :correction { "Correction queued" } else { {card.stage.label} }
           </small>
@@ -113,7 +113,7 @@ view Trail(number: Int, message: Message, id: StationId, call_sign: Str) {
       }
       if message.given_up.get(id) is some(at) {
         <li class="pending">
-          <b>{name_of(card.content)}</b>
+          <b>{card.content.label()}</b>
           <small>"Given up {format.clock_seen_from(at, timetable.today)}"</small>
         </li>
       }
@@ -129,13 +129,6 @@ view Trail(number: Int, message: Message, id: StationId, call_sign: Str) {
       </button>
     }
   </li>
-}
-
-fn name_of(content: Content) -> Text {
-  match content {
-    :wording(index) => "Wording {index + 1}"
-    :cancellation => "Cancellation"
-  }
 }
 
 fn outcome_of(reading: Reading) -> Text {

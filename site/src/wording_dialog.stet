@@ -4,6 +4,7 @@ import ./card { focus_on }
 import ./direction { Name, isolated }
 import ./panels
 import ./rules/cards { Card }
+import ./rules/message { Content }
 import ./state
 
 // The wordings follow the desk, since another tab may correct the message again meanwhile.
@@ -21,7 +22,7 @@ pub view WordingDialog(card: Card) {
           is_current = index == message.current()
           <li>
             <button class="plain" on.click={choose(card, index, is_current)}>
-              <b>"Wording {index + 1}, {if is_current { "current" } else { "replaced" }}"</b>
+              <b>"{Content.wording(index).label()}, {if is_current { "current" } else { "replaced" }}"</b>
               <span class="words" dir="auto">{wording.text}</span>
               if not wording.from.is_empty() {
                 <small class="muted">"From " <Name name={wording.from}/></small>

@@ -30,6 +30,14 @@ pub type Phase = draft | discarded | released | canceled
 // all.
 pub type Content = wording(Size) | cancellation
 
+// On the page, wordings count from 1.
+pub fn Content.label(self) -> Text {
+  match self {
+    :wording(index) => "Wording {index + 1}"
+    :cancellation => "Cancellation"
+  }
+}
+
 pub type Answer = awaited | acknowledged | needs_repeat
 
 // A reading is recorded as it begins, since a station may hear even one that is cut short.
