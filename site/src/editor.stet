@@ -5,55 +5,57 @@ import ./changes { Effects, WordingChange }
 import ./editor_fields { Fields }
 import ./leaving { AskBeforeLeaving, may_discard_typing }
 import ./panels { Job }
+import ./rules/desk { Desk }
 import ./rules/entries { Entries }
-import ./rules/message { Form, Message }
+import ./rules/message { Message }
 import ./state
 import ./timetable
 
-// The message as it would be once it's saved. It's none if the message can no longer be changed.
-fn preview_of(saved: Message?, form: Form) -> Message? {
-  var message = copy (saved else return Message.draft(form, Moment.epoch()))
-  message.revise(form) catch _ { return none }
-  message
+// The message that the editor is working on, as the desk has it now. Another tab may change it.
+data Subject {
+  number: Int,
+  title: Text,
+  at_first: Entries = Entries {},
+  saved: Message? = none,
+  is_correction: Bool = false,
+  is_outdated: Bool = false,
+}
+
+fn subject_of(job: Job, desk: Desk) -> Subject {
+  :revise(number, seen) = job
+    else return Subject { number: desk.messages.size + 1, title: "New message" }
+
+  saved = desk.message(number)
+  is_correction = seen.phase == :released
+  Subject {
+    number,
+    title: if is_correction { "Correct #{number}" } else { "Edit draft #{number}" },
+    at_first: Entries.from_message(seen),
+    saved,
+    is_correction,
+    is_outdated: saved is some(latest) and not latest.reads_like(seen),
+  }
+}
+
+fn Subject.notice(self, releases: Bool) -> Text {
+  if @is_correction { return "#{@number} is corrected." }
+  if releases { "#{@number} is queued." } else { "#{@number} is saved as a draft." }
 }
 
 pub view Editor(job: Job) {
-  live at_first = if job is :revise(_, seen) { Entries.from_message(seen) } else { Entries {} }
-  var entries = @at_first
+  live subject = subject_of(job, state.desk)
+  var entries = @subject.at_first
   var has_tried = false
-
-  live number = if job is :revise(known, _) { known } else { state.desk.messages.size + 1 }
-  live saved: Message? = state.desk.message(@number)
-  live filled_in = @entries.form(timetable.now)
-
-  // The preview shows no deadline, so it needn't go while one is half typed.
-  live undated = Entries { ..@entries, needed_by: :typed("") }.form(timetable.now)
-  live preview = if @undated is some(form) { preview_of(@saved, form) } else { none }
-  live is_correction = job is :revise(_, seen) and seen.phase == :released
-  live is_outdated =
-    job is :revise(_, seen) and @saved is some(latest) and not latest.reads_like(seen)
-  live is_unchanged =
-    @entries == @at_first or @filled_in is some(form) and @at_first.form(timetable.now) == form
-  live title = match job {
-    :write => "New message"
-    else => if @is_correction { "Correct #{@number}" } else { "Edit draft #{@number}" }
-  }
+  live preview = @entries.preview(@subject.saved)
+  live is_unchanged = @entries.says_the_same_as(@subject.at_first, timetable.now)
 
   fn save(releases: Bool) {
     @has_tried = true
     form = @entries.form(Clock.now()) else return
-    outcome = if @is_correction {
-      "corrected"
-    } else if releases {
-      "queued"
-    } else {
-      "saved as a draft"
-    }
-
-    notice = "#{@number} is {outcome}."
+    notice = @subject.notice(releases)  // Saving a new message moves the number on.
     is_saved = match job {
       :write => state.write(form, releases)
-      :revise(known, seen) => state.revise(known, seen, form, releases)
+      :revise(number, seen) => state.revise(number, seen, form, releases)
     }
 
     if not is_saved { return }
@@ -63,8 +65,8 @@ pub view Editor(job: Job) {
   }
 
   fn go_on_from(latest: Message) {
-    @entries = @entries.merged_with(@at_first, Entries.from_message(latest))
-    panels.revise_message(@number)
+    @entries = @entries.merged_with(@subject.at_first, Entries.from_message(latest))
+    panels.revise_message(@subject.number)
   }
 
   action leave() {
@@ -73,30 +75,32 @@ pub view Editor(job: Job) {
     if @is_unchanged or await may_discard_typing() { panels.close_editor() }
   }
 
+  Subject { number, title, at_first, saved, is_correction, is_outdated } = @subject
+
   if not @is_unchanged { <AskBeforeLeaving/> }
   <dialog.Dialog
     class="editor"
-    class.correcting={@is_correction}
-    aria-label={@title}
+    class.correcting={is_correction}
+    aria-label={title}
     on.close={leave()}
   >
     <form on.submit={save(false)}>
-      <h2>{@title}</h2>
-      if @is_outdated and @saved is some(latest) {
+      <h2>{title}</h2>
+      if is_outdated and saved is some(latest) {
         <ChangedElsewhere latest={latest} on.go_on={go_on_from(latest)}/>
       }
       <div class="parts">
         <div class="stack">
           <Fields
             entries={edit @entries}
-            number={@number}
+            number={number}
             preview={@preview}
-            addressed={@at_first.to}
+            addressed={at_first.to}
           />
         </div>
-        if @is_correction and @saved is some(before) {
+        if is_correction and saved is some(before) {
           <Outcome
-            number={@number}
+            number={number}
             before={before}
             after={if @is_unchanged { none } else { @preview }}
           />
@@ -107,13 +111,13 @@ pub view Editor(job: Job) {
       }
       <footer>
         <button type="button" class="ghost" on.click={leave()}>"Close"</button>
-        if @is_correction {
-          <button class="primary" disabled={@is_unchanged or @is_outdated}>
+        if is_correction {
+          <button class="primary" disabled={@is_unchanged or is_outdated}>
             "Issue correction"
           </button>
         } else {
-          <button disabled={@is_outdated}>"Save draft"</button>
-          <button type="button" class="primary" disabled={@is_outdated} on.click={save(true)}>
+          <button disabled={is_outdated}>"Save draft"</button>
+          <button type="button" class="primary" disabled={is_outdated} on.click={save(true)}>
             "Queue message"
           </button>
         }

@@ -165,3 +165,19 @@ test "a correction can't go on once another tab has canceled its message, but ke
   expect writer.value("Words to read") == "No helicopter."
   expect writer.is_disabled("Issue correction") and not writer.is_visible("Go on with mine")
 }
+
+test "the form's title and its notice say what is being done, and to which message" {
+  tab = open_tab("/")
+  (begin, title, button, notice) = each<(List<Text>, Text, Text, Text)>(
+    (["New message", "To Otter"], "New message", "Save draft", "#8 is saved as a draft."),
+    (["New message", "To Otter"], "New message", "Queue message", "#8 is queued."),
+    (["Messages", "Open #7", "Edit draft"], "Edit draft #7", "Queue message", "#7 is queued."),
+    (["Correct #3"], "Correct #3", "Issue correction", "#3 is corrected."),
+  )
+
+  for target in begin { tab.click(target) }
+  expect tab.texts(css(".editor h2")) == [title]
+  tab.type("Words to read", "Boil all water.")
+  tab.click(button)
+  expect tab.is_visible(notice)
+}

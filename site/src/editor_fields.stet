@@ -2,7 +2,7 @@
 import ./format
 import ./rules/cards { card_for }
 import ./rules/clock { how_to_type }
-import ./rules/entries { Entries, NeededBy }
+import ./rules/entries { Entries, NeededBy, no_deadline }
 import ./rules/message { Message, StationId }
 import ./rules/script { seconds_for, word_count }
 import ./rules/station { Station }
@@ -78,7 +78,7 @@ view DeadlineField(edit needed_by: NeededBy) {
       type="button"
       class="ghost"
       aria-label="Clear the deadline"
-      on.click={@needed_by = :typed("")}
+      on.click={@needed_by = no_deadline}
     >
       "Clear"
     </button>

@@ -9,6 +9,8 @@ import ./urgency { Urgency }
 // A deadline keeps its moment until its field is touched, even if the same time is then typed.
 pub type NeededBy = kept(Moment) | typed(Text)
 
+pub const no_deadline = NeededBy.typed("")
+
 pub fn NeededBy.is_blank(self) -> Bool { self is :typed(text) and unicode.trim(text).is_empty() }
 
 pub fn NeededBy.is_mistyped(self) -> Bool {
@@ -34,7 +36,7 @@ pub data Entries {
   text: Text = "",
   urgency: Urgency = :routine,
   to: List<StationId> = [],
-  needed_by: NeededBy = :typed(""),
+  needed_by: NeededBy = no_deadline,
 }
 
 pub fn Entries.from_message(message: Message) -> Entries {
@@ -49,7 +51,7 @@ pub fn Entries.from_message(message: Message) -> Entries {
     text: wording.text,
     urgency: message.urgency,
     to: message.to,
-    needed_by: if message.needed_by is some(at) { :kept(at) } else { :typed("") },
+    needed_by: if message.needed_by is some(at) { :kept(at) } else { no_deadline },
   }
 }
 
@@ -106,4 +108,19 @@ pub fn Entries.form(self, now: Moment) -> Form? {
     to: @to.sorted(),
     needed_by: @needed_by.moment(now),
   }
+}
+
+// Whether they differ at most by what saving them `now` would tidy away.
+pub fn Entries.says_the_same_as(self, other: Entries, now: Moment) -> Bool {
+  self == other or (@form(now) is some(form) and other.form(now) == form)
+}
+
+// The message as it would be once these are saved, or none if they can't be. A preview shows no
+// times, so it has no deadline, and needn't go while one is half typed.
+pub fn Entries.preview(self, saved: Message?) -> Message? {
+  any_time = Moment.epoch()
+  form = try Entries { ..self, needed_by: no_deadline }.form(any_time)
+  var message = copy (saved else return Message.draft(form, any_time))
+  message.revise(form) catch _ { return none }
+  message
 }
