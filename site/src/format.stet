@@ -1,11 +1,8 @@
 // How times are written. A radio net keeps UTC, so that every station's clock agrees.
 import time
+import ./rules/clock { write_clock }
 
-pub fn clock(at: Moment) -> Text { time_of_day(time.time_of_day(at)) }
-
-pub fn time_of_day(of_day: time.TimeOfDay) -> Text {
-  "{of_day.hour.zero_pad(2)}:{of_day.minute.zero_pad(2)}"
-}
+pub fn clock(at: Moment) -> Text { write_clock(time.time_of_day(at)) }
 
 pub fn day_and_clock(at: Moment) -> Text { "{time.date(at)} {clock(at)}" }
 

@@ -1,57 +1,23 @@
 // The form for adding a station or changing one.
-import unicode
 import widgets/dialog
 import ./direction { isolated }
-import ./format
 import ./leaving { AskBeforeLeaving, may_discard_typing }
 import ./panels
-import ./rules/clock { how_to_type, read_clock }
 import ./rules/message { StationId }
-import ./rules/script { tidy }
-import ./rules/station { Interval, Minutes, Pace, Schedule, Station }
+import ./rules/station { Interval, Station }
+import ./rules/station_entries { StationEntries }
 import ./state
 import ./time_field { TimeField }
-
-data Entries {
-  call_sign: Text = "",
-  place: Text = "",
-  at: Text = "00:00",
-  interval: Interval = :hourly,
-  minutes: Minutes? = 3,
-  pace: Pace? = 40,
-  has_stood_down: Bool = false,
-}
-
-data Problem { text: Text }
-
-fn Entries.from_station(station: Station) -> Entries {
-  Station { call_sign, place, schedule, pace, has_stood_down } = copy station
-  Schedule { at, interval, minutes } = schedule
-  Entries { call_sign, place, at: format.time_of_day(at), interval, minutes, pace, has_stood_down }
-}
-
-fn Entries.station(self, taken: [Text]) -> Station {
-  call_sign = tidy(@call_sign)
-  if call_sign.is_empty() { fail Problem { text: "Give the station a call sign." } }
-  if taken.any(other => unicode.name_key(other) == unicode.name_key(call_sign)) {
-    fail Problem { text: "Another station has that call sign." }
-  }
-
-  at = read_clock(@at) else fail Problem { text: "Type the time of one contact in {how_to_type}." }
-  minutes = @minutes else fail Problem { text: "Say how many minutes a contact lasts." }
-  pace = @pace else fail Problem { text: "Say how many words a minute the station can copy." }
-  if minutes > @interval.minutes {
-    fail Problem { text: "A contact has to end before the next begins." }
-  }
-
-  schedule = Schedule { at, interval: @interval, minutes }
-  Station { call_sign, place: tidy(@place), schedule, pace, has_stood_down: @has_stood_down }
-}
 
 // `id` is none for a new station.
 pub view StationDialog(id: StationId?) {
   var seen: Station? = if id is some(known) { state.desk.stations.get(known) } else { none }
-  live at_first = if @seen is some(station) { Entries.from_station(station) } else { Entries {} }
+  live at_first = if @seen is some(station) {
+    StationEntries.from_station(station)
+  } else {
+    StationEntries {}
+  }
+
   var entries = @at_first
   var problem: Text? = none
   live title = if @seen is some(station) {
@@ -61,9 +27,7 @@ pub view StationDialog(id: StationId?) {
   }
 
   fn save() {
-    var taken = state.desk.stations.map(station => station.call_sign)
-    if id is some(own) and own < taken.size { _ = taken.remove(own) }
-    station = @entries.station(taken) catch refusal {
+    station = @entries.station(state.desk.stations, id) catch refusal {
       @problem = refusal.text
       return
     }

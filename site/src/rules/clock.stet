@@ -1,4 +1,4 @@
-// A time of day as the operator types it.
+// A time of day as the operator types and reads it.
 import time
 import unicode
 
@@ -32,6 +32,10 @@ pub fn read_clock(typed: Str) -> time.TimeOfDay? {
 
 fn two_digits(tens: u8, ones: u8) -> Int? {
   Int(try tens.to_digit(10)) * 10 + try ones.to_digit(10)
+}
+
+pub fn write_clock(of_day: time.TimeOfDay) -> Text {
+  "{of_day.hour.zero_pad(2)}:{of_day.minute.zero_pad(2)}"
 }
 
 test "a time is four digits, with or without a colon" {
