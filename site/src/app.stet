@@ -49,8 +49,8 @@ claim never uses Desk.queue_again except [state.queue_again]
 
 claim never uses Desk.answer except [
   state.acknowledge,
-  state.repeat,
-  state.read_again,
+  state.repeat_from_board,
+  state.repeat_on_air,
   practice_desk,
 ]
 
@@ -69,8 +69,8 @@ claim never uses state.send except [
 claim never uses state.record_replaced except [WordingDialog]
 claim never uses state.give_up except [give_up.GiveUp]
 claim never uses state.queue_again except [message_sheet.Trail]
-claim never uses state.repeat except [card.Moves]
-claim never uses state.read_again except [on_air.Reading, keys.press]
+claim never uses state.repeat_from_board except [card.Moves]
+claim never uses state.repeat_on_air except [on_air.Reading, keys.press]
 
 claim never uses state.acknowledge except [
   card.Moves,

@@ -81,7 +81,7 @@ view Moves(card: Card) {
       card={card}
       is_minor={true}
       label="Repeat #{card.number} to {call_sign}"
-      on.move={state.repeat(card)}
+      on.move={state.repeat_from_board(card)}
     >
       "Repeat"
     </Move>

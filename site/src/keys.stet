@@ -29,7 +29,7 @@ pub fn press(key: KeyEvent) {
     }
     :read_next => read_next()
     :acknowledged => if @card_on_air is some(card) { state.acknowledge(card) }
-    :repeat => if @card_on_air is some(card) { state.read_again(card) }
+    :repeat => if @card_on_air is some(card) { state.repeat_on_air(card) }
     :no_answer => if state.desk.contact?.reading is not none { state.move_on() }
   }
 }

@@ -82,7 +82,7 @@ view Reading(lane: Lane, reading: OnAir) {
         "They acknowledged"
       </button>
       <button aria-keyshortcuts="X" on.click={state.move_on()}>"No answer"</button>
-      <button aria-keyshortcuts="P" on.click={state.read_again(card)}>"Needs a repeat"</button>
+      <button aria-keyshortcuts="P" on.click={state.repeat_on_air(card)}>"Needs a repeat"</button>
     </div>
   } else {
     <div class="stop" role="alert">

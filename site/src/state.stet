@@ -181,8 +181,8 @@ fn answer(card: Card, seen: Reading, answer: Answer, refusal: Str = not_done) ->
   }, refusal: refusal)
 }
 
-// The card that is on the air has to be read again.
-pub fn read_again(card: Card) {
+// The station asks for the card that is being read to be read again. This has no Undo.
+pub fn repeat_on_air(card: Card) {
   claim last_reading returned none or answer(card: card, answer: :needs_repeat) called
 
   if last_reading(card) is some(seen) { answer(card, seen, :needs_repeat) }
@@ -199,7 +199,7 @@ pub fn acknowledge(card: Card) {
   )
 }
 
-pub fn repeat(card: Card) {
+pub fn repeat_from_board(card: Card) {
   claim answer_with_undo(card: card, given: :needs_repeat) called
 
   answer_with_undo(

@@ -76,6 +76,8 @@ pub type Desk {
     if fails { identical(self, old self) }
   }
 
+// Earlier versions kept the moment of the sign-off here. The name stays so that their desks and
+// backups still open, and such a moment still ends the contact that it fell in.
 pub Desk is Json { last_called_at as "signed_off_at" }
 
 spec fn is_within(message: Message, station_count: Int) -> Bool {

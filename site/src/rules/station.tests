@@ -8,13 +8,13 @@ test "the next contact is the one under way, until it ends" {
   expect schedule.next_start(noon + 12m, none) == noon + 40m
 }
 
-test "signing off ends a contact, but an early call doesn't use up the next one" {
+test "a call that was opened in a contact uses it up, but one that was opened early doesn't" {
   schedule = station("Kestrel", minute: 10).schedule
   expect schedule.next_start(noon + 11m, noon + 11m) == noon + 40m
   expect schedule.next_start(noon + 9m, noon + 9m) == noon + 10m
 }
 
-test "a sign-off that a wrong clock put in the future hides no contact" {
+test "a last call that a wrong clock put in the future hides no contact" {
   schedule = station("Kestrel", minute: 10).schedule
   expect schedule.next_start(noon, noon + 48h) == noon + 10m
 }
