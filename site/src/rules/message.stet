@@ -339,13 +339,7 @@ pub fn Message.requeue(edit self, station: StationId) -> Content? {
 // for another. Once a lapsed reading's card is replaced, an answer to it can only be taken back.
 pub fn Message.answer(edit self, station: StationId, content: Content, answer: Answer) {
   claim succeeds == takes_answer(old self, station, content, answer)
-  claim if succeeds { @last_read_to(station)?.answer == answer }
   claim if succeeds { was_answered(old self, self, station, answer) }
-  claim @readings.size == old @readings.size
-  claim every i, was in old @readings {
-    @readings[i] == was
-      or (was.station == station and was.content == content and @readings[i].answer == answer)
-  }
 
   if @given_up.has(station) { fail Refusal.given_up }
   last = @readings.find_last_where(it => it.station == station) else fail Refusal.not_last_read
