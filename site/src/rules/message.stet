@@ -24,6 +24,9 @@ pub data Form {
 // The part of a message that a station writes down.
 pub data Wording { from: Text, text: Text }
 
+// How urgent a wording was, and when it was needed.
+data Terms { urgency: Urgency, needed_by: Moment? }
+
 pub type Phase = draft | discarded | released | canceled
 
 // What can be read to a station: a wording, by its place in the list, or word to disregard them
@@ -77,10 +80,10 @@ pub type Message {
   // When it was released, or when it was drafted if it hasn't been. Its age counts from here.
   pub readonly filed_at: Moment,
   pub readonly needed_by: Moment? = none,
-  // The deadline and the urgency that each wording had when it was replaced, in case it's read from
-  // paper. A desk that was saved by an earlier version may not have them.
-  pub readonly replaced_deadlines: Map<Size, Moment> = Map(),
-  pub readonly replaced_urgencies: Map<Size, Urgency> = Map(),
+  // The Terms of each wording that has been replaced, in case it's read from paper. They're saved
+  // as two maps because urgencies were added later. `terms_when_replaced` puts them together.
+  pub readonly replaced_deadlines: Map<Size, Moment> = Map(),   // A missing one means "had none".
+  pub readonly replaced_urgencies: Map<Size, Urgency> = Map(),  // A missing one means "not known".
   // When each station's card was given up, for as long as it stays so.
   pub readonly given_up: Map<StationId, Moment> = Map(),
 } where not wordings.is_empty() and not to.is_empty()
@@ -304,6 +307,14 @@ pub fn Message.send(edit self, station: StationId, content: Content, now: Moment
   })
 }
 
+// A desk that an earlier version saved may not know the urgency, and then the message's stands in.
+fn Message.terms_when_replaced(self, index: Size) -> Terms {
+  Terms {
+    urgency: @replaced_urgencies.get(index) else @urgency,
+    needed_by: @replaced_deadlines.get(index),
+  }
+}
+
 // Records that a station whose copy is queued was read an earlier wording, from paper. The reading
 // has lapsed from the start, since no answer to those words is of any use. It may have come before
 // the correction or after it, so it has the earlier deadline and the higher urgency.
@@ -313,14 +324,15 @@ pub fn Message.record_replaced(edit self, station: StationId, index: Size, now: 
 
   if @queued_for(station) != :wording(@current()) { fail Refusal.not_queued }
   if index >= @current() { fail Refusal.not_replaced }
+  then = @terms_when_replaced(index)
   @readings.push(Reading {
     station,
     content: :wording(index),
-    urgency: higher(@urgency, @replaced_urgencies.get(index) else @urgency),
+    urgency: higher(@urgency, then.urgency),
     at: now,
     answer: :awaited,
     has_lapsed: true,
-    needed_by: earliest(@needed_by, @replaced_deadlines.get(index)),
+    needed_by: earliest(@needed_by, then.needed_by),
   })
 }
 
